@@ -1,0 +1,48 @@
+// relay --listen HOST:PORT --questions FILE [--data DIR]
+//
+// A debate relay with a line protocol of its own, which README.md describes.
+import cli
+import io
+import net
+import system
+import tasks
+import server/config
+import server/listener
+import server/saved_state
+import ./speech { Speech }
+import ./state { database }
+import ./survey
+import ./talk
+
+data Options is cli.Cli {
+  listen: net.Address,  // where readers dial in
+  questions: cli.File,  // a file with one yes-or-no question on each line
+  data: cli.File?,      // the folder that holds the debates (data by default)
+}
+
+fn read_questions(file: Path) -> List<Speech> {
+  text = io.read_text(file)
+  survey.parse_questions(text) catch e { fail config.exit_error(2, "--questions: {e}") }
+}
+
+fn serve(address: net.Address, questions: [Speech]) {
+  has_listened = listener.serve(
+    address.host,
+    address.port,
+    talk.options,
+    port => Console.line("listening on {address.line_with_port(port)}"),
+    connection => talk.handle_connection(edit connection, questions),
+    talk.send_goodbye,
+  )
+  if not has_listened { tasks.quit(1) }
+}
+
+fn main() {
+  system.private_file_modes()  // so that this machine's other users can't read what it saves
+  options = cli.read<Options>("relay")
+  questions = read_questions(options.questions.path())
+  data: Path = options.data?.path() else "data"
+  with saved_state.Store = database.open_in(data) {
+    database.upkeep().run(() => serve(options.listen, questions))
+  }
+}
