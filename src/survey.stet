@@ -21,6 +21,17 @@ pub fn Tally.add(edit self, answer: Answer) {
   if answer.leaning < 0 { @no += 1 }
 }
 
+// The share of readers who answered otherwise, in thousandths, rounded up. Each side starts with
+// one imaginary vote, so that no answer looks rare before there's any evidence.
+pub fn Tally.rarity(self, answer: Answer) -> Int {
+  others = if answer.leaning > 0 { @no } else { @yes }
+  (1_000 * (others + 1)).ceil_div(@yes + @no + 2)
+}
+
+expect Tally {}.rarity(:yes) == 500
+expect Tally { yes: 1, no: 7 }.rarity(:strong_yes) == 800
+expect Tally { yes: 0, no: 1_000_000 }.rarity(:no) == 1
+
 // A pair needs one question to differ on and another to agree on.
 pub fn can_be_paired(answers: [Answer]) -> Bool { answers.count(answer => answer != :skip) >= 2 }
 

@@ -1,0 +1,59 @@
+const no_votes: List<Tally> = [Tally {}, Tally {}, Tally {}]
+
+// Makes a line of readers named "0", "1" and so on, from answers such as "YES! NO SKIP".
+fn line_of(sheets: [Str]) -> List<Reader> {
+  List.filled_by(sheets.size, i => Reader { key: "{i}", answers: sheets[i].words().map(answer_of) })
+}
+
+fn answer_of(word: Str) -> Answer {
+  Answer.all.first_where(answer => answer.word == word) else panic("that isn't an answer")
+}
+
+// Returns each pair as its yes reader, its no reader and its question.
+fn pairs_of(sheets: [Str], tallies: [Tally] = no_votes) -> List<Text> {
+  pair_up(line_of(sheets), tallies).map(it => "{it.yes.key} {it.no.key} on {it.question}")
+}
+
+expect pairs_of([]) == []
+expect pairs_of(["NO YES NO", "YES YES NO"]) == ["1 0 on 0"]
+
+test "readers aren't paired without both a difference and common ground" {
+  expect pairs_of(["YES NO YES", "YES! NO! YES"]) == []
+  expect pairs_of(["YES NO YES", "NO YES NO"]) == []
+  expect pairs_of(["YES NO SKIP", "NO YES SKIP"]) == []
+  expect pairs_of(["YES NO YES", "YES NO SKIP"]) == []
+}
+
+test "a pair debates its sharpest difference" {
+  expect pairs_of(["YES NO! YES", "NO YES! YES"]) == ["1 0 on 1"]
+}
+
+test "a sharper difference or more common ground beats a longer wait" {
+  expect pairs_of(["YES YES YES", "NO YES YES", "NO! YES YES"]) == ["0 2 on 0"]
+  expect pairs_of(["YES YES YES", "NO NO YES", "NO YES YES"]) == ["0 2 on 0"]
+  expect pairs_of(["YES YES YES", "NO YES YES", "NO YES YES"]) == ["0 1 on 0"]
+}
+
+test "unusual common ground beats what everyone believes" {
+  (popular, unpopular) = (Tally { yes: 90, no: 10 }, Tally { yes: 10, no: 90 })
+  sheets = ["YES YES YES", "NO YES SKIP", "NO SKIP YES"]
+  expect pairs_of(sheets, [Tally {}, popular, unpopular]) == ["0 2 on 0"]
+  expect pairs_of(sheets, [Tally {}, unpopular, popular]) == ["0 1 on 0"]
+}
+
+test "nobody is paired twice, and no two who could be paired are left waiting" (
+  sheets: List<[Answer; 3]>,
+  votes: [(u32, u32); 3],
+) {
+  line = List.filled_by(sheets.size, i => Reader { key: "{i}", answers: copy sheets[i][..] })
+  pairs = pair_up(line, votes.map(((yes, no)) => Tally { yes, no }))
+
+  var paired = Set<Text>()
+  for it in pairs {
+    expect line.has(it.yes) and line.has(it.no)
+    expect paired.add(it.yes.key) and paired.add(it.no.key)
+  }
+
+  left = line.filter(reader => not paired.has(reader.key))
+  expect left.all(a => left.all(b => pair(a, b) is none))
+}
