@@ -1,4 +1,4 @@
-// relay --listen HOST:PORT --questions FILE [--data DIR]
+// relay --listen HOST:PORT --questions FILE [--data DIR] [--round-seconds N]
 //
 // A debate relay with a line protocol of its own, which README.md describes.
 import cli
@@ -9,15 +9,19 @@ import tasks
 import server/config
 import server/listener
 import server/saved_state
+import ./lobby
 import ./speech { Speech }
 import ./state { database }
 import ./survey
 import ./talk
 
+type RoundSeconds = Int where 1 <= it <= 3_600
+
 data Options is cli.Cli {
-  listen: net.Address,  // where readers dial in
-  questions: cli.File,  // a file with one yes-or-no question on each line
-  data: cli.File?,      // the folder that holds the debates (data by default)
+  listen: net.Address,               // where readers dial in
+  questions: cli.File,               // a file with one yes-or-no question on each line
+  data: cli.File?,                   // the folder that holds the debates (data by default)
+  round_seconds: RoundSeconds = 10,  // how often the readers who are waiting are paired
 }
 
 fn read_questions(file: Path) -> List<Speech> {
@@ -25,7 +29,8 @@ fn read_questions(file: Path) -> List<Speech> {
   survey.parse_questions(text) catch e { fail config.exit_error(2, "--questions: {e}") }
 }
 
-fn serve(address: net.Address, questions: [Speech]) {
+fn serve(options: Options, questions: [Speech]) {
+  address = options.listen
   has_listened = listener.serve(
     address.host,
     address.port,
@@ -33,6 +38,7 @@ fn serve(address: net.Address, questions: [Speech]) {
     port => Console.line("listening on {address.line_with_port(port)}"),
     connection => talk.handle_connection(edit connection, questions),
     talk.send_goodbye,
+    background: () => lobby.pair_in_rounds(questions, Duration.from_seconds(options.round_seconds)),
   )
   if not has_listened { tasks.quit(1) }
 }
@@ -43,6 +49,6 @@ fn main() {
   questions = read_questions(options.questions.path())
   data: Path = options.data?.path() else "data"
   with saved_state.Store = database.open_in(data) {
-    database.upkeep().run(() => serve(options.listen, questions))
+    database.upkeep().run(() => serve(options, questions))
   }
 }

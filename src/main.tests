@@ -1,5 +1,8 @@
 // These tests run the real main on a simulated network, disk and clock.
-import server/scenarios { checkpoint, send_sigterm, stored_rows, write_bytes }
+import tasks
+import server/scenarios {
+  checkpoint, close, count_writes_containing, power_loss, send_sigterm, start, wait, write_bytes,
+}
 
 with scenarios
 
@@ -17,6 +20,13 @@ fn send(reader: Str, line: Str) -> Text { write_bytes(reader, "{line}\n", 1s).by
 
 fn receive(reader: Str) -> Text { write_bytes(reader, "", 1s).bytes().utf8_lossy() }
 
+// Answers the questions, as in "YES NO SKIP", and returns the reader's code.
+fn join(reader: Str, answers: Str) -> Text {
+  reply = send(reader, "START\n" + answers.replace(" ", "\n"))
+  line = reply.lines().first_where(line => line.starts_with("CODE ")) else panic("no code: {reply}")
+  line.words().list()[1]
+}
+
 // ## The questions
 
 test "a reader is asked each question in turn" {
@@ -25,8 +35,7 @@ test "a reader is asked each question in turn" {
     expect send("ann", "start").starts_with("ASK 1/3 Ban cars?\nNEXT ")
     expect send("ann", "YES!").starts_with("ASK 2/3 Close zoos?\nNEXT ")
     expect send("ann", "skip").starts_with("ASK 3/3 End homework?\nNEXT ")
-    expect send("ann", "no").starts_with("THANKS ")
-    expect stored_rows("tallies").size == 3
+    expect send("ann", "no").starts_with("CODE ")
   })
 }
 
@@ -34,6 +43,61 @@ test "a reader who skips too much to be paired is asked to start again" {
   with_server(() => {
     expect send("ann", "START\nYES\nSKIP\nSKIP").contains("ERR too_few_answers ")
     expect send("ann", "YES").starts_with("ERR not_now ")
+  })
+}
+
+// ## Pairing
+
+test "a pair is told what it differs on and what it shares, and others go on waiting" {
+  with_server(() => {
+    _ = join("ann", "YES! NO SKIP")
+    _ = join("cy", "NO YES YES")
+    _ = join("bo", "NO NO YES")
+    wait(10s)
+    expect receive("ann").starts_with("""
+      PAIRED Ban cars?
+      SIDE Yes. You said a strong yes, and your partner said no.
+      COMMON Close zoos? Both say no, like 2 of 3 readers.
+      NEXT
+      """)
+    expect receive("bo").contains("SIDE No. You said no, and your partner said a strong yes.\n")
+    expect receive("cy") == ""
+    expect send("cy", "START").starts_with("ERR not_now ")
+  })
+}
+
+test "a reader who hangs up leaves the line" {
+  with_server(() => {
+    _ = join("ann", "YES NO SKIP")
+    close("ann")
+    _ = join("bo", "NO NO YES")
+    wait(30s)
+    expect receive("bo") == ""
+  })
+}
+
+test "of three readers who join at once, exactly two are paired" {
+  with_server(() => {
+    sheets = ["YES YES YES", "NO YES YES", "YES NO YES"]
+    _ = simulate(only: [], () => tasks.map_index(3, i => join("reader-{i}", sheets[i])))
+    wait(20s)
+    expect [0, 1, 2].count(i => receive("reader-{i}").starts_with("PAIRED ")) == 2
+  })
+}
+
+test "a code leads back to its reader's side after a power failure, and is kept nowhere" {
+  with_server(() => {
+    since = checkpoint()
+    _ = join("ann", "YES NO SKIP")
+    code = join("bo", "NO NO YES")
+    wait(10s)
+    power_loss()
+    start([])
+    expect send("bo again", "RESUME {code}").contains("PAIRED Ban cars?\nSIDE No. ")
+    expect count_writes_containing(code) == 0 and not since.was_logged(code)
+
+    reply = write_bytes("stranger", "RESUME {lobby.key_of(code)}\n", 1s)
+    expect reply.contains("ERR bad_code ") and reply.is_closed()
   })
 }
 

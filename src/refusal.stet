@@ -4,4 +4,6 @@ pub table Refusal | explanation: Str {
   too_long        | "That line is too long."
   not_now         | "You can't do that now."
   too_few_answers | "A pair needs two answers that aren't SKIP, so please start again."
+  line_full       | "Too many readers are waiting. Please try again later."
+  bad_code        | "No debate has that code."
 }

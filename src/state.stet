@@ -1,12 +1,31 @@
 // The stored data, and the rules that every change to it has to follow.
 import server/saved_state
 import server/store
+import ./pairing { Reader }
+import ./refusal { Refusal }
 import ./speech { Speech }
 import ./survey { Answer, Tally }
+import ./topic { Side, Topic }
+
+// A round compares every two readers in the line.
+const max_line_size = 2_000
+
+// Tickets sort in order of arrival.
+data Waiter { ticket: Text, answers: List<Answer> }
+
+// A reader's place in a debate.
+pub data Seat { debate: Int, side: Side }
 
 pub type State {
   // These go by a question's text, so the newspaper can add, drop and reorder its questions.
   tallies: store.Table<Text, Tally> = store.Table(),
+
+  // These two go by a reader's key. The line isn't saved, since a restart ends every call.
+  line: store.Table<Text, Waiter, store.Unsaved> = store.Table(),
+  seats: store.Table<Text, Seat> = store.Table(),
+
+  debates: store.Table<Int, Topic> = store.Table(),
+  debates_started: Int = 0,
 }
 
 pub State is store.Tables
@@ -17,14 +36,48 @@ pub State is saved_state.Stored {
   fn rules(_before: State, _after: State, edit _tx: saved_state.Tx) {}
 }
 
-pub fn State.tally(self, question: Str) -> Tally { @tallies.get(question) else Tally {} }
+// ## The line
 
-pub fn State.count_answers(edit self, questions: [Speech], answers: [Answer]) {
+fn State.tally(self, question: Str) -> Tally { @tallies.get(question) else Tally {} }
+
+pub fn State.line_size(self) -> Size { @line.size() }
+
+pub fn State.join_line(edit self, key: Str, ticket: Str, questions: [Speech], answers: [Answer]) {
   require answers.size == questions.size
 
+  if @line.size() >= max_line_size { fail Refusal.line_full }
+  @line.insert(key, Waiter { ticket, answers })
   for index, question in questions {
     var tally = @tally(question)
     tally.add(answers[index])
     @tallies.put(question, tally)
   }
+}
+
+pub fn State.leave_line(edit self, key: Str) { @line.remove(key) }
+
+pub fn State.start_debates(edit self, questions: [Speech]) {
+  tallies = questions.map(question => @tally(question))
+  waiters = @line.all().to_list().sorted_by(((_, waiter)) => waiter.ticket[..])
+  readers = waiters.map(((key, waiter)) => Reader { key, answers: waiter.answers })
+  for pair in pairing.pair_up(readers, tallies) {
+    @debates_started += 1
+    id = @debates_started
+    @debates.insert(id, Topic(pair, questions, tallies))
+    @seat_reader(pair.yes.key, Seat { debate: id, side: :yes })
+    @seat_reader(pair.no.key, Seat { debate: id, side: :no })
+  }
+}
+
+fn State.seat_reader(edit self, key: Str, seat: Seat) {
+  @line.remove(key)
+  @seats.insert(key, seat)
+}
+
+// ## Debates
+
+pub fn State.seat(self, key: Str) -> Seat? { @seats.get(key) }
+
+pub fn State.debate(self, seat: Seat) -> Topic {
+  @debates.get(seat.debate) else panic("every seat has a debate")
 }

@@ -3,12 +3,11 @@
 import error
 import net
 import server/listener
-import server/rules
+import ./calls { Call }
 import ./protocol { Command }
 import ./refusal { Refusal }
 import ./speech { Speech }
 import ./state { database }
-import ./survey { Answer }
 
 const max_line_size = 4_096
 
@@ -25,29 +24,27 @@ const greeting = """
 
   """
 
-// How far a caller has got.
-type Progress = arrived | answering(List<Answer>)
-
-type Call { questions: [Speech], progress: Progress = :arrived }
-
 pub fn handle_connection(edit connection: listener.Connection, questions: [Speech]) {
-  var call = Call { questions }, has_sent_command = false
-  connection.send(greeting + call.prompt())
+  var call = Call(questions), has_sent_command = false
+  connection.send(greeting + call.catch_up(database.state()))
   loop {
-    connection.mark_idle()
     reply = {
-      command = read_command(edit connection)
-      has_sent_command = true
-      if command is :quit { return connection.send("BYE Thanks for calling.\n") }
-      call.run(command)
+      if read_command(edit connection, call) is some(command) {
+        has_sent_command = true
+        if command is :quit { return connection.send("BYE Thanks for calling.\n") }
+        call.run(command)
+      } else {
+        ""
+      }
     } catch e {
       match e {
         listener.EndReason(reason) => fail reason
         Refusal(refusal) => {
           complaint = "ERR {refusal.name} {refusal.explanation}\n"
 
-          // This may be another protocol, whose later lines mustn't be run as commands.
-          if not has_sent_command { return connection.send(complaint) }
+          // A first line that isn't a command may be another protocol's, whose later lines mustn't
+          // run.
+          if not has_sent_command or refusal is :bad_code { return connection.send(complaint) }
           complaint
         }
         error.Error(failure) => {
@@ -57,17 +54,27 @@ pub fn handle_connection(edit connection: listener.Connection, questions: [Speec
       }
     }
 
-    connection.send(reply + call.prompt())
+    connection.send(reply + call.catch_up(database.state()))
   }
 }
 
-fn read_command(edit connection: listener.Connection) -> Command {
-  line = connection.read_line(max_line_size) catch :too_long {
-    connection.skip_line()
-    fail Refusal.too_long
+// Returns none if there's news for the reader first.
+fn read_command(edit connection: listener.Connection, call: Call) -> Command? {
+  connection.idle_timeout = if call.has_joined() { 1h } else { options.idle_timeout }
+
+  // A watch can also come due for a change that doesn't concern this reader.
+  while not call.has_news(database.state()) {
+    watch = database.watch(state => call.has_news(state))
+    connection.mark_idle()
+    line = connection.read_line_or(max_line_size, watch.key, () => watch.is_due()) catch :too_long {
+      connection.skip_line()
+      fail Refusal.too_long
+    }
+
+    if line is some(bytes) { return protocol.parse(bytes) }
   }
 
-  protocol.parse(line)
+  none
 }
 
 pub fn send_goodbye(socket: net.Conn, reason: listener.EndReason) {
@@ -76,41 +83,5 @@ pub fn send_goodbye(socket: net.Conn, reason: listener.EndReason) {
     :draining => _ = Net.write(socket, "BYE The relay is shutting down. Please call again.\n")
     :idle => _ = Net.write(socket, "BYE You have been quiet for a long time.\n")
     :too_long | :stopped(_) | :closed | :aborted => {}
-  }
-}
-
-// Returns the lines to send before the next prompt.
-fn Call.run(edit self, command: Command) -> Text {
-  match command {
-    :start => {
-      @progress = :answering([])
-      ""
-    }
-    :answer(answer) => @answer(answer)
-    :quit => ""
-  }
-}
-
-fn Call.answer(edit self, answer: Answer) -> Text {
-  :answering(earlier) = @progress else fail Refusal.not_now
-  answers = earlier + [answer]
-  if answers.size < @questions.size {
-    @progress = :answering(answers)
-    return ""
-  }
-
-  @progress = :arrived
-  if not survey.can_be_paired(answers) { fail Refusal.too_few_answers }
-  database.change(rules.no_caller(), (state, _) => state.count_answers(@questions, answers))
-  "THANKS Your answers have been counted.\n"
-}
-
-fn Call.prompt(self) -> Text {
-  match @progress {
-    :arrived => "NEXT Type START.\n"
-    :answering(answers) => {
-      question = "ASK {answers.size + 1}/{@questions.size} {@questions[answers.size]}\n"
-      question + "NEXT Type YES, NO or SKIP. If you feel strongly, type YES! or NO!\n"
-    }
   }
 }

@@ -1,0 +1,83 @@
+// Where one caller has got to, what their commands do, and what they have yet to be told.
+import ./lobby { PlaceInLine }
+import ./news
+import ./protocol { Command }
+import ./refusal { Refusal }
+import ./speech { Speech }
+import ./state { Seat, State, database }
+import ./survey { Answer }
+
+type Progress = arrived | answering(List<Answer>) | waiting(PlaceInLine) | seated(Seat)
+
+pub type Call { questions: [Speech], progress: Progress = :arrived }
+
+pub fn Call.new(questions: [Speech]) -> Call { Call { questions } }
+
+pub fn Call.has_joined(self) -> Bool { @progress is :waiting(_) | :seated(_) }
+
+// Returns the reply, apart from what `catch_up` adds to it.
+pub fn Call.run(edit self, command: Command) -> Text {
+  match command {
+    :start => {
+      if @has_joined() { fail Refusal.not_now }
+      @progress = :answering([])
+      ""
+    }
+    :answer(answer) => @answer(answer)
+    :resume(code) => {
+      if @has_joined() { fail Refusal.not_now }
+      state = database.state()
+      @sit_down(state, state.seat(lobby.key_of(code)) else fail Refusal.bad_code)
+    }
+    :quit => ""
+  }
+}
+
+fn Call.answer(edit self, answer: Answer) -> Text {
+  :answering(earlier) = @progress else fail Refusal.not_now
+  answers = earlier + [answer]
+  if answers.size < @questions.size {
+    @progress = :answering(answers)
+    return ""
+  }
+
+  @progress = :arrived
+  if not survey.can_be_paired(answers) { fail Refusal.too_few_answers }
+  code = lobby.new_code()
+  @progress = :waiting(lobby.join(lobby.key_of(code), @questions, answers))
+  "CODE {code} Keep this secret. Once you're paired, it gets you back in if you hang up.\n"
+}
+
+fn Call.sit_down(edit self, state: State, seat: Seat) -> Text {
+  @progress = :seated(seat)
+  news.introduce(state.debate(seat), seat.side)
+}
+
+pub fn Call.has_news(self, state: State) -> Bool {
+  match @progress {
+    :arrived | :answering(_) | :seated(_) => false
+    :waiting(place) => state.seat(place.key) is not none
+  }
+}
+
+// Returns all that the reader hasn't been told yet, and then what they can do next.
+pub fn Call.catch_up(edit self, state: State) -> Text {
+  var lines = ""
+  if @progress is :waiting(place) and state.seat(place.key) is some(seat) {
+    lines.add(@sit_down(state, seat))
+  }
+
+  lines + @prompt()
+}
+
+fn Call.prompt(self) -> Text {
+  match @progress {
+    :arrived => "NEXT Type START, or RESUME and your code.\n"
+    :answering(answers) => {
+      question = "ASK {answers.size + 1}/{@questions.size} {@questions[answers.size]}\n"
+      question + "NEXT Type YES, NO or SKIP. If you feel strongly, type YES! or NO!\n"
+    }
+    :waiting(_) => "NEXT Stay on the line while we find you a partner.\n"
+    :seated(_) => "NEXT Type QUIT to hang up.\n"
+  }
+}

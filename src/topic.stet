@@ -1,0 +1,63 @@
+// What a pair debates, and what they have in common. It holds the questions' texts, so a debate
+// isn't affected if the newspaper changes its questions.
+import server/store
+import ./pairing { Pair, says_no, says_yes }
+import ./speech { Speech }
+import ./survey { Answer, Tally }
+
+// A reader is known only by the side that they take.
+pub table Side | title: Str {
+  yes          | "Yes"
+  no           | "No"
+}
+
+pub fn Side.other(self) -> Side {
+  claim result != self
+
+  if self is :yes { :no } else { :yes }
+}
+
+// A question that both readers gave this answer to, and how everyone had answered it by then.
+pub data Agreement { question: Speech, answer: Side, tally: Tally }
+
+pub type Topic {
+  pub readonly question: Speech,
+  pub readonly yes_answer: Answer,
+  pub readonly no_answer: Answer,
+  pub readonly common_ground: List<Agreement>,
+}
+
+pub Topic is store.Row
+
+pub fn Topic.new(pair: Pair, questions: [Speech], tallies: [Tally]) -> Topic {
+  require pair.yes.answers.size == questions.size and tallies.size == questions.size
+  claim result.question == questions[pair.question]
+  claim says_yes(result.yes_answer) and says_no(result.no_answer)
+  claim result.common_ground.size == pair.common_ground.size
+  claim every at, index in pair.common_ground {
+    result.common_ground[at].question == questions[index]
+      and (result.common_ground[at].answer is :yes) == says_yes(pair.no.answers[index])
+  }
+
+  Topic {
+    question: questions[pair.question],
+    yes_answer: pair.yes.answers[pair.question],
+    no_answer: pair.no.answers[pair.question],
+    common_ground: pair.common_ground.map(index => Agreement {
+      question: questions[index],
+      answer: if pair.yes.answers[index].leaning > 0 { :yes } else { :no },
+      tally: tallies[index],
+    }),
+  }
+}
+
+// Returns "yes" or "no", and says so if the reader feels strongly.
+pub fn Topic.stance(self, side: Side) -> Text {
+  answer = if side is :yes { @yes_answer } else { @no_answer }
+  if answer.leaning.abs() == 2 { "a strong {side.name}" } else { side.name }
+}
+
+pub fn Agreement.describe(self) -> Text {
+  alike = if @answer is :yes { @tally.yes } else { @tally.no }
+  "{@question} Both say {@answer.name}, like {alike} of {@tally.yes + @tally.no} readers."
+}
