@@ -1,9 +1,18 @@
 // Why a command was refused. The reader gets "ERR", the case's name and its explanation.
-pub table Refusal | explanation: Str {
-  unknown         | "That isn't a command."
-  too_long        | "That line is too long."
-  not_now         | "You can't do that now."
-  too_few_answers | "A pair needs two answers that aren't SKIP, so please start again."
-  line_full       | "Too many readers are waiting. Please try again later."
-  bad_code        | "No debate has that code."
+pub table Refusal   | explanation: Str {
+  unknown           | "That isn't a command."
+  too_long          | "That line is too long."
+  not_now           | "You can't do that now."
+  too_few_answers   | "A pair needs two answers that aren't SKIP, so please start again."
+  line_full         | "Too many readers are waiting. Please try again later."
+  bad_code          | "No debate has that code."
+  say_it_back_first | "Say it back first. Nobody moves on until the summary is accepted."
+  not_your_turn     | "It's your partner's turn."
+  no_such_point     | "There's no point with that number."
+  own_point         | "That's your own point."
+  never_understood  | "That point was never understood, so it can't be rebutted or conceded."
+  already_conceded  | "You have conceded that point."
+  old_summary       | "That isn't the summary that's waiting for you."
+  debate_full       | "The debate has no room for more points."
+  debate_over       | "The debate is over."
 }

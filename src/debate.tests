@@ -1,0 +1,105 @@
+// Yes has made point 1, and No has yet to say it back.
+fn opened() -> Debate {
+  var debate = Debate.new()
+  debate.play(:yes, :point("Cars are loud."))
+  debate
+}
+
+// Point 1 is understood, and No has the floor.
+fn understood() -> Debate {
+  var debate = opened()
+  debate.play(:no, :say_back("You dislike the noise."))
+  debate.play(:yes, :accept(1, 1))
+  debate
+}
+
+test "a rebuttal waits until its summary is accepted" {
+  var debate = opened()
+  reply = each(Move.rebut(1, "Buses are louder."), Move.point("Buses are louder."))
+  expect debate.play(:no, reply) fails :say_it_back_first
+  debate.play(:no, :say_back("You hate drivers."))
+  expect debate.play(:no, reply) fails :say_it_back_first
+  debate.play(:yes, :clarify("Only the noise."))
+  expect debate.play(:no, reply) fails :say_it_back_first
+  debate.play(:no, :say_back("You dislike the noise."))
+  debate.play(:yes, :accept(1, 2))
+  debate.play(:no, reply)
+  expect debate.points[0].accepted_summary() == "You dislike the noise."
+  expect debate.points[1].text == "Buses are louder."
+}
+
+test "nobody can play both parts" {
+  var debate = opened()
+  expect debate.play(:yes, :say_back("I am right.")) fails :own_point
+  debate.play(:no, :say_back("You are wrong."))
+  expect debate.play(:no, :accept(1, 1)) fails :not_your_turn
+  debate.play(:yes, :accept(1, 1))
+  expect debate.play(:yes, :concede(1)) fails :own_point
+}
+
+test "a summary can't be swapped while its verdict is on the way" {
+  var debate = opened()
+  debate.play(:no, :say_back("You dislike the noise."))
+  expect debate.play(:no, :say_back("You hate drivers.")) fails :not_now
+  debate.play(:yes, :clarify("Not quite."))
+  debate.play(:no, :say_back("You hate drivers."))
+  expect debate.play(:yes, :accept(1, 1)) fails :old_summary
+}
+
+test "after three bad summaries a point was never understood, and its author keeps the floor" {
+  var debate = opened()
+  for _ in 0..3 {
+    debate.play(:no, :say_back("Whatever."))
+    debate.play(:yes, :clarify("No."))
+  }
+
+  expect debate.points[0].stage is :never_understood
+  expect debate.play(:no, :point("Buses are louder.")) fails :not_your_turn
+  debate.play(:yes, :pass)
+  expect debate.play(:no, each(Move.rebut(1, "So?"), Move.concede(1))) fails :never_understood
+}
+
+test "a point can be conceded after it's rebutted, but not the other way round" {
+  var debate = understood()
+  debate.play(:no, :rebut(1, "Buses are louder."))
+  debate.play(:no, :concede(1))
+  expect debate.points[0].stage == :conceded("You dislike the noise.")
+  expect debate.play(:no, :rebut(1, "Even so.")) fails :already_conceded
+}
+
+test "a number has to be a point's" {
+  var debate = understood()
+  expect debate.play(:no, :concede(each(Int.min_value(), 0, 2))) fails :no_such_point
+}
+
+test "only two passes in a row end the debate" {
+  var debate = Debate.new()
+  expect debate.play(:no, :pass) fails :not_your_turn
+  debate.play(:yes, :pass)
+  debate.play(:no, :point("Shops need drivers."))
+  debate.play(:yes, :say_back("Trade would suffer."))
+  debate.play(:no, :accept(1, 1))
+  debate.play(:yes, :pass)
+  expect not debate.is_over
+  debate.play(:no, :pass)
+  expect debate.is_over
+}
+
+test "either reader can end it, and then all that's left is to concede" {
+  var debate = understood()
+  debate.play(each(Side.all), :end)
+  expect debate.play(:no, :rebut(1, "Buses are louder.")) fails :debate_over
+  debate.play(:no, :concede(1))
+}
+
+test "a debate has room for 100 points" {
+  var debate = Debate.new()
+  for number in 1..=100 {
+    author = debate.floor
+    debate.play(author, :point("And another thing."))
+    debate.play(author.other(), :say_back("Another thing."))
+    debate.play(author, :accept(number, 1))
+  }
+
+  expect debate.play(debate.floor, :point("One more.")) fails :debate_full
+}
