@@ -1,4 +1,5 @@
 // Where one caller has got to, what their commands do, and what they have yet to be told.
+import server/rules
 import ./lobby { PlaceInLine }
 import ./news
 import ./protocol { Command }
@@ -7,7 +8,10 @@ import ./speech { Speech }
 import ./state { Seat, State, database }
 import ./survey { Answer }
 
-type Progress = arrived | answering(List<Answer>) | waiting(PlaceInLine) | seated(Seat)
+// A seat, and how many of its room's turns this call has been told about.
+data Sitting { seat: Seat, turns_told: Int = 0 }
+
+type Progress = arrived | answering(List<Answer>) | waiting(PlaceInLine) | seated(Sitting)
 
 pub type Call { questions: [Speech], progress: Progress = :arrived }
 
@@ -29,6 +33,11 @@ pub fn Call.run(edit self, command: Command) -> Text {
       state = database.state()
       @sit_down(state, state.seat(lobby.key_of(code)) else fail Refusal.bad_code)
     }
+    :play(move) => {
+      :seated(Sitting { seat, .. }) = @progress else fail Refusal.not_now
+      database.change(rules.no_caller(), (state, _) => state.play(seat, move))
+      ""
+    }
     :quit => ""
   }
 }
@@ -49,14 +58,15 @@ fn Call.answer(edit self, answer: Answer) -> Text {
 }
 
 fn Call.sit_down(edit self, state: State, seat: Seat) -> Text {
-  @progress = :seated(seat)
-  news.introduce(state.debate(seat), seat.side)
+  @progress = :seated(Sitting { seat })
+  news.introduce(state.room(seat).topic, seat.side)
 }
 
 pub fn Call.has_news(self, state: State) -> Bool {
   match @progress {
-    :arrived | :answering(_) | :seated(_) => false
+    :arrived | :answering(_) => false
     :waiting(place) => state.seat(place.key) is not none
+    :seated(sitting) => state.has_turn(sitting.seat, sitting.turns_told + 1)
   }
 }
 
@@ -67,10 +77,17 @@ pub fn Call.catch_up(edit self, state: State) -> Text {
     lines.add(@sit_down(state, seat))
   }
 
-  lines + @prompt()
+  if edit @progress is :seated(sitting) {
+    for turn in state.turns_after(sitting.seat, sitting.turns_told) {
+      lines.add(news.report(turn, sitting.seat.side))
+      sitting.turns_told += 1
+    }
+  }
+
+  lines + @prompt(state)
 }
 
-fn Call.prompt(self) -> Text {
+fn Call.prompt(self, state: State) -> Text {
   match @progress {
     :arrived => "NEXT Type START, or RESUME and your code.\n"
     :answering(answers) => {
@@ -78,6 +95,6 @@ fn Call.prompt(self) -> Text {
       question + "NEXT Type YES, NO or SKIP. If you feel strongly, type YES! or NO!\n"
     }
     :waiting(_) => "NEXT Stay on the line while we find you a partner.\n"
-    :seated(_) => "NEXT Type QUIT to hang up.\n"
+    :seated(Sitting { seat, .. }) => "NEXT {news.advise(state.room(seat).debate, seat.side)}\n"
   }
 }

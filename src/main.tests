@@ -27,6 +27,32 @@ fn join(reader: Str, answers: Str) -> Text {
   line.words().list()[1]
 }
 
+// Pairs "ann", who says yes to banning cars, with "bo", who says no. Returns their codes.
+fn pair_ann_and_bo() -> (Text, Text) {
+  codes = (join("ann", "YES! NO SKIP"), join("bo", "NO NO YES"))
+  wait(10s)
+  expect receive("ann").starts_with("PAIRED ") and receive("bo").starts_with("PAIRED ")
+  codes
+}
+
+// Each line starts with who sends it, as in "ann PASS", and has to be allowed. Afterward, both
+// readers have read all that they were sent.
+fn act_out(script: [Str]) {
+  for line in script {
+    (reader, command) = line.cut(' ')
+    reply = send(reader, command else panic("a line has a command"))
+    expect reply.contains("NEXT ") and not reply.contains("ERR ")
+  }
+
+  _ = (receive("ann"), receive("bo"))
+}
+
+const first_point_understood = [
+  "ann POINT Cars are loud.",
+  "bo SAYBACK You dislike the noise.",
+  "ann ACCEPT 1a",
+]
+
 // ## The questions
 
 test "a reader is asked each question in turn" {
@@ -98,6 +124,82 @@ test "a code leads back to its reader's side after a power failure, and is kept 
 
     reply = write_bytes("stranger", "RESUME {lobby.key_of(code)}\n", 1s)
     expect reply.contains("ERR bad_code ") and reply.is_closed()
+  })
+}
+
+// ## Debating
+
+test "a rebuttal reaches its target only after the summary is accepted" {
+  with_server(() => {
+    _ = pair_ann_and_bo()
+    expect send("ann", "POINT Cars are loud.").starts_with("POINT 1 You said: Cars are loud.\n")
+    expect receive("bo").starts_with("POINT 1 Your partner said: Cars are loud.\nNEXT Type SAYBACK")
+    expect send("bo", "REBUT 1 Too soon.").starts_with("ERR say_it_back_first ")
+    expect receive("ann") == ""
+
+    _ = send("bo", "SAYBACK You hate drivers.")
+    expect receive("ann") == """
+      SUMMARY 1a Your partner said it back: You hate drivers.
+      NEXT Type ACCEPT 1a if that's fair, or CLARIFY and what it missed.
+
+      """
+    _ = send("ann", "CLARIFY Only the noise.")
+    expect receive("bo").starts_with("CLARIFIED 1 Your partner said that's not quite it: Only the")
+    expect send("bo", "SAYBACK You dislike the noise.").starts_with("SUMMARY 1b You ")
+    _ = send("ann", "ACCEPT 1b")
+    expect receive("bo") == """
+      UNDERSTOOD 1 Your partner accepted 1b.
+      NEXT Your turn. Type CONCEDE 1, or REBUT 1 and your reply, or POINT and a new point, or PASS.
+
+      """
+    _ = send("bo", "REBUT 1 Buses are louder.")
+    expect receive("ann").starts_with("POINT 2 Your partner rebutted 1: Buses are louder.\n")
+  })
+}
+
+test "a debate is closed to other callers and other pairs" {
+  with_server(() => {
+    _ = pair_ann_and_bo()
+    _ = (join("cy", "YES YES YES"), join("di", "NO YES YES"))
+    expect send("cy", "POINT Too early.").starts_with("ERR not_now ")
+    wait(10s)
+    act_out(["ann POINT A secret."])
+    expect send("stranger", "SAYBACK Hello.").contains("ERR not_now ")
+    expect not receive("cy").contains("secret")
+    expect send("di", "SAYBACK Hello.").contains("ERR not_now ")
+    expect receive("ann") == ""
+  })
+}
+
+test "a reader who comes back is told all that happened" {
+  with_server(() => {
+    (ann_code, _) = pair_ann_and_bo()
+    act_out(first_point_understood)
+    close("ann")
+    _ = send("bo", "CONCEDE 1")
+    tags = send("ann", "RESUME {ann_code}").lines().map(line => copy line.cut(' ').0)
+    expect tags.join(" ").contains("PAIRED SIDE COMMON POINT SUMMARY UNDERSTOOD CONCEDED ")
+  })
+}
+
+test "if a reader makes two points at once from two calls, only one passes" {
+  with_server(() => {
+    (ann_code, _) = pair_ann_and_bo()
+    _ = send("ann's phone", "RESUME {ann_code}")
+    _ = simulate(only: [], () => tasks.map(["ann", "ann's phone"], call => send(call, "POINT Hi.")))
+    expect receive("bo").count("Your partner said: Hi.") == 1
+  })
+}
+
+test "whatever fails, an acceptance that either reader saw is kept, and it decides the rebuttal" {
+  with_server(() => {
+    (_, bo_code) = pair_ann_and_bo()
+    act_out(first_point_understood[..2])
+    seen = simulate(() => send("ann", "ACCEPT 1a") + receive("bo"))
+
+    was_saved = send("bo again", "RESUME {bo_code}").contains("UNDERSTOOD 1 ")
+    expect was_saved or not seen.contains("UNDERSTOOD 1 ")
+    expect send("bo again", "REBUT 1 No.").contains("POINT 2 ") == was_saved
   })
 }
 

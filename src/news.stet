@@ -1,4 +1,7 @@
 // Words what has happened in a debate, for one of its two readers.
+import ./debate { Debate, max_attempts, max_points }
+import ./protocol { summary_label }
+import ./room { Turn }
 import ./topic { Side, Topic }
 
 pub fn introduce(topic: Topic, side: Side) -> Text {
@@ -8,4 +11,58 @@ pub fn introduce(topic: Topic, side: Side) -> Text {
   for agreement in topic.common_ground { lines.add("COMMON {agreement.describe()}\n") }
 
   lines
+}
+
+pub fn report(turn: Turn, side: Side) -> Text {
+  who = if turn.side == side { "You" } else { "Your partner" }
+  match turn.move {
+    :point(text) => "POINT {turn.point} {who} said: {text}\n"
+    :rebut(number, text) => "POINT {turn.point} {who} rebutted {number}: {text}\n"
+    :say_back(summary) => {
+      "SUMMARY {summary_label(turn.point, turn.attempt)} {who} said it back: {summary}\n"
+    }
+    :accept(number, attempt) => {
+      "UNDERSTOOD {number} {who} accepted {summary_label(number, attempt)}.\n"
+    }
+    :clarify(text) => {
+      line = "CLARIFIED {turn.point} {who} said that's not quite it: {text}\n"
+      if turn.attempt < max_attempts { return line }
+      line + "MISSED {turn.point} After {max_attempts} tries, it goes down as never understood.\n"
+    }
+    :concede(number) => "CONCEDED {number} {who} conceded it.\n"
+    :pass => "PASSED {who} passed.\n"
+    :end => "ENDED {who} ended the debate.\n"
+  }
+}
+
+// Says what the reader can do next.
+pub fn advise(debate: Debate, side: Side) -> Text {
+  if debate.is_over { return "The debate is over." }
+  number = debate.points.size
+  if debate.points.last() is some(latest) and latest.is_open() {
+    return match (latest.stage is :unheard, latest.author == side) {
+      (true, true) => "Wait for your partner to say point {number} back."
+      (true, false) =>
+        "Type SAYBACK and point {number} in your own words, as its author would put it."
+      (false, true) => {
+        label = summary_label(number, latest.attempts)
+        "Type ACCEPT {label} if that's fair, or CLARIFY and what it missed."
+      }
+      (false, false) => "Wait to hear whether that was fair."
+    }
+  }
+
+  if debate.floor != side { return "It's your partner's turn." }
+  var choices = List<Text>()
+  can_answer = debate.points.last() is some(latest)
+    and latest.author != side
+    and latest.stage is :understood(_)
+  if can_answer { choices.push("CONCEDE {number}") }
+  if number < max_points {
+    if can_answer { choices.push("REBUT {number} and your reply") }
+    choices.push("POINT and a new point")
+  }
+
+  choices.push(if debate.was_passed { "PASS to finish" } else { "PASS" })
+  "Your turn. Type {choices.join(", or ")}."
 }

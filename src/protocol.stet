@@ -1,8 +1,10 @@
 // Parses the lines that readers send. Each starts with a command's name, in upper or lower case.
+import ./debate { Move }
 import ./refusal { Refusal }
+import ./speech { Speech }
 import ./survey { Answer }
 
-pub type Command = start | answer(Answer) | resume(code: Text) | quit
+pub type Command = start | answer(Answer) | resume(code: Text) | play(Move) | quit
 
 pub fn parse(line: [u8]) -> Command fails Refusal {
   (first_word, rest) = (line.utf8() else fail Refusal.unknown).trim().cut(' ')
@@ -15,6 +17,17 @@ pub fn parse(line: [u8]) -> Command fails Refusal {
   match name {
     "START" => alone(:start, argument)
     "RESUME" => :resume(argument)
+    "POINT" => :play(:point(parse_speech(argument)))
+    "REBUT" => {
+      (number, text) = argument.cut(' ')
+      :play(:rebut(parse_number(number), parse_speech(text else "")))
+    }
+    "SAYBACK" => :play(:say_back(parse_speech(argument)))
+    "ACCEPT" => :play(parse_acceptance(argument))
+    "CLARIFY" => :play(:clarify(parse_speech(argument)))
+    "CONCEDE" => :play(:concede(parse_number(argument)))
+    "PASS" => alone(:play(:pass), argument)
+    "END" => alone(:play(:end), argument)
     "QUIT" => alone(:quit, argument)
     else => fail Refusal.unknown
   }
@@ -25,7 +38,35 @@ fn alone(take command: Command, argument: Str) -> Command fails Refusal {
   if argument.is_empty() { command } else { fail Refusal.unknown }
 }
 
+fn parse_speech(text: Str) -> Speech fails Refusal { speech.parse(text) else fail Refusal.bad_text }
+
+fn parse_number(text: Str) -> Int fails Refusal {
+  Int.of(text.parse_digits(10) else fail Refusal.bad_number) else fail Refusal.bad_number
+}
+
+const attempt_letters = ["a", "b", "c"]
+
+// Names a summary. "3b" is the second summary of point 3.
+pub fn summary_label(point: Int, attempt: Int) -> Text { "{point}{attempt_letters[attempt - 1]}" }
+
+fn parse_acceptance(argument: Str) -> Move fails Refusal {
+  label = argument.lower_ascii()
+  for index, letter in attempt_letters {
+    if label.strip_suffix(letter) is some(number) {
+      return :accept(parse_number(number), index + 1)
+    }
+  }
+
+  fail Refusal.bad_number
+}
+
 expect parse(" start ") == :start
 expect parse("no!") == :answer(:strong_no)
 expect parse("resume  12ab") == :resume("12ab")
 expect parse(each("", "START now", "yes!!", "no way")) fails :unknown
+expect parse("Rebut 12  Not so.") == :play(:rebut(12, "Not so."))
+expect parse("ACCEPT 3B") == :play(:accept(3, 2))
+expect parse("end of story") fails :unknown
+expect parse(each("POINT", "REBUT 1", "SAYBACK a\rPOINT b")) fails :bad_text
+expect parse(each("REBUT no", "ACCEPT", "ACCEPT 3", "ACCEPT 3d", "CONCEDE -1")) fails :bad_number
+expect parse("CONCEDE 99999999999999999999") fails :bad_number

@@ -1,8 +1,10 @@
 // The stored data, and the rules that every change to it has to follow.
 import server/saved_state
 import server/store
+import ./debate { Move }
 import ./pairing { Reader }
 import ./refusal { Refusal }
+import ./room { Room, Turn }
 import ./speech { Speech }
 import ./survey { Answer, Tally }
 import ./topic { Side, Topic }
@@ -14,7 +16,7 @@ const max_line_size = 2_000
 data Waiter { ticket: Text, answers: List<Answer> }
 
 // A reader's place in a debate.
-pub data Seat { debate: Int, side: Side }
+pub data Seat { room: Int, side: Side }
 
 pub type State {
   // These go by a question's text, so the newspaper can add, drop and reorder its questions.
@@ -24,8 +26,11 @@ pub type State {
   line: store.Table<Text, Waiter, store.Unsaved> = store.Table(),
   seats: store.Table<Text, Seat> = store.Table(),
 
-  debates: store.Table<Int, Topic> = store.Table(),
-  debates_started: Int = 0,
+  rooms: store.Table<Int, Room> = store.Table(),
+  rooms_opened: Int = 0,
+
+  // Each room's turns, numbered from 1. A reader who is slow, or comes back, catches up from these.
+  turns: store.Table<(Int, Int), Turn> = store.Table(),
 }
 
 pub State is store.Tables
@@ -61,11 +66,11 @@ pub fn State.start_debates(edit self, questions: [Speech]) {
   waiters = @line.all().to_list().sorted_by(((_, waiter)) => waiter.ticket[..])
   readers = waiters.map(((key, waiter)) => Reader { key, answers: waiter.answers })
   for pair in pairing.pair_up(readers, tallies) {
-    @debates_started += 1
-    id = @debates_started
-    @debates.insert(id, Topic(pair, questions, tallies))
-    @seat_reader(pair.yes.key, Seat { debate: id, side: :yes })
-    @seat_reader(pair.no.key, Seat { debate: id, side: :no })
+    @rooms_opened += 1
+    id = @rooms_opened
+    @rooms.insert(id, Room(Topic(pair, questions, tallies)))
+    @seat_reader(pair.yes.key, Seat { room: id, side: :yes })
+    @seat_reader(pair.no.key, Seat { room: id, side: :no })
   }
 }
 
@@ -78,6 +83,19 @@ fn State.seat_reader(edit self, key: Str, seat: Seat) {
 
 pub fn State.seat(self, key: Str) -> Seat? { @seats.get(key) }
 
-pub fn State.debate(self, seat: Seat) -> Topic {
-  @debates.get(seat.debate) else panic("every seat has a debate")
+pub fn State.room(self, seat: Seat) -> Room {
+  @rooms.get(seat.room) else panic("every seat has a room")
+}
+
+pub fn State.play(edit self, seat: Seat, move: Move) {
+  var room = @room(seat)
+  turn = room.play(seat.side, move)
+  @turns.insert((seat.room, room.turns_taken), turn)
+  @rooms.put(seat.room, room)
+}
+
+pub fn State.has_turn(self, seat: Seat, number: Int) -> Bool { @turns.has((seat.room, number)) }
+
+pub fn State.turns_after(self, seat: Seat, number: Int) -> List<Turn> {
+  @turns.all().under(seat.room).after((seat.room, number)).values()
 }
