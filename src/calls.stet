@@ -3,6 +3,7 @@ import server/rules
 import ./lobby { PlaceInLine }
 import ./news
 import ./protocol { Command }
+import ./record
 import ./refusal { Refusal }
 import ./speech { Speech }
 import ./state { Seat, State, database }
@@ -34,12 +35,21 @@ pub fn Call.run(edit self, command: Command) -> Text {
       @sit_down(state, state.seat(lobby.key_of(code)) else fail Refusal.bad_code)
     }
     :play(move) => {
-      :seated(Sitting { seat, .. }) = @progress else fail Refusal.not_now
+      seat = @seat()
       database.change(rules.no_caller(), (state, _) => state.play(seat, move))
       ""
     }
+    :tree => {
+      room = database.state().room(@seat())
+      news.quote(record.draw(room.topic, room.debate))
+    }
     :quit => ""
   }
+}
+
+fn Call.seat(self) -> Seat fails Refusal {
+  :seated(sitting) = @progress else fail Refusal.not_now
+  sitting.seat
 }
 
 fn Call.answer(edit self, answer: Answer) -> Text {

@@ -157,6 +157,15 @@ test "a rebuttal reaches its target only after the summary is accepted" {
   })
 }
 
+test "either reader can see the tree so far" {
+  with_server(() => {
+    _ = pair_ann_and_bo()
+    act_out(first_point_understood)
+    expect send(each("ann", "bo"), "TREE").contains("\n|\n| #1 Yes makes a point: DISPUTED\n")
+    expect send("stranger", "TREE").contains("ERR not_now ")
+  })
+}
+
 test "a debate is closed to other callers and other pairs" {
   with_server(() => {
     _ = pair_ann_and_bo()

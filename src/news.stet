@@ -66,3 +66,8 @@ pub fn advise(debate: Debate, side: Side) -> Text {
   choices.push(if debate.was_passed { "PASS to finish" } else { "PASS" })
   "Your turn. Type {choices.join(", or ")}."
 }
+
+// Sends a record, with the tag "|" on each line.
+pub fn quote(page: Str) -> Text {
+  page.lines().map(line => "| {line}".trim_end() + "\n").join("")
+}

@@ -4,7 +4,7 @@ import ./refusal { Refusal }
 import ./speech { Speech }
 import ./survey { Answer }
 
-pub type Command = start | answer(Answer) | resume(code: Text) | play(Move) | quit
+pub type Command = start | answer(Answer) | resume(code: Text) | play(Move) | tree | quit
 
 pub fn parse(line: [u8]) -> Command fails Refusal {
   (first_word, rest) = (line.utf8() else fail Refusal.unknown).trim().cut(' ')
@@ -28,6 +28,7 @@ pub fn parse(line: [u8]) -> Command fails Refusal {
     "CONCEDE" => :play(:concede(parse_number(argument)))
     "PASS" => alone(:play(:pass), argument)
     "END" => alone(:play(:end), argument)
+    "TREE" => alone(:tree, argument)
     "QUIT" => alone(:quit, argument)
     else => fail Refusal.unknown
   }

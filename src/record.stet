@@ -1,0 +1,81 @@
+// Draws the record that a pair leaves with: a tree of their points, and what became of each.
+//
+// Of all that they wrote, it only has the points and the summaries that were accepted. The rest
+// could be a rebuttal in disguise.
+import unicode
+import unicode/wrapping
+import ./debate { Debate, Point }
+import ./topic { Topic }
+
+const line_width = 76
+
+// A chain of rebuttals stops moving right at this depth. Each still names the point that it rebuts.
+const max_indent = 8
+
+table Outcome      | label: Str {
+  conceded         | "conceded"
+  disputed         | "disputed"
+  never_understood | "never understood"
+}
+
+fn outcome_of(point: Point) -> Outcome {
+  claim (result is :conceded) == (point.stage is :conceded(_))
+  claim (result is :never_understood) == (point.accepted_summary() is none)
+
+  match point.stage {
+    :conceded(_) => :conceded
+    :understood(_) => :disputed
+    :unheard | :said_back(_) | :never_understood => :never_understood
+  }
+}
+
+pub fn draw(topic: Topic, debate: Debate) -> Text {
+  var page = ""
+  add_wrapped(edit page, "", "", topic.question)
+  page.add("One reader answered {topic.stance(:yes)}, and the other {topic.stance(:no)}.\n")
+  page.add("\nCommon ground\n")
+  for agreement in topic.common_ground { add_wrapped(edit page, "- ", "  ", agreement.describe()) }
+
+  for index, point in debate.points {
+    if point.rebuts is not none { continue }
+    page.add("\n")
+    add_branch(edit page, debate.points, index + 1, depth: 0)
+  }
+
+  totals = Outcome.all.map(outcome => {
+    "{debate.points.count(point => outcome_of(point) == outcome)} {outcome.label}"
+  })
+
+  page + "\n{debate.points.size.with_noun("point", "points")}: {totals.join(", ")}.\n"
+}
+
+// Adds the point with this number, and below it all that rebuts it.
+fn add_branch(edit page: Text, points: [Point], number: Int, depth: Int) {
+  point = points[number - 1]
+  indent = "│  ".repeat(min(depth, max_indent))
+  role: Text = if point.rebuts is some(parent) { "rebuts #{parent}" } else { "makes a point" }
+  page.add(
+    "{indent}#{number} {point.author.title} {role}: {outcome_of(point).label.upper_ascii()}\n"
+  )
+
+  // Every line of a reader's words is marked with ">", so none can pass for one of the relay's.
+  more = "{indent}│        > "
+  add_wrapped(edit page, "{indent}│  said  > ", more, point.text)
+  if point.accepted_summary() is some(summary) {
+    add_wrapped(edit page, "{indent}│  heard > ", more, summary)
+  }
+
+  for index, other in points {
+    if other.rebuts == number {
+      page.add("{indent}│\n")
+      add_branch(edit page, points, index + 1, depth + 1)
+    }
+  }
+}
+
+fn add_wrapped(edit page: Text, first_prefix: Str, later_prefix: Str, text: Str) {
+  width = F64(line_width - unicode.display_width(first_prefix))
+  for index, row in wrapping.at_spaces(text, width, word => F64(unicode.display_width(word))) {
+    page.add("{if index == 0 { first_prefix } else { later_prefix }}{row}\n")
+  }
+}
