@@ -9,8 +9,8 @@ import ./speech { Speech }
 import ./state { Seat, State, database }
 import ./survey { Answer }
 
-// A seat, and how many of its room's turns this call has been told about.
-data Sitting { seat: Seat, turns_told: Int = 0 }
+// A seat, and the last of its room's turns and drafts that this call has been sent.
+data Sitting { seat: Seat, turns_told: Int = 0, draft_told: Int = 0 }
 
 type Progress = arrived | answering(List<Answer>) | waiting(PlaceInLine) | seated(Sitting)
 
@@ -24,26 +24,34 @@ pub fn Call.has_joined(self) -> Bool { @progress is :waiting(_) | :seated(_) }
 pub fn Call.run(edit self, command: Command) -> Text {
   match command {
     :start => {
-      if @has_joined() { fail Refusal.not_now }
+      if @is_busy() { fail Refusal.not_now }
       @progress = :answering([])
       ""
     }
     :answer(answer) => @answer(answer)
     :resume(code) => {
-      if @has_joined() { fail Refusal.not_now }
+      if @is_busy() { fail Refusal.not_now }
       state = database.state()
       @sit_down(state, state.seat(lobby.key_of(code)) else fail Refusal.bad_code)
     }
-    :play(move) => {
+    :act(action) => {
       seat = @seat()
-      database.change(rules.no_caller(), (state, _) => state.play(seat, move))
+      database.change(rules.no_caller(), (state, _) => state.act(seat, action))
       ""
     }
     :tree => {
       room = database.state().room(@seat())
-      news.quote(record.draw(room.topic, room.debate))
+      news.quote(room.draft?.text else record.draw(room.topic, room.debate))
     }
     :quit => ""
+  }
+}
+
+fn Call.is_busy(self) -> Bool {
+  match @progress {
+    :arrived | :answering(_) => false
+    :waiting(_) => true
+    :seated(sitting) => not database.state().room(sitting.seat).is_closed()
   }
 }
 
@@ -87,14 +95,23 @@ pub fn Call.catch_up(edit self, state: State) -> Text {
     lines.add(@sit_down(state, seat))
   }
 
-  if edit @progress is :seated(sitting) {
-    for turn in state.turns_after(sitting.seat, sitting.turns_told) {
-      lines.add(news.report(turn, sitting.seat.side))
-      sitting.turns_told += 1
-    }
+  if edit @progress is :seated(sitting) { lines.add(sitting.catch_up(state)) }
+  lines + @prompt(state)
+}
+
+fn Sitting.catch_up(edit self, state: State) -> Text {
+  turns = state.turns_after(@seat, @turns_told)
+  if turns.is_empty() { return "" }
+  @turns_told += turns.size
+  var lines = turns.map(turn => news.report(turn, @seat.side)).join("")
+
+  room = state.room(@seat)
+  if room.draft is some(draft) and draft.number > @draft_told and not room.is_closed() {
+    @draft_told = draft.number
+    lines.add(news.present(draft))
   }
 
-  lines + @prompt(state)
+  lines
 }
 
 fn Call.prompt(self, state: State) -> Text {
@@ -105,6 +122,6 @@ fn Call.prompt(self, state: State) -> Text {
       question + "NEXT Type YES, NO or SKIP. If you feel strongly, type YES! or NO!\n"
     }
     :waiting(_) => "NEXT Stay on the line while we find you a partner.\n"
-    :seated(Sitting { seat, .. }) => "NEXT {news.advise(state.room(seat).debate, seat.side)}\n"
+    :seated(Sitting { seat, .. }) => "NEXT {news.advise(state.room(seat), seat.side)}\n"
   }
 }

@@ -212,6 +212,51 @@ test "whatever fails, an acceptance that either reader saw is kept, and it decid
   })
 }
 
+// ## Approving the record
+
+fn quoted_lines(reply: Str) -> List<Text> {
+  reply.lines().filter(line => line.starts_with("|")).map(line => copy line)
+}
+
+test "both readers get the same draft when the debate ends, and can't approve before" {
+  with_server(() => {
+    _ = pair_ann_and_bo()
+    act_out(first_point_understood + ["bo PASS"])
+    expect send("ann", "APPROVE 1").starts_with("ERR not_now ")
+    (for_ann, for_bo) = (send("ann", each("END", "PASS")), receive("bo"))
+    expect for_ann.contains("\nDRAFT 1 ") and for_bo.contains("\nDRAFT 1 ")
+    expect quoted_lines(for_ann) == quoted_lines(for_bo)
+    expect quoted_lines(for_ann).has("| 1 point: 0 conceded, 1 disputed, 0 never understood.")
+  })
+}
+
+test "a late concession makes a new draft, which needs both approvals again" {
+  with_server(() => {
+    _ = pair_ann_and_bo()
+    act_out(first_point_understood + ["ann END", "ann APPROVE 1"])
+    expect send("ann", "APPROVE 1").starts_with("ERR already_approved ")
+    expect send("bo", "CONCEDE 1").contains("\nDRAFT 2 ")
+    expect send("bo", "APPROVE 1").starts_with("ERR old_draft ")
+    expect send("bo", "APPROVE 2").contains("NEXT Wait for your partner's approval")
+    expect receive("ann").contains("| #1 Yes makes a point: CONCEDED\n")
+    expect send("ann", "APPROVE 2").contains("NEXT Type START ")
+    expect send("ann", "DECLINE").starts_with("ERR closed ")
+  })
+}
+
+test "a reader can decline even after approving, and can then start a new debate" {
+  with_server(() => {
+    _ = pair_ann_and_bo()
+    act_out(first_point_understood + ["ann END", "ann APPROVE 1"])
+    expect send("ann", "START").starts_with("ERR not_now ")
+    act_out(["ann DECLINE"])
+    expect send("bo", "APPROVE 1").starts_with("ERR closed ")
+    expect send("bo", "TREE").contains("Cars are loud.")
+    _ = pair_ann_and_bo()
+    expect not send("bo", "TREE").contains("Cars are loud.")
+  })
+}
+
 // ## Connections
 
 test "a mistake is forgiven, unless it's the first line" {

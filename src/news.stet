@@ -1,7 +1,7 @@
 // Words what has happened in a debate, for one of its two readers.
-import ./debate { Debate, max_attempts, max_points }
+import ./debate { Debate, Move, max_attempts, max_points }
 import ./protocol { summary_label }
-import ./room { Turn }
+import ./room { Draft, Room, Turn }
 import ./topic { Side, Topic }
 
 pub fn introduce(topic: Topic, side: Side) -> Text {
@@ -15,7 +15,15 @@ pub fn introduce(topic: Topic, side: Side) -> Text {
 
 pub fn report(turn: Turn, side: Side) -> Text {
   who = if turn.side == side { "You" } else { "Your partner" }
-  match turn.move {
+  match turn.action {
+    :move(move) => report_move(turn, who, move)
+    :approve(number) => "APPROVED {number} {who} approved that draft.\n"
+    :decline => "DECLINED {who} closed the debate. Nothing will be published.\n"
+  }
+}
+
+fn report_move(turn: Turn, who: Str, move: Move) -> Text {
+  match move {
     :point(text) => "POINT {turn.point} {who} said: {text}\n"
     :rebut(number, text) => "POINT {turn.point} {who} rebutted {number}: {text}\n"
     :say_back(summary) => {
@@ -36,8 +44,14 @@ pub fn report(turn: Turn, side: Side) -> Text {
 }
 
 // Says what the reader can do next.
-pub fn advise(debate: Debate, side: Side) -> Text {
-  if debate.is_over { return "The debate is over." }
+pub fn advise(room: Room, side: Side) -> Text {
+  if room.is_closed() { return "Type START for a new debate, or QUIT." }
+  draft = room.draft else return advise_in_debate(room.debate, side)
+  if room.is_approved_by(side) { return "Wait for your partner's approval, or type DECLINE." }
+  "Type APPROVE {draft.number} to publish it, or DECLINE to keep it private. You can still CONCEDE."
+}
+
+fn advise_in_debate(debate: Debate, side: Side) -> Text {
   number = debate.points.size
   if debate.points.last() is some(latest) and latest.is_open() {
     return match (latest.stage is :unheard, latest.author == side) {
@@ -65,6 +79,10 @@ pub fn advise(debate: Debate, side: Side) -> Text {
 
   choices.push(if debate.was_passed { "PASS to finish" } else { "PASS" })
   "Your turn. Type {choices.join(", or ")}."
+}
+
+pub fn present(draft: Draft) -> Text {
+  "DRAFT {draft.number} This is published only if you both approve it.\n" + quote(draft.text)
 }
 
 // Sends a record, with the tag "|" on each line.

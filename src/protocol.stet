@@ -1,10 +1,11 @@
 // Parses the lines that readers send. Each starts with a command's name, in upper or lower case.
 import ./debate { Move }
 import ./refusal { Refusal }
+import ./room { Action }
 import ./speech { Speech }
 import ./survey { Answer }
 
-pub type Command = start | answer(Answer) | resume(code: Text) | play(Move) | tree | quit
+pub type Command = start | answer(Answer) | resume(code: Text) | act(Action) | tree | quit
 
 pub fn parse(line: [u8]) -> Command fails Refusal {
   (first_word, rest) = (line.utf8() else fail Refusal.unknown).trim().cut(' ')
@@ -17,22 +18,26 @@ pub fn parse(line: [u8]) -> Command fails Refusal {
   match name {
     "START" => alone(:start, argument)
     "RESUME" => :resume(argument)
-    "POINT" => :play(:point(parse_speech(argument)))
+    "POINT" => play(:point(parse_speech(argument)))
     "REBUT" => {
       (number, text) = argument.cut(' ')
-      :play(:rebut(parse_number(number), parse_speech(text else "")))
+      play(:rebut(parse_number(number), parse_speech(text else "")))
     }
-    "SAYBACK" => :play(:say_back(parse_speech(argument)))
-    "ACCEPT" => :play(parse_acceptance(argument))
-    "CLARIFY" => :play(:clarify(parse_speech(argument)))
-    "CONCEDE" => :play(:concede(parse_number(argument)))
-    "PASS" => alone(:play(:pass), argument)
-    "END" => alone(:play(:end), argument)
+    "SAYBACK" => play(:say_back(parse_speech(argument)))
+    "ACCEPT" => play(parse_acceptance(argument))
+    "CLARIFY" => play(:clarify(parse_speech(argument)))
+    "CONCEDE" => play(:concede(parse_number(argument)))
+    "PASS" => alone(play(:pass), argument)
+    "END" => alone(play(:end), argument)
+    "APPROVE" => :act(:approve(parse_number(argument)))
+    "DECLINE" => alone(:act(:decline), argument)
     "TREE" => alone(:tree, argument)
     "QUIT" => alone(:quit, argument)
     else => fail Refusal.unknown
   }
 }
+
+fn play(take move: Move) -> Command { :act(:move(move)) }
 
 // A sentence that happens to begin with a command's name mustn't be taken for that command.
 fn alone(take command: Command, argument: Str) -> Command fails Refusal {
@@ -65,8 +70,8 @@ expect parse(" start ") == :start
 expect parse("no!") == :answer(:strong_no)
 expect parse("resume  12ab") == :resume("12ab")
 expect parse(each("", "START now", "yes!!", "no way")) fails :unknown
-expect parse("Rebut 12  Not so.") == :play(:rebut(12, "Not so."))
-expect parse("ACCEPT 3B") == :play(:accept(3, 2))
+expect parse("Rebut 12  Not so.") == play(:rebut(12, "Not so."))
+expect parse("ACCEPT 3B") == play(:accept(3, 2))
 expect parse("end of story") fails :unknown
 expect parse(each("POINT", "REBUT 1", "SAYBACK a\rPOINT b")) fails :bad_text
 expect parse(each("REBUT no", "ACCEPT", "ACCEPT 3", "ACCEPT 3d", "CONCEDE -1")) fails :bad_number

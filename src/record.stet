@@ -51,6 +51,8 @@ pub fn draw(topic: Topic, debate: Debate) -> Text {
 
 // Adds the point with this number, and below it all that rebuts it.
 fn add_branch(edit page: Text, points: [Point], number: Int, depth: Int) {
+  decreases points.size - number
+
   point = points[number - 1]
   indent = "│  ".repeat(min(depth, max_indent))
   role: Text = if point.rebuts is some(parent) { "rebuts #{parent}" } else { "makes a point" }
@@ -65,8 +67,8 @@ fn add_branch(edit page: Text, points: [Point], number: Int, depth: Int) {
     add_wrapped(edit page, "{indent}│  heard > ", more, summary)
   }
 
-  for index, other in points {
-    if other.rebuts == number {
+  for index in number..points.size {
+    if points[index].rebuts == number {
       page.add("{indent}│\n")
       add_branch(edit page, points, index + 1, depth + 1)
     }

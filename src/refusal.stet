@@ -17,4 +17,7 @@ pub table Refusal   | explanation: Str {
   old_summary       | "That isn't the summary that's waiting for you."
   debate_full       | "The debate has no room for more points."
   debate_over       | "The debate is over."
+  old_draft         | "That isn't the latest draft."
+  already_approved  | "You have approved this draft."
+  closed            | "This debate is closed."
 }

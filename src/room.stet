@@ -1,24 +1,109 @@
-// One pair's debate, with all that's stored about it.
+// One pair's debate, and then their decision on whether to publish its record.
 import server/store
 import ./debate { Attempts, Debate, Move }
+import ./record
 import ./refusal { Refusal }
 import ./topic { Side, Topic }
 
-// A move that was made. `point` and `attempt` are the latest point and summary just after it.
-pub data Turn { side: Side, move: Move, point: Size, attempt: Attempts }
+pub type Action = move(Move) | approve(draft: Int) | decline
+
+// An action that was taken. `point` and `attempt` are the latest point and summary just after it.
+pub data Turn { side: Side, action: Action, point: Size, attempt: Attempts }
+
+// A version of the record. Its text is stored, so even a new release can't change what was
+// approved.
+pub data Draft { number: Int, text: Text, approvals: List<Side> = [] }
 
 pub type Room {
   pub readonly topic: Topic,
   pub readonly debate: Debate = Debate.new(),
+  pub readonly draft: Draft? = none,  // There's one once the debate is over.
+  pub readonly is_declined: Bool = false,
   pub readonly turns_taken: Int = 0,
 }
 
 pub Room is store.Row
 
-pub fn Room.new(take topic: Topic) -> Room { Room { topic } }
+pub fn Room.new(take topic: Topic) -> Room {
+  claim result.topic == topic and result.debate.points.is_empty() and result.draft is none
 
-pub fn Room.play(edit self, side: Side, move: Move) -> Turn fails Refusal {
-  @debate.play(side, move)
+  Room { topic }
+}
+
+pub fn Room.is_approved_by(self, side: Side) -> Bool {
+  @draft is some(draft) and draft.approvals.has(side)
+}
+
+// Returns the record, if it may be published.
+pub fn Room.agreed_record(self) -> Str? {
+  claim (result is not none) == (@is_approved_by(:yes) and @is_approved_by(:no))
+  claim if result is some(text) { @draft is some(draft) and text == draft.text }
+
+  if @draft is some(draft) and draft.approvals.has(:yes) and draft.approvals.has(:no) {
+    return draft.text[..]
+  }
+
+  none
+}
+
+pub fn Room.is_closed(self) -> Bool { @is_declined or @agreed_record() is not none }
+
+// This is the only way to change a room.
+pub fn Room.act(edit self, side: Side, action: Action) -> Turn fails Refusal {
+  claim if fails { self == old self }
+  claim if succeeds { result.side == side and result.action == action }
+  claim @topic == old @topic
+  claim if action is not :move(_) { @debate == old @debate }
+
+  // A draft's number always means the same text.
+  claim if old @draft is some(was) {
+    @draft is some(now)
+      and (now.number > was.number or (now.number == was.number and now.text == was.text))
+  }
+
+  // **A reader's approval comes only from them, names the draft, and holds only for that text.**
+  claim every reader: Side {
+    if @is_approved_by(reader) {
+      old @draft is some(was)
+        and @draft is some(now)
+        and (now.number, now.text) == (was.number, was.text)
+        and (was.approvals.has(reader) or (side == reader and action == :approve(was.number)))
+    }
+  }
+
+  // Either reader can approve the latest draft, or else decline, until both have approved.
+  claim if not (old self).is_closed() {
+    (if action is :decline { succeeds and @is_declined and @agreed_record() is none })
+      and (if action is :approve(number) and (old @draft)?.number == number {
+        @is_approved_by(side)
+      })
+  }
+
+  // Once it's agreed or declined, that's final.
+  claim if (old self).is_closed() { fails }
+
+  if @is_closed() { fail Refusal.closed }
+  match action {
+    :move(move) => @play(side, move)
+    :approve(number) => @approve(side, number)
+    :decline => @is_declined = true
+  }
+
   @turns_taken += 1
-  Turn { side, move, point: @debate.points.size, attempt: @debate.points.last()?.attempts else 0 }
+  Turn { side, action, point: @debate.points.size, attempt: @debate.points.last()?.attempts else 0 }
+}
+
+// A late concession changes the record, so it starts a new draft that nobody has approved.
+fn Room.play(edit self, side: Side, move: Move) fails Refusal {
+  @debate.play(side, move)
+  if @debate.is_over {
+    @draft = Draft { number: (@draft?.number else 0) + 1, text: record.draw(@topic, @debate) }
+  }
+}
+
+fn Room.approve(edit self, side: Side, number: Int) fails Refusal {
+  edit draft = @draft else fail Refusal.not_now
+  if number != draft.number { fail Refusal.old_draft }
+  if draft.approvals.has(side) { fail Refusal.already_approved }
+  draft.approvals.push(side)
 }

@@ -1,10 +1,9 @@
 // The stored data, and the rules that every change to it has to follow.
 import server/saved_state
 import server/store
-import ./debate { Move }
 import ./pairing { Reader }
 import ./refusal { Refusal }
-import ./room { Room, Turn }
+import ./room { Action, Room, Turn }
 import ./speech { Speech }
 import ./survey { Answer, Tally }
 import ./topic { Side, Topic }
@@ -87,9 +86,9 @@ pub fn State.room(self, seat: Seat) -> Room {
   @rooms.get(seat.room) else panic("every seat has a room")
 }
 
-pub fn State.play(edit self, seat: Seat, move: Move) {
+pub fn State.act(edit self, seat: Seat, action: Action) {
   var room = @room(seat)
-  turn = room.play(seat.side, move)
+  turn = room.act(seat.side, action)
   @turns.insert((seat.room, room.turns_taken), turn)
   @rooms.put(seat.room, room)
 }
