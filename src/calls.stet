@@ -1,5 +1,6 @@
 // Where one caller has got to, what their commands do, and what they have yet to be told.
 import server/rules
+import ./archive
 import ./lobby { PlaceInLine }
 import ./news
 import ./protocol { Command }
@@ -36,13 +37,15 @@ pub fn Call.run(edit self, command: Command) -> Text {
     }
     :act(action) => {
       seat = @seat()
-      database.change(rules.no_caller(), (state, _) => state.act(seat, action))
+      database.change(rules.no_caller(), (state, tx) => state.act(seat, action, tx.now))
       ""
     }
     :tree => {
       room = database.state().room(@seat())
       news.quote(room.draft?.text else record.draw(room.topic, room.debate))
     }
+    :records(before) => archive.list(database.state(), before)
+    :read(number) => archive.read(database.state(), number)
     :quit => ""
   }
 }
@@ -111,12 +114,16 @@ fn Sitting.catch_up(edit self, state: State) -> Text {
     lines.add(news.present(draft))
   }
 
+  if state.publication_number(@seat) is some(number) {
+    lines.add("PUBLISHED {number} Anyone can now see it by typing READ {number}\n")
+  }
+
   lines
 }
 
 fn Call.prompt(self, state: State) -> Text {
   match @progress {
-    :arrived => "NEXT Type START, or RESUME and your code.\n"
+    :arrived => "NEXT Type START, or RESUME and your code, or RECORDS to read past debates.\n"
     :answering(answers) => {
       question = "ASK {answers.size + 1}/{@questions.size} {@questions[answers.size]}\n"
       question + "NEXT Type YES, NO or SKIP. If you feel strongly, type YES! or NO!\n"

@@ -257,6 +257,66 @@ test "a reader can decline even after approving, and can then start a new debate
   })
 }
 
+// ## Publishing
+
+test "the draft that both approved is public, exactly as they saw it, and not before" {
+  with_server(() => {
+    _ = pair_ann_and_bo()
+    act_out(first_point_understood)
+    draft = quoted_lines(send("ann", "END"))
+    act_out(["ann APPROVE 1"])
+    expect send("editor", "RECORDS").contains("\nNONE ")
+    expect send("editor", "READ 1").starts_with("ERR no_such_record ")
+
+    expect send("bo", "APPROVE 1").contains("\nPUBLISHED 1 ")
+    expect receive("ann").contains("\nPUBLISHED 1 ")
+    expect send("editor", "RECORDS").starts_with("RECORD 1 2027-03-01 Ban cars?\nNEXT ")
+    expect send("bo", "CONCEDE 1").starts_with("ERR closed ")
+    expect quoted_lines(send("editor", "READ 1")) == draft
+  })
+}
+
+test "an approval that races with a change of heart publishes the approved draft or nothing" {
+  with_server(() => {
+    _ = pair_ann_and_bo()
+    act_out(first_point_understood + ["ann END", "bo APPROVE 1"])
+    second_thought = each("CONCEDE 1", "DECLINE")
+    (_, reply) = simulate(
+      only: [],
+      () => tasks.all(() => send("ann", "APPROVE 1"), () => send("bo", second_thought)),
+    )
+
+    expected = if reply.contains("ERR closed ") { "DISPUTED" } else { "ERR no_such_record " }
+    expect send("editor", "READ 1").contains(expected)
+  })
+}
+
+test "whatever fails, a record is public exactly if the second approval was kept" {
+  with_server(() => {
+    (ann_code, _) = pair_ann_and_bo()
+    act_out(["ann END", "ann APPROVE 1"])
+    reply = simulate(() => send("bo", "APPROVE 1"))
+
+    was_saved = send("ann again", "RESUME {ann_code}").contains("APPROVED 1 Your partner ")
+    expect was_saved or not reply.contains("APPROVED 1 ")
+    expect send("editor", "READ 1").contains("RECORD 1 ") == was_saved
+  })
+}
+
+test "records are listed from the newest, 20 at a time" {
+  with_server(() => {
+    for _ in 0..21 {
+      _ = pair_ann_and_bo()
+      act_out(["ann END", "ann APPROVE 1", "bo APPROVE 1"])
+    }
+
+    page = send("ann", "RECORDS")
+    expect page.starts_with("RECORD 21 ") and page.count("RECORD ") == 20
+    expect page.contains("\nMORE For older ones, type RECORDS 2\n")
+    expect send("ann", "RECORDS 2").starts_with("RECORD 1 2027-03-01 Ban cars?\nNEXT ")
+  })
+}
+
 // ## Connections
 
 test "a mistake is forgiven, unless it's the first line" {

@@ -5,7 +5,15 @@ import ./room { Action }
 import ./speech { Speech }
 import ./survey { Answer }
 
-pub type Command = start | answer(Answer) | resume(code: Text) | act(Action) | tree | quit
+pub type Command =
+  | start
+  | answer(Answer)
+  | resume(code: Text)
+  | act(Action)
+  | tree
+  | records(before: Int?)
+  | read(number: Int)
+  | quit
 
 pub fn parse(line: [u8]) -> Command fails Refusal {
   (first_word, rest) = (line.utf8() else fail Refusal.unknown).trim().cut(' ')
@@ -32,6 +40,8 @@ pub fn parse(line: [u8]) -> Command fails Refusal {
     "APPROVE" => :act(:approve(parse_number(argument)))
     "DECLINE" => alone(:act(:decline), argument)
     "TREE" => alone(:tree, argument)
+    "RECORDS" => :records(if argument.is_empty() { none } else { parse_number(argument) })
+    "READ" => :read(parse_number(argument))
     "QUIT" => alone(:quit, argument)
     else => fail Refusal.unknown
   }

@@ -51,6 +51,7 @@ pub fn draw(topic: Topic, debate: Debate) -> Text {
 
 // Adds the point with this number, and below it all that rebuts it.
 fn add_branch(edit page: Text, points: [Point], number: Int, depth: Int) {
+  // allow(deep-input): a debate has at most 100 points
   decreases points.size - number
 
   point = points[number - 1]

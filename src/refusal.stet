@@ -20,4 +20,5 @@ pub table Refusal   | explanation: Str {
   old_draft         | "That isn't the latest draft."
   already_approved  | "You have approved this draft."
   closed            | "This debate is closed."
+  no_such_record    | "No record has been published with that number."
 }

@@ -17,6 +17,15 @@ data Waiter { ticket: Text, answers: List<Answer> }
 // A reader's place in a debate.
 pub data Seat { room: Int, side: Side }
 
+pub data Publication { room: Int, at: Moment, question: Speech, text: Text }
+pub data PublicationIndexes { room: store.Index<Int> }
+
+pub PublicationIndexes is store.Indexes<Int, Publication> {
+  fn add_keys(edit self, _number: Int, publication: Publication) {
+    @room.add_unique(publication.room)
+  }
+}
+
 pub type State {
   // These go by a question's text, so the newspaper can add, drop and reorder its questions.
   tallies: store.Table<Text, Tally> = store.Table(),
@@ -30,6 +39,10 @@ pub type State {
 
   // Each room's turns, numbered from 1. A reader who is slow, or comes back, catches up from these.
   turns: store.Table<(Int, Int), Turn> = store.Table(),
+
+  // These are numbered from 1, and are all that callers can read without a code.
+  pub readonly publications: store.Table<Int, Publication, store.InMemory, PublicationIndexes> =
+    store.Table(),
 }
 
 pub State is store.Tables
@@ -37,7 +50,21 @@ pub State is store.Tables
 pub const database = saved_state.Database<State>.new()
 
 pub State is saved_state.Stored {
-  fn rules(_before: State, _after: State, edit _tx: saved_state.Tx) {}
+  // This runs after every change, and nothing is saved if a rule is broken.
+  fn rules(before: State, after: State, edit tx: saved_state.Tx) {
+    is_agreed = after.publications.all_changes(before.publications, (_, _, added) => {
+      publication = added else return true
+      after.rooms.get(publication.room) is some(room)
+        and room.agreed_record() == publication.text[..]
+    })
+
+    kept_agreed = tx.keeps_rule("only what both readers approved is published", is_agreed)
+    proved require kept_agreed
+
+    is_fixed = after.publications.all_old_rows(before.publications, _ => false)
+    kept_fixed = tx.keeps_rule("a publication is never changed or removed", is_fixed)
+    proved require kept_fixed
+  }
 }
 
 // ## The line
@@ -86,11 +113,20 @@ pub fn State.room(self, seat: Seat) -> Room {
   @rooms.get(seat.room) else panic("every seat has a room")
 }
 
-pub fn State.act(edit self, seat: Seat, action: Action) {
+pub fn State.act(edit self, seat: Seat, action: Action, now: Moment) {
   var room = @room(seat)
   turn = room.act(seat.side, action)
   @turns.insert((seat.room, room.turns_taken), turn)
+  if room.agreed_record() is some(text) {
+    publication = Publication { room: seat.room, at: now, question: room.topic.question, text }
+    @publications.insert(@publications.size() + 1, publication)
+  }
+
   @rooms.put(seat.room, room)
+}
+
+pub fn State.publication_number(self, seat: Seat) -> Int? {
+  @publications.find(it => it.room, seat.room).map(((number, _)) => number)
 }
 
 pub fn State.has_turn(self, seat: Seat, number: Int) -> Bool { @turns.has((seat.room, number)) }

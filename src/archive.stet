@@ -1,0 +1,24 @@
+// What any caller may read: the records that have been published.
+import time
+import ./news
+import ./refusal { Refusal }
+import ./state { Publication, State }
+
+const page_size = 20
+
+// Lists the newest records, or the newest that come before this number.
+pub fn list(state: State, before: Int?) -> Text {
+  page = state.publications.all().before(before).reversed().limit(page_size).to_list()
+  (oldest, _) = page.last() else return "NONE There are no records to list.\n"
+  lines = page.map(((number, publication)) => heading(number, publication)).join("")
+  if oldest == 1 { lines } else { lines + "MORE For older ones, type RECORDS {oldest}\n" }
+}
+
+pub fn read(state: State, number: Int) -> Text fails Refusal {
+  publication = state.publications.get(number) else fail Refusal.no_such_record
+  heading(number, publication) + news.quote(publication.text)
+}
+
+fn heading(number: Int, publication: Publication) -> Text {
+  "RECORD {number} {time.format(publication.at)[..10]} {publication.question}\n"
+}

@@ -1,0 +1,100 @@
+const ann = Seat { room: 1, side: :yes }
+const bo = Seat { room: 1, side: :no }
+
+// Ann has made a point, and Bo has understood it.
+fn state_in_debate() -> State {
+  var state = State {}
+  questions: List<Speech> = ["Ban cars?", "Close zoos?"]
+  state.join_line("ann", "1", questions, [:yes, :no])
+  state.join_line("bo", "2", questions, [:no, :no])
+  state.start_debates(questions)
+  expect state.seat("ann") == ann and state.seat("bo") == bo
+
+  state.act(ann, :move(:point("Cars are loud.")), Moment.epoch())
+  state.act(bo, :move(:say_back("You dislike the noise.")), Moment.epoch())
+  state.act(ann, :move(:accept(1, 1)), Moment.epoch())
+  state
+}
+
+// ## The rules, broken on purpose
+
+fn state_approved_by(seats: [Seat]) -> State {
+  var state = state_in_debate()
+  state.act(ann, :move(:end), Moment.epoch())
+  for seat in seats { state.act(seat, :approve(1), Moment.epoch()) }
+
+  state
+}
+
+fn is_allowed<E>(before: State, make_edit: fn(edit State) fails E) -> Bool {
+  var after = copy before, tx = saved_state.fake_tx("", Moment.epoch())
+  make_edit(edit after)
+  saved_state.run_rules(before, after, edit tx)
+  tx.broken_rule is none
+}
+
+fn State.force_publication(edit self, number: Int, extra_text: Str) {
+  draft = @room(ann).draft else panic("the debate is over")
+  text = draft.text + extra_text
+  @publications.put(number, Publication {
+    room: 1,
+    at: Moment.epoch(),
+    question: "Ban cars?",
+    text,
+  })
+}
+
+test "only the text that both approved can be published" {
+  expect is_allowed(state_approved_by([ann]), state => state.act(bo, :approve(1), Moment.epoch()))
+  expect not is_allowed(state_approved_by([ann]), state => state.force_publication(1, ""))
+  expect not is_allowed(state_approved_by([ann, bo]), state => state.force_publication(2, "P.S."))
+}
+
+test "a publication can't be changed or removed" {
+  published = state_approved_by([ann, bo])
+  expect not is_allowed(published, state => state.force_publication(1, "P.S."))
+  expect not is_allowed(published, state => state.publications.remove(1))
+}
+
+// ## Any sequence of actions
+
+const actions_to_try: List<Action> = [
+  :move(:rebut(1, "Buses are louder.")),
+  :move(:say_back("It would get worse.")),
+  :move(:accept(2, 1)),
+  :move(:concede(1)),
+  :move(:concede(2)),
+  :move(:end),
+  :approve(1),
+  :approve(2),
+  :approve(3),
+  :decline,
+]
+
+// Tries every sequence of this many steps. `signed` is the text that each reader saw as they last
+// approved, if they haven't declined since.
+fn explore(state: State, signed: [Text?; 2], steps_left: Int) {
+  decreases steps_left
+
+  published = state.publications.all().values().map(publication => copy publication.text)
+  if signed[0] is some(text) and signed[1] == text {
+    expect published == [text]
+  } else {
+    expect published == []
+  }
+
+  if steps_left <= 0 { return }
+  for reader, seat in [ann, bo] {
+    for action in actions_to_try {
+      var next = copy state, next_signed = copy signed
+      next.act(seat, action, Moment.epoch()) catch _ { continue }
+      if action is :approve(_) { next_signed[reader] = state.room(seat).draft?.text }
+      if action is :decline { next_signed[reader] = none }
+      explore(next, next_signed, steps_left - 1)
+    }
+  }
+}
+
+test "whatever a pair does, a record is published exactly when both have signed the same text" {
+  explore(state_in_debate(), [none, none], steps_left: 9)
+}
