@@ -1,7 +1,7 @@
 // Where one caller has got to, what their commands do, and what they have yet to be told.
 import server/rules
 import ./archive
-import ./lobby { PlaceInLine }
+import ./lobby { Visit }
 import ./news
 import ./protocol { Command }
 import ./record
@@ -10,12 +10,12 @@ import ./speech { Speech }
 import ./state { Seat, State, database }
 import ./survey { Answer }
 
-// A seat, and the last of its room's turns and drafts that this call has been sent.
-data Sitting { seat: Seat, turns_told: Int = 0, draft_told: Int = 0 }
+// A seat, and what this call has been told of its room so far.
+data Sitting { seat: Seat, turns_told: Int = 0, draft_told: Int = 0, was_partner_here: Bool = true }
 
-type Progress = arrived | answering(List<Answer>) | waiting(PlaceInLine) | seated(Sitting)
+type Progress = arrived | answering(List<Answer>) | waiting(key: Text) | seated(Sitting)
 
-pub type Call { questions: [Speech], progress: Progress = :arrived }
+pub type Call { questions: [Speech], progress: Progress = :arrived, visit: Visit? = none }
 
 pub fn Call.new(questions: [Speech]) -> Call { Call { questions } }
 
@@ -27,13 +27,17 @@ pub fn Call.run(edit self, command: Command) -> Text {
     :start => {
       if @is_busy() { fail Refusal.not_now }
       @progress = :answering([])
+      @visit = none
       ""
     }
     :answer(answer) => @answer(answer)
     :resume(code) => {
       if @is_busy() { fail Refusal.not_now }
+      key = lobby.key_of(code)
+      if database.state().seat(key) is none { fail Refusal.bad_code }
+      @visit = lobby.come_back(key)
       state = database.state()
-      @sit_down(state, state.seat(lobby.key_of(code)) else fail Refusal.bad_code)
+      @sit_down(state, state.seat(key) else fail Refusal.bad_code)
     }
     :act(action) => {
       seat = @seat()
@@ -74,7 +78,9 @@ fn Call.answer(edit self, answer: Answer) -> Text {
   @progress = :arrived
   if not survey.can_be_paired(answers) { fail Refusal.too_few_answers }
   code = lobby.new_code()
-  @progress = :waiting(lobby.join(lobby.key_of(code), @questions, answers))
+  key = lobby.key_of(code)
+  @visit = lobby.join(key, @questions, answers)
+  @progress = :waiting(key)
   "CODE {code} Keep this secret. Once you're paired, it gets you back in if you hang up.\n"
 }
 
@@ -86,23 +92,36 @@ fn Call.sit_down(edit self, state: State, seat: Seat) -> Text {
 pub fn Call.has_news(self, state: State) -> Bool {
   match @progress {
     :arrived | :answering(_) => false
-    :waiting(place) => state.seat(place.key) is not none
-    :seated(sitting) => state.has_turn(sitting.seat, sitting.turns_told + 1)
+    :waiting(key) => state.seat(key) is not none
+    :seated(sitting) => {
+      state.has_turn(sitting.seat, sitting.turns_told + 1)
+        or state.is_partner_here(sitting.seat) != sitting.was_partner_here
+    }
   }
 }
 
 // Returns all that the reader hasn't been told yet, and then what they can do next.
 pub fn Call.catch_up(edit self, state: State) -> Text {
   var lines = ""
-  if @progress is :waiting(place) and state.seat(place.key) is some(seat) {
+  if @progress is :waiting(key) and state.seat(key) is some(seat) {
     lines.add(@sit_down(state, seat))
   }
 
-  if edit @progress is :seated(sitting) { lines.add(sitting.catch_up(state)) }
+  if edit @progress is :seated(sitting) {
+    lines.add(sitting.tell_turns(state) + sitting.tell_presence(state))
+  }
+
   lines + @prompt(state)
 }
 
-fn Sitting.catch_up(edit self, state: State) -> Text {
+fn Sitting.tell_presence(edit self, state: State) -> Text {
+  is_here = state.is_partner_here(@seat)
+  if is_here == @was_partner_here { return "" }
+  @was_partner_here = is_here
+  if is_here { "BACK Your partner is here again.\n" } else { "AWAY Your partner has hung up.\n" }
+}
+
+fn Sitting.tell_turns(edit self, state: State) -> Text {
   turns = state.turns_after(@seat, @turns_told)
   if turns.is_empty() { return "" }
   @turns_told += turns.size

@@ -1,4 +1,4 @@
-// The line of readers who are waiting for a partner.
+// Readers arriving, waiting for a partner and hanging up.
 import codec
 import sha256
 import tasks
@@ -13,22 +13,35 @@ pub fn new_code() -> Text { codec.hex(Random.bytes(16)) }
 // A reader is stored under the hash of their code, so a copy of the data can't be used to dial in.
 pub fn key_of(code: Str) -> Text { codec.hex(sha256.sha256(code.lower_ascii())) }
 
-// A reader stays in line only for as long as their call holds this, however the call ends.
-pub unique type PlaceInLine { pub readonly key: Text } cleanup leave(key)
+// A reader counts as present, and keeps their place in line, only while a call holds one of these.
+// A reader may have several calls at once.
+pub unique type Visit { pub readonly key: Text, id: Text } cleanup leave(key, id)
 
-pub fn join(key: Str, questions: [Speech], answers: [Answer]) -> PlaceInLine {
-  place = PlaceInLine { key }
-  database.change(
-    rules.no_caller(),
-    (state, tx) => state.join_line(key, tx.new_id(), questions, answers),
-  )
-  place
+fn Visit.new(key: Str) -> Visit { Visit { key, id: codec.hex(Random.bytes(16)) } }
+
+pub fn join(key: Str, questions: [Speech], answers: [Answer]) -> Visit {
+  visit = Visit(key)
+  database.change(rules.no_caller(), (state, tx) => {
+    state.join_line(key, tx.new_id(), questions, answers)
+    state.begin_visit(key, visit.id)
+  })
+
+  visit
 }
 
-fn leave(key: Str) {
-  if database.state().seat(key) is not none { return }
-  database.change(rules.no_caller(), (state, _) => state.leave_line(key)) catch e {
-    Log.line("can't take a reader out of the line: {e}")
+pub fn come_back(key: Str) -> Visit {
+  visit = Visit(key)
+  database.change(rules.no_caller(), (state, tx) => {
+    tx.allow_when_full()
+    state.begin_visit(key, visit.id)
+  })
+
+  visit
+}
+
+fn leave(key: Str, id: Str) {
+  database.change(rules.no_caller(), (state, _) => state.end_visit(key, id)) catch e {
+    Log.line("can't note that a reader hung up: {e}")
   }
 }
 

@@ -1,7 +1,8 @@
 // These tests run the real main on a simulated network, disk and clock.
 import tasks
 import server/scenarios {
-  checkpoint, close, count_writes_containing, power_loss, send_sigterm, start, wait, write_bytes,
+  checkpoint, close, count_writes_containing, power_loss, send_sigterm, set_disk_fault, start, wait,
+  write_bytes,
 }
 
 with scenarios
@@ -188,6 +189,32 @@ test "a reader who comes back is told all that happened" {
     _ = send("bo", "CONCEDE 1")
     tags = send("ann", "RESUME {ann_code}").lines().map(line => copy line.cut(' ').0)
     expect tags.join(" ").contains("PAIRED SIDE COMMON POINT SUMMARY UNDERSTOOD CONCEDED ")
+  })
+}
+
+test "a reader is told when their partner's last call ends, and when they come back" {
+  with_server(() => {
+    (ann_code, _) = pair_ann_and_bo()
+    expect not send("ann's phone", "RESUME {ann_code}").contains("AWAY ")
+    close("ann")
+    expect receive("bo") == ""
+    _ = send("ann's phone", "QUIT")
+    expect receive("bo").starts_with("AWAY ")
+    _ = send("ann", "RESUME {ann_code}")
+    expect receive("bo").starts_with("BACK ")
+  })
+}
+
+test "while the disk is full, readers can come and go and read, but not speak" {
+  with_server(() => {
+    (ann_code, _) = pair_ann_and_bo()
+    set_disk_fault(:full)
+    expect send("ann", "POINT Cars are loud.").starts_with("BYE ")
+    expect receive("bo").starts_with("AWAY ")
+    expect send("ann again", "RESUME {ann_code}").contains("NEXT Your turn. ")
+
+    set_disk_fault(:ok)
+    expect send("ann again", "POINT Cars are loud.").starts_with("POINT 1 ")
   })
 }
 

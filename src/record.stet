@@ -51,7 +51,6 @@ pub fn draw(topic: Topic, debate: Debate) -> Text {
 
 // Adds the point with this number, and below it all that rebuts it.
 fn add_branch(edit page: Text, points: [Point], number: Int, depth: Int) {
-  // allow(deep-input): a debate has at most 100 points
   decreases points.size - number
 
   point = points[number - 1]
@@ -71,6 +70,8 @@ fn add_branch(edit page: Text, points: [Point], number: Int, depth: Int) {
   for index in number..points.size {
     if points[index].rebuts == number {
       page.add("{indent}│\n")
+
+      // allow(deep-input): a debate has at most 100 points
       add_branch(edit page, points, index + 1, depth + 1)
     }
   }

@@ -16,6 +16,11 @@ data Waiter { ticket: Text, answers: List<Answer> }
 
 // A reader's place in a debate.
 pub data Seat { room: Int, side: Side }
+data SeatIndexes { place: store.Index<(Int, Text)> }
+
+SeatIndexes is store.Indexes<Text, Seat> {
+  fn add_keys(edit self, _key: Text, seat: Seat) { @place.add_unique((seat.room, seat.side.name)) }
+}
 
 pub data Publication { room: Int, at: Moment, question: Speech, text: Text }
 pub data PublicationIndexes { room: store.Index<Int> }
@@ -30,9 +35,10 @@ pub type State {
   // These go by a question's text, so the newspaper can add, drop and reorder its questions.
   tallies: store.Table<Text, Tally> = store.Table(),
 
-  // These two go by a reader's key. The line isn't saved, since a restart ends every call.
+  // These three go by a reader's key. The first two aren't saved, since a restart ends every call.
+  visits: store.Table<(Text, Text), (), store.Unsaved> = store.Table(),
   line: store.Table<Text, Waiter, store.Unsaved> = store.Table(),
-  seats: store.Table<Text, Seat> = store.Table(),
+  seats: store.Table<Text, Seat, store.InMemory, SeatIndexes> = store.Table(),
 
   rooms: store.Table<Int, Room> = store.Table(),
   rooms_opened: Int = 0,
@@ -85,8 +91,6 @@ pub fn State.join_line(edit self, key: Str, ticket: Str, questions: [Speech], an
   }
 }
 
-pub fn State.leave_line(edit self, key: Str) { @line.remove(key) }
-
 pub fn State.start_debates(edit self, questions: [Speech]) {
   tallies = questions.map(question => @tally(question))
   waiters = @line.all().to_list().sorted_by(((_, waiter)) => waiter.ticket[..])
@@ -103,6 +107,20 @@ pub fn State.start_debates(edit self, questions: [Speech]) {
 fn State.seat_reader(edit self, key: Str, seat: Seat) {
   @line.remove(key)
   @seats.insert(key, seat)
+}
+
+// ## Who is here
+
+pub fn State.begin_visit(edit self, key: Str, id: Str) { @visits.insert((key, id), ()) }
+
+pub fn State.end_visit(edit self, key: Str, id: Str) {
+  @visits.remove((key, id))
+  @line.remove(key)
+}
+
+pub fn State.is_partner_here(self, seat: Seat) -> Bool {
+  @seats.find(it => it.place, (seat.room, seat.side.other().name)) is some((key, _))
+    and @visits.count_under(key) > 0
 }
 
 // ## Debates
