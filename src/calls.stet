@@ -6,12 +6,12 @@ import ./news
 import ./protocol { Command }
 import ./record
 import ./refusal { Refusal }
+import ./sitting { Sitting }
 import ./speech { Speech }
-import ./state { Seat, State, database }
+import ./state { Seat, State, database, retention_days }
 import ./survey { Answer }
 
-// A seat, and what this call has been told of its room so far.
-data Sitting { seat: Seat, turns_told: Int = 0, draft_told: Int = 0, was_partner_here: Bool = true }
+const first_prompt = "NEXT Type START, or RESUME and your code, or RECORDS to read past debates.\n"
 
 type Progress = arrived | answering(List<Answer>) | waiting(key: Text) | seated(Sitting)
 
@@ -34,10 +34,10 @@ pub fn Call.run(edit self, command: Command) -> Text {
     :resume(code) => {
       if @is_busy() { fail Refusal.not_now }
       key = lobby.key_of(code)
-      if database.state().seat(key) is none { fail Refusal.bad_code }
+      seat = database.state().seat(key) else fail Refusal.bad_code
       @visit = lobby.come_back(key)
-      state = database.state()
-      @sit_down(state, state.seat(key) else fail Refusal.bad_code)
+      @progress = :seated(Sitting(seat))
+      ""
     }
     :act(action) => {
       seat = @seat()
@@ -45,7 +45,7 @@ pub fn Call.run(edit self, command: Command) -> Text {
       ""
     }
     :tree => {
-      room = database.state().room(@seat())
+      room = database.state().room(@seat()) else fail Refusal.erased
       news.quote(room.draft?.text else record.draw(room.topic, room.debate))
     }
     :records(before) => archive.list(database.state(), before)
@@ -58,7 +58,7 @@ fn Call.is_busy(self) -> Bool {
   match @progress {
     :arrived | :answering(_) => false
     :waiting(_) => true
-    :seated(sitting) => not database.state().room(sitting.seat).is_closed()
+    :seated(sitting) => database.state().room(sitting.seat) is some(room) and not room.is_closed()
   }
 }
 
@@ -84,70 +84,30 @@ fn Call.answer(edit self, answer: Answer) -> Text {
   "CODE {code} Keep this secret. Once you're paired, it gets you back in if you hang up.\n"
 }
 
-fn Call.sit_down(edit self, state: State, seat: Seat) -> Text {
-  @progress = :seated(Sitting { seat })
-  news.introduce(state.room(seat).topic, seat.side)
-}
-
 pub fn Call.has_news(self, state: State) -> Bool {
   match @progress {
     :arrived | :answering(_) => false
     :waiting(key) => state.seat(key) is not none
-    :seated(sitting) => {
-      state.has_turn(sitting.seat, sitting.turns_told + 1)
-        or state.is_partner_here(sitting.seat) != sitting.was_partner_here
-    }
+    :seated(sitting) => sitting.has_news(state)
   }
 }
 
 // Returns all that the reader hasn't been told yet, and then what they can do next.
 pub fn Call.catch_up(edit self, state: State) -> Text {
-  var lines = ""
   if @progress is :waiting(key) and state.seat(key) is some(seat) {
-    lines.add(@sit_down(state, seat))
+    @progress = :seated(Sitting(seat))
   }
 
-  if edit @progress is :seated(sitting) {
-    lines.add(sitting.tell_turns(state) + sitting.tell_presence(state))
-  }
-
-  lines + @prompt(state)
-}
-
-fn Sitting.tell_presence(edit self, state: State) -> Text {
-  is_here = state.is_partner_here(@seat)
-  if is_here == @was_partner_here { return "" }
-  @was_partner_here = is_here
-  if is_here { "BACK Your partner is here again.\n" } else { "AWAY Your partner has hung up.\n" }
-}
-
-fn Sitting.tell_turns(edit self, state: State) -> Text {
-  turns = state.turns_after(@seat, @turns_told)
-  if turns.is_empty() { return "" }
-  @turns_told += turns.size
-  var lines = turns.map(turn => news.report(turn, @seat.side)).join("")
-
-  room = state.room(@seat)
-  if room.draft is some(draft) and draft.number > @draft_told and not room.is_closed() {
-    @draft_told = draft.number
-    lines.add(news.present(draft))
-  }
-
-  if state.publication_number(@seat) is some(number) {
-    lines.add("PUBLISHED {number} Anyone can now see it by typing READ {number}\n")
-  }
-
-  lines
-}
-
-fn Call.prompt(self, state: State) -> Text {
-  match @progress {
-    :arrived => "NEXT Type START, or RESUME and your code, or RECORDS to read past debates.\n"
+  match edit @progress {
+    :arrived => first_prompt
     :answering(answers) => {
       question = "ASK {answers.size + 1}/{@questions.size} {@questions[answers.size]}\n"
       question + "NEXT Type YES, NO or SKIP. If you feel strongly, type YES! or NO!\n"
     }
     :waiting(_) => "NEXT Stay on the line while we find you a partner.\n"
-    :seated(Sitting { seat, .. }) => "NEXT {news.advise(state.room(seat), seat.side)}\n"
+    :seated(sitting) => sitting.catch_up(state) else {
+      @progress = :arrived
+      "ERASED Nobody has spoken in this debate for {retention_days} days.\n" + first_prompt
+    }
   }
 }

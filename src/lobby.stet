@@ -50,7 +50,10 @@ fn leave(key: Str, id: Str) {
 pub fn pair_in_rounds(questions: [Speech], interval: Duration) {
   while tasks.sleep(interval) is :woke {
     if database.state().line_size() < 2 { continue }
-    database.change(rules.no_caller(), (state, _) => state.start_debates(questions)) catch e {
+    database.change(
+      rules.no_caller(),
+      (state, tx) => state.start_debates(questions, tx.now),
+    ) catch e {
       Log.line("can't start this round's debates: {e}")
     }
   }

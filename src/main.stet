@@ -11,7 +11,7 @@ import server/listener
 import server/saved_state
 import ./lobby
 import ./speech { Speech }
-import ./state { database }
+import ./state { database, erase_old_debates }
 import ./survey
 import ./talk
 
@@ -31,6 +31,7 @@ fn read_questions(file: Path) -> List<Speech> {
 
 fn serve(options: Options, questions: [Speech]) {
   address = options.listen
+  round_interval = Duration.from_seconds(options.round_seconds)
   has_listened = listener.serve(
     address.host,
     address.port,
@@ -38,7 +39,9 @@ fn serve(options: Options, questions: [Speech]) {
     port => Console.line("listening on {address.line_with_port(port)}"),
     connection => talk.handle_connection(edit connection, questions),
     talk.send_goodbye,
-    background: () => lobby.pair_in_rounds(questions, Duration.from_seconds(options.round_seconds)),
+    background: () => {
+      _ = tasks.all(() => lobby.pair_in_rounds(questions, round_interval), erase_old_debates)
+    },
   )
   if not has_listened { tasks.quit(1) }
 }

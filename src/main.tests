@@ -1,8 +1,8 @@
 // These tests run the real main on a simulated network, disk and clock.
 import tasks
 import server/scenarios {
-  checkpoint, close, count_writes_containing, power_loss, send_sigterm, set_disk_fault, start, wait,
-  write_bytes,
+  checkpoint, close, count_files_containing, count_writes_containing, day, move_clock, power_loss,
+  send_sigterm, set_disk_fault, start, stored_rows, wait, write_bytes,
 }
 
 with scenarios
@@ -341,6 +341,32 @@ test "records are listed from the newest, 20 at a time" {
     expect page.starts_with("RECORD 21 ") and page.count("RECORD ") == 20
     expect page.contains("\nMORE For older ones, type RECORDS 2\n")
     expect send("ann", "RECORDS 2").starts_with("RECORD 1 2027-03-01 Ban cars?\nNEXT ")
+  })
+}
+
+// ## Erasing
+
+test "a debate is erased 90 days after its last turn, but what it published stays" {
+  with_server(() => {
+    _ = pair_ann_and_bo()
+    act_out(["ann END", "ann APPROVE 1", "bo APPROVE 1"])
+    (ann_code, _) = pair_ann_and_bo()
+    move_clock(day * 89)
+    act_out(["ann POINT A secret."])
+    move_clock(day * 89)
+    wait(5s)
+    expect send("ann", "TREE").contains("A secret.")
+    expect count_files_containing("A secret.") > 0
+
+    move_clock(day)
+    wait(5s)
+    expect receive("ann").starts_with("ERASED ")
+    expect send("ann", "RESUME {ann_code}").starts_with("ERR bad_code ")
+    expect send("editor", "READ 1").contains("RECORD 1 ")
+    for table in ["seats", "rooms", "turns", "erasures"] { expect stored_rows(table).is_empty() }
+
+    wait(day)
+    expect count_files_containing("A secret.") == 0
   })
 }
 

@@ -20,5 +20,6 @@ pub table Refusal   | explanation: Str {
   old_draft         | "That isn't the latest draft."
   already_approved  | "You have approved this draft."
   closed            | "This debate is closed."
+  erased            | "This debate has been erased."
   no_such_record    | "No record has been published with that number."
 }

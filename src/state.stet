@@ -1,4 +1,5 @@
 // The stored data, and the rules that every change to it has to follow.
+import server/jobs
 import server/saved_state
 import server/store
 import ./pairing { Reader }
@@ -11,6 +12,9 @@ import ./topic { Side, Topic }
 // A round compares every two readers in the line.
 const max_line_size = 2_000
 
+// A debate is erased this long after its last turn. What was published from it stays.
+pub const retention_days = 90
+
 // Tickets sort in order of arrival.
 data Waiter { ticket: Text, answers: List<Answer> }
 
@@ -20,6 +24,12 @@ data SeatIndexes { place: store.Index<(Int, Text)> }
 
 SeatIndexes is store.Indexes<Text, Seat> {
   fn add_keys(edit self, _key: Text, seat: Seat) { @place.add_unique((seat.room, seat.side.name)) }
+}
+
+data ErasureIndexes { due: store.Due }
+
+ErasureIndexes is store.Indexes<Int, Moment> {
+  fn add_keys(edit self, _room: Int, at: Moment) { @due.add(at) }
 }
 
 pub data Publication { room: Int, at: Moment, question: Speech, text: Text }
@@ -42,6 +52,7 @@ pub type State {
 
   rooms: store.Table<Int, Room> = store.Table(),
   rooms_opened: Int = 0,
+  erasures: store.Table<Int, Moment, store.InMemory, ErasureIndexes> = store.Table(),
 
   // Each room's turns, numbered from 1. A reader who is slow, or comes back, catches up from these.
   turns: store.Table<(Int, Int), Turn> = store.Table(),
@@ -91,7 +102,7 @@ pub fn State.join_line(edit self, key: Str, ticket: Str, questions: [Speech], an
   }
 }
 
-pub fn State.start_debates(edit self, questions: [Speech]) {
+pub fn State.start_debates(edit self, questions: [Speech], now: Moment) {
   tallies = questions.map(question => @tally(question))
   waiters = @line.all().to_list().sorted_by(((_, waiter)) => waiter.ticket[..])
   readers = waiters.map(((key, waiter)) => Reader { key, answers: waiter.answers })
@@ -99,6 +110,7 @@ pub fn State.start_debates(edit self, questions: [Speech]) {
     @rooms_opened += 1
     id = @rooms_opened
     @rooms.insert(id, Room(Topic(pair, questions, tallies)))
+    @postpone_erasure(id, now)
     @seat_reader(pair.yes.key, Seat { room: id, side: :yes })
     @seat_reader(pair.no.key, Seat { room: id, side: :no })
   }
@@ -127,12 +139,12 @@ pub fn State.is_partner_here(self, seat: Seat) -> Bool {
 
 pub fn State.seat(self, key: Str) -> Seat? { @seats.get(key) }
 
-pub fn State.room(self, seat: Seat) -> Room {
-  @rooms.get(seat.room) else panic("every seat has a room")
-}
+pub fn State.room(self, seat: Seat) -> Room? { @rooms.get(seat.room) }
+
+pub fn State.has_room(self, seat: Seat) -> Bool { @rooms.has(seat.room) }
 
 pub fn State.act(edit self, seat: Seat, action: Action, now: Moment) {
-  var room = @room(seat)
+  var room = @room(seat) else fail Refusal.erased
   turn = room.act(seat.side, action)
   @turns.insert((seat.room, room.turns_taken), turn)
   if room.agreed_record() is some(text) {
@@ -141,6 +153,7 @@ pub fn State.act(edit self, seat: Seat, action: Action, now: Moment) {
   }
 
   @rooms.put(seat.room, room)
+  @postpone_erasure(seat.room, now)
 }
 
 pub fn State.publication_number(self, seat: Seat) -> Int? {
@@ -151,4 +164,26 @@ pub fn State.has_turn(self, seat: Seat, number: Int) -> Bool { @turns.has((seat.
 
 pub fn State.turns_after(self, seat: Seat, number: Int) -> List<Turn> {
   @turns.all().under(seat.room).after((seat.room, number)).values()
+}
+
+// ## Erasing
+
+fn State.postpone_erasure(edit self, room: Int, now: Moment) {
+  @erasures.put(room, now + 24h * retention_days)
+}
+
+fn State.erase(edit self, room: Int) {
+  for key in @seats.all_by(it => it.place).under(room).keys() { @seats.remove(key) }
+  for key in @turns.all().under(room).keys() { @turns.remove(key) }
+  @rooms.remove(room)
+  @erasures.remove(room)
+}
+
+// Runs until the relay stops.
+pub fn erase_old_debates() {
+  jobs.when_due(
+    database,
+    state => state.erasures.times(it => it.due),
+    (state, _, room) => state.erase(room),
+  )
 }

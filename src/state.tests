@@ -7,7 +7,7 @@ fn state_in_debate() -> State {
   questions: List<Speech> = ["Ban cars?", "Close zoos?"]
   state.join_line("ann", "1", questions, [:yes, :no])
   state.join_line("bo", "2", questions, [:no, :no])
-  state.start_debates(questions)
+  state.start_debates(questions, Moment.epoch())
   expect state.seat("ann") == ann and state.seat("bo") == bo
 
   state.act(ann, :move(:point("Cars are loud.")), Moment.epoch())
@@ -34,7 +34,7 @@ fn is_allowed<E>(before: State, make_edit: fn(edit State) fails E) -> Bool {
 }
 
 fn State.force_publication(edit self, number: Int, extra_text: Str) {
-  draft = @room(ann).draft else panic("the debate is over")
+  draft = @room(ann)?.draft else panic("the debate is over")
   text = draft.text + extra_text
   @publications.put(number, Publication {
     room: 1,
@@ -88,7 +88,7 @@ fn explore(state: State, signed: [Text?; 2], steps_left: Int) {
     for action in actions_to_try {
       var next = copy state, next_signed = copy signed
       next.act(seat, action, Moment.epoch()) catch _ { continue }
-      if action is :approve(_) { next_signed[reader] = state.room(seat).draft?.text }
+      if action is :approve(_) { next_signed[reader] = state.room(seat)?.draft?.text }
       if action is :decline { next_signed[reader] = none }
       explore(next, next_signed, steps_left - 1)
     }
