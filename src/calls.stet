@@ -50,6 +50,7 @@ pub fn Call.run(edit self, command: Command) -> Text {
     }
     :records(before) => archive.list(database.state(), before)
     :read(number) => archive.read(database.state(), number)
+    :help => protocol.help
     :quit => ""
   }
 }

@@ -4,6 +4,7 @@ import server/scenarios {
   checkpoint, close, count_files_containing, count_writes_containing, day, move_clock, power_loss,
   send_sigterm, set_disk_fault, start, stored_rows, wait, write_bytes,
 }
+import ./protocol
 
 with scenarios
 
@@ -375,12 +376,23 @@ test "a debate is erased 90 days after its last turn, but what it published stay
 test "a mistake is forgiven, unless it's the first line" {
   with_server(() => {
     _ = send("ann", "START")
-    expect send("ann", "maybe").starts_with("ERR unknown That isn't a command.\nASK 1/3 ")
+    expect send("ann", "maybe")
+      .starts_with("ERR unknown That isn't a command. HELP lists them.\nASK 1/3 ")
     expect send("ann", "x".repeat(10_000)).starts_with("ERR too_long ")
     expect send("ann", "YES").starts_with("ASK 2/3 ")
 
     reply = write_bytes("stranger", "EHLO mail\nSTART\n", 1s)
     expect reply.is_closed() and not reply.contains("ASK")
+  })
+}
+
+test "a blank line is ignored, and HELP lists only real commands" {
+  with_server(() => {
+    expect send("ann", "").starts_with("HELLO ")
+    help =
+      send("ann", "help").lines().filter_map(line => line.strip_prefix("HELP ").map(it => copy it))
+    expect help.size == 16
+    for line in help { _ = protocol.parse(line.cut_text("  ").0) }
   })
 }
 

@@ -13,7 +13,28 @@ pub type Command =
   | tree
   | records(before: Int?)
   | read(number: Int)
+  | help
   | quit
+
+pub const help = """
+  HELP START             Answer the questions, and wait for a partner.
+  HELP RESUME code       Come back to your debate.
+  HELP POINT text        On your turn, make a point.
+  HELP SAYBACK text      Restate your partner's point. They give you up to three tries.
+  HELP ACCEPT 1a         Accept that summary of your point. It's then your partner's turn.
+  HELP CLARIFY text      Turn the summary down, and say what it missed.
+  HELP REBUT 1 text      On your turn, answer any point that you have said back fairly.
+  HELP CONCEDE 1         Grant such a point, at any time. Otherwise it's shown as disputed.
+  HELP PASS              Give up your turn. Two passes in a row end the debate.
+  HELP END               End the debate now.
+  HELP TREE              See the record so far.
+  HELP APPROVE 1         Agree to publish that draft of the record.
+  HELP DECLINE           Close the debate for good, and publish nothing.
+  HELP RECORDS           List what has been published.
+  HELP READ 1            Read a published record.
+  HELP QUIT              Hang up.
+
+  """
 
 pub fn parse(line: [u8]) -> Command fails Refusal {
   (first_word, rest) = (line.utf8() else fail Refusal.unknown).trim().cut(' ')
@@ -42,6 +63,7 @@ pub fn parse(line: [u8]) -> Command fails Refusal {
     "TREE" => alone(:tree, argument)
     "RECORDS" => :records(if argument.is_empty() { none } else { parse_number(argument) })
     "READ" => :read(parse_number(argument))
+    "HELP" => alone(:help, argument)
     "QUIT" => alone(:quit, argument)
     else => fail Refusal.unknown
   }

@@ -1,6 +1,6 @@
 // Why a command was refused. The reader gets "ERR", the case's name and its explanation.
 pub table Refusal   | explanation: Str {
-  unknown           | "That isn't a command."
+  unknown           | "That isn't a command. HELP lists them."
   too_long          | "That line is too long."
   bad_text          | "Follow that with up to 1,000 bytes of text, with no control characters."
   bad_number        | "Follow that with a number, as the NEXT line shows."

@@ -21,6 +21,7 @@ pub const options: listener.Options = listener.Options {
 const greeting = """
   HELLO Say It Back First. Answer a few questions, and meet a reader who disagrees with you.
   HELLO Neither of you may reply until you have restated the other's point to their satisfaction.
+  HELLO Your partner will see the answers that you share. Type HELP at any time.
 
   """
 
@@ -71,7 +72,7 @@ fn read_command(edit connection: listener.Connection, call: Call) -> Command? {
       fail Refusal.too_long
     }
 
-    if line is some(bytes) { return protocol.parse(bytes) }
+    if line is some(bytes) and not bytes.trim().is_empty() { return protocol.parse(bytes) }
   }
 
   none
