@@ -1,4 +1,5 @@
 // Where one caller has got to, what their commands do, and what they have yet to be told.
+import server/rate
 import server/rules
 import ./archive
 import ./lobby { Visit }
@@ -15,9 +16,17 @@ const first_prompt = "NEXT Type START, or RESUME and your code, or RECORDS to re
 
 type Progress = arrived | answering(List<Answer>) | waiting(key: Text) | seated(Sitting)
 
-pub type Call { questions: [Speech], progress: Progress = :arrived, visit: Visit? = none }
+// What the newspaper has chosen. `joins` is how often one address may join the line.
+pub data Setup { questions: List<Speech>, joins: rate.Rate }
 
-pub fn Call.new(questions: [Speech]) -> Call { Call { questions } }
+pub type Call {
+  setup: read Setup,
+  address_key: Text,
+  progress: Progress = :arrived,
+  visit: Visit? = none,
+}
+
+pub fn Call.new(setup: read Setup, address_key: Str) -> Call { Call { setup, address_key } }
 
 pub fn Call.has_joined(self) -> Bool { @progress is :waiting(_) | :seated(_) }
 
@@ -71,16 +80,18 @@ fn Call.seat(self) -> Seat fails Refusal {
 fn Call.answer(edit self, answer: Answer) -> Text {
   :answering(earlier) = @progress else fail Refusal.not_now
   answers = earlier + [answer]
-  if answers.size < @questions.size {
+  if answers.size < @setup.questions.size {
     @progress = :answering(answers)
     return ""
   }
 
   @progress = :arrived
   if not survey.can_be_paired(answers) { fail Refusal.too_few_answers }
+  if not rate.spend(@setup.joins, @address_key, 1) { fail Refusal.too_many_joins }
+
   code = lobby.new_code()
   key = lobby.key_of(code)
-  @visit = lobby.join(key, @questions, answers)
+  @visit = lobby.join(key, @setup.questions, answers)
   @progress = :waiting(key)
   "CODE {code} Keep this secret. Once you're paired, it gets you back in if you hang up.\n"
 }
@@ -102,7 +113,7 @@ pub fn Call.catch_up(edit self, state: State) -> Text {
   match edit @progress {
     :arrived => first_prompt
     :answering(answers) => {
-      question = "ASK {answers.size + 1}/{@questions.size} {@questions[answers.size]}\n"
+      question = "ASK {answers.size + 1}/{@setup.questions.size} {@setup.questions[answers.size]}\n"
       question + "NEXT Type YES, NO or SKIP. If you feel strongly, type YES! or NO!\n"
     }
     :waiting(_) => "NEXT Stay on the line while we find you a partner.\n"

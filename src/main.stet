@@ -1,4 +1,4 @@
-// relay --listen HOST:PORT --questions FILE [--data DIR] [--round-seconds N]
+// relay --listen HOST:PORT --questions FILE [--data DIR] [--round-seconds N] [--joins-per-hour N]
 //
 // A debate relay with a line protocol of its own, which README.md describes.
 import cli
@@ -8,7 +8,9 @@ import system
 import tasks
 import server/config
 import server/listener
+import server/rate
 import server/saved_state
+import ./calls { Setup }
 import ./lobby
 import ./speech { Speech }
 import ./state { database, erase_old_debates }
@@ -16,12 +18,14 @@ import ./survey
 import ./talk
 
 type RoundSeconds = Int where 1 <= it <= 3_600
+type JoinsPerHour = Int where 1 <= it <= 1_000_000
 
 data Options is cli.Cli {
-  listen: net.Address,               // where readers dial in
-  questions: cli.File,               // a file with one yes-or-no question on each line
-  data: cli.File?,                   // the folder that holds the debates (data by default)
-  round_seconds: RoundSeconds = 10,  // how often the readers who are waiting are paired
+  listen: net.Address,                 // where readers dial in
+  questions: cli.File,                 // a file with one yes-or-no question on each line
+  data: cli.File?,                     // the folder that holds the debates (data by default)
+  round_seconds: RoundSeconds = 10,    // how often the readers who are waiting are paired
+  joins_per_hour: JoinsPerHour = 100,  // how often one address may join the line
 }
 
 fn read_questions(file: Path) -> List<Speech> {
@@ -31,13 +35,18 @@ fn read_questions(file: Path) -> List<Speech> {
 
 fn serve(options: Options, questions: [Speech]) {
   address = options.listen
+  setup = Setup {
+    questions,
+    joins: rate.Rate { name: "joins", n: options.joins_per_hour, per: 1h },
+  }
+
   round_interval = Duration.from_seconds(options.round_seconds)
   has_listened = listener.serve(
     address.host,
     address.port,
     talk.options,
     port => Console.line("listening on {address.line_with_port(port)}"),
-    connection => talk.handle_connection(edit connection, questions),
+    connection => talk.handle_connection(edit connection, setup),
     talk.send_goodbye,
     background: () => {
       _ = tasks.all(() => lobby.pair_in_rounds(questions, round_interval), erase_old_debates)

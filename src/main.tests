@@ -104,6 +104,17 @@ test "a reader who hangs up leaves the line" {
   })
 }
 
+test "one address can join only so often" {
+  with_server(() => {
+    send_sigterm()
+    start(["--listen", "127.0.0.1:8090", "--questions", "questions.txt", "--joins-per-hour", "2"])
+    _ = pair_ann_and_bo()
+    expect send("cy", "START\nYES\nYES\nYES").contains("ERR too_many_joins ")
+    wait(2h)
+    _ = join("di", "YES YES YES")
+  })
+}
+
 test "of three readers who join at once, exactly two are paired" {
   with_server(() => {
     sheets = ["YES YES YES", "NO YES YES", "YES NO YES"]

@@ -7,6 +7,7 @@ pub table Refusal   | explanation: Str {
   not_now           | "You can't do that now."
   too_few_answers   | "A pair needs two answers that aren't SKIP, so please start again."
   line_full         | "Too many readers are waiting. Please try again later."
+  too_many_joins    | "Your address has joined too often. Please try again later."
   bad_code          | "No debate has that code."
   say_it_back_first | "Say it back first. Nobody moves on until the summary is accepted."
   not_your_turn     | "It's your partner's turn."

@@ -16,6 +16,14 @@ fn state_in_debate() -> State {
   state
 }
 
+test "the line has room for 2,000 readers" {
+  var state = State {}
+  questions: List<Speech> = ["Ban cars?", "Close zoos?"]
+  for i in 0..2_000 { state.join_line("{i}", "{i}", questions, [:yes, :no]) }
+
+  expect state.join_line("late", "late", questions, [:no, :no]) fails :line_full
+}
+
 // ## The rules, broken on purpose
 
 fn state_approved_by(seats: [Seat]) -> State {

@@ -3,13 +3,15 @@
 import error
 import net
 import server/listener
-import ./calls { Call }
+import ./calls { Call, Setup }
 import ./protocol { Command }
 import ./refusal { Refusal }
-import ./speech { Speech }
 import ./state { database }
 
 const max_line_size = 4_096
+
+// Enough to build the replay of the largest debate, which is about 1 MB.
+const large_reply_memory = 4 << 20
 
 pub const options: listener.Options = listener.Options {
   idle_timeout: 10m,
@@ -25,14 +27,18 @@ const greeting = """
 
   """
 
-pub fn handle_connection(edit connection: listener.Connection, questions: [Speech]) {
-  var call = Call(questions), has_sent_command = false
+pub fn handle_connection(edit connection: listener.Connection, setup: Setup) {
+  var call = Call(setup, "{connection.source()}"), has_sent_command = false
   connection.send(greeting + call.catch_up(database.state()))
   loop {
     reply = {
       if read_command(edit connection, call) is some(command) {
         has_sent_command = true
         if command is :quit { return connection.send("BYE Thanks for calling.\n") }
+        if command is :resume(_) | :tree | :read(_) {
+          connection.reserve_memory(large_reply_memory)
+        }
+
         call.run(command)
       } else {
         ""
