@@ -211,7 +211,7 @@ test "a reader is told when their partner's last call ends, and when they come b
     close("ann")
     expect receive("bo") == ""
     _ = send("ann's phone", "QUIT")
-    expect receive("bo").starts_with("AWAY ")
+    expect receive("bo").starts_with("AWAY Your partner has hung up. Wait for them to come back, ")
     _ = send("ann", "RESUME {ann_code}")
     expect receive("bo").starts_with("BACK ")
   })

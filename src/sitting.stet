@@ -27,7 +27,7 @@ pub fn Sitting.catch_up(edit self, state: State) -> Text? {
   var lines: Text = if @was_introduced { "" } else { news.introduce(room.topic, @seat.side) }
   @was_introduced = true
   lines.add(@tell_turns(state, room))
-  lines.add(@tell_presence(state))
+  lines.add(@tell_presence(state, room))
   lines + "NEXT {news.advise(room, @seat.side)}\n"
 }
 
@@ -49,9 +49,11 @@ fn Sitting.tell_turns(edit self, state: State, room: Room) -> Text {
   lines
 }
 
-fn Sitting.tell_presence(edit self, state: State) -> Text {
+fn Sitting.tell_presence(edit self, state: State, room: Room) -> Text {
   is_here = state.is_partner_here(@seat)
   if is_here == @was_partner_here { return "" }
   @was_partner_here = is_here
-  if is_here { "BACK Your partner is here again.\n" } else { "AWAY Your partner has hung up.\n" }
+  if is_here { return "BACK Your partner is here again.\n" }
+  hint = if room.debate.is_over { "" } else { " Wait for them to come back, or type END." }
+  "AWAY Your partner has hung up.{hint}\n"
 }

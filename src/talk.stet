@@ -23,7 +23,7 @@ pub const options: listener.Options = listener.Options {
 const greeting = """
   HELLO Say It Back First. Answer a few questions, and meet a reader who disagrees with you.
   HELLO Neither of you may reply until you have restated the other's point to their satisfaction.
-  HELLO Your partner will see the answers that you share. Type HELP at any time.
+  HELLO Your partner will see the answers that you have in common. HELP lists the commands.
 
   """
 
