@@ -12,3 +12,18 @@
 4. Nothing is published unless both of us approved exactly that record, and it never changes afterward.
 5. Until then, nobody but the two of us can read our debate or speak in it.
 6. Whatever the relay has confirmed is still there after I hang up, or after it crashes.
+
+## Other rules
+- Readers are paired every 10 seconds, from those who are still connected. Hanging up, or a restart, loses a place in line.
+- Whoever has waited longest gets their best partner first. A pair's score is its sharpest difference, times the total rarity of the answers that it shares. A tie goes to the longer wait, and then to the earlier question.
+- `YES!` agrees with `YES`. `SKIP` neither agrees nor differs, and a reader needs two other answers to join.
+- Rarity counts everyone who has ever joined the line. Rewording a question starts its count again, and doesn't affect debates that have begun.
+- The record shows the pair's common ground, but none of their other answers, and no names.
+- Clarifications, and summaries that weren't accepted, reach the partner but stay out of the record. The relay can't tell whether one is really a rebuttal.
+- A point that has no accepted summary yet is shown as never understood, even if the debate ended before anyone tried.
+- A point can have several rebuttals, and can be conceded after them. A conceded point can't be rebutted, and a concession can't be taken back.
+- A code is for one debate, and works from several calls at once. A reader is told when their partner's last call ends, and nobody loses a turn for being slow.
+- A call can't `START` or `RESUME` while it's in line, or until its debate is published or declined.
+- A debate and its codes are erased 90 days after its last turn, and are gone from the files within another day. A published record stays.
+- A text can have 1,000 bytes, with no control characters, and a debate 100 points. The line holds 2,000 readers, and one address can join it 100 times an hour.
+- The relay hangs up after 10 minutes with no input, or an hour once the reader has joined. It also hangs up after a wrong code, a first line that isn't a command, or a change that it couldn't save. `RESUME` shows whether that change was kept.
