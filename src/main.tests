@@ -170,6 +170,21 @@ test "a rebuttal reaches its target only after the summary is accepted" {
   })
 }
 
+test "a point that's missed three times is announced and drawn as never understood" {
+  with_server(() => {
+    _ = pair_ann_and_bo()
+    act_out(["ann POINT Cars are loud."])
+    for attempt in 1..=3 {
+      act_out(["bo SAYBACK Nonsense."])
+      expect send("ann", "CLARIFY Try again.").contains("\nMISSED 1 ") == (attempt == 3)
+    }
+
+    tree = send("ann", "TREE")
+    expect tree.contains("#1 Yes makes a point: NEVER UNDERSTOOD\n")
+    expect not tree.contains("Nonsense") and not tree.contains("Try again")
+  })
+}
+
 test "either reader can see the tree so far" {
   with_server(() => {
     _ = pair_ann_and_bo()
@@ -404,6 +419,17 @@ test "a blank line is ignored, and HELP lists only real commands" {
       send("ann", "help").lines().filter_map(line => line.strip_prefix("HELP ").map(it => copy it))
     expect help.size == 16
     for line in help { _ = protocol.parse(line.cut_text("  ").0) }
+  })
+}
+
+test "a quiet caller gets ten minutes, and a reader who has joined gets an hour" {
+  with_server(() => {
+    _ = send("caller", "START")
+    _ = join("ann", "YES NO SKIP")
+    wait(11m)
+    expect receive("caller").starts_with("BYE ") and receive("ann") == ""
+    wait(50m)
+    expect receive("ann").starts_with("BYE ")
   })
 }
 
