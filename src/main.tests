@@ -371,6 +371,87 @@ test "records are listed from the newest, 20 at a time" {
   })
 }
 
+// ## Several debates at once
+
+// Opens debates 1, 2 and 3, for the readers "yes-1" and "no-1", and so on. Returns their codes.
+fn open_three_debates() -> Map<Text, Text> {
+  var codes = Map<Text, Text>()
+  for number in 1..=3 {
+    codes["yes-{number}"] = join("yes-{number}", "YES NO SKIP")
+    codes["no-{number}"] = join("no-{number}", "NO NO SKIP")
+  }
+
+  wait(10s)
+  for reader, _ in codes { expect receive(reader).starts_with("PAIRED ") }
+
+  codes
+}
+
+// Returns the lines that tell of the debate, without the greeting, the prompts or who is present.
+fn news_in(reply: Str) -> List<Text> {
+  tags_left_out = ["HELLO", "NEXT", "AWAY", "BACK"]
+  reply.lines().filter(line => not tags_left_out.has(line.cut(' ').0)).map(line => copy line)
+}
+
+test "when three pairs speak at once, each reader hears only their own debate, live or replayed" {
+  with_server(() => {
+    codes = open_three_debates()
+    replies = simulate(
+      only: [],
+      () => tasks.map([1, 2, 3], number => send("yes-{number}", "POINT Secret {number}.")),
+    )
+
+    for number in 1..=3 {
+      heard = ["POINT 1 Your partner said: Secret {number}."]
+      expect news_in(replies[number - 1]) == ["POINT 1 You said: Secret {number}."]
+      expect news_in(receive("no-{number}")) == heard
+      expect news_in(send("phone-{number}", "RESUME {codes["no-{number}"]}"))[3..] == heard
+    }
+  })
+}
+
+const outsiders = ["yes-1", "no-1", "yes-3", "no-3", "waiting", "stranger"]
+
+const probes = [
+  "TREE", "RECORDS", "READ 1", "READ 2", "CONCEDE 1", "REBUT 1 No.", "SAYBACK Hello.", "ACCEPT 1a",
+  "CLARIFY No.", "POINT Hello.", "PASS", "END", "APPROVE 2", "APPROVE 1", "DECLINE",
+]
+
+// Debate 2 follows this script, and then everyone else tries every command. Returns all that they
+// were sent.
+fn sent_to_outsiders(script: [Str]) -> List<Text> {
+  var sent = List<Text>()
+  with_server(() => {
+    codes = open_three_debates()
+    _ = join("waiting", "YES YES YES")
+    act_out(script)
+    _ = (receive("yes-2"), receive("no-2"))
+
+    for probe in probes {
+      for caller in outsiders { sent.push(send(caller, probe)) }
+    }
+
+    for reader in outsiders[..4] { sent.push(send("{reader} again", "RESUME {codes[reader]}")) }
+
+    expect receive("yes-2") == "" and receive("no-2") == ""
+  })
+
+  sent
+}
+
+test "nobody else can tell what a pair has said or decided, or whether it has spoken at all" {
+  script = [
+    "yes-2 POINT A secret.",
+    "no-2 SAYBACK A confidence.",
+    "yes-2 ACCEPT 1a",
+    "no-2 END",
+    "no-2 CONCEDE 1",
+    "yes-2 APPROVE 2",
+    "no-2 DECLINE",
+  ]
+  expect sent_to_outsiders(script[..each(1..=7)]) == sent_to_outsiders([])
+}
+
 // ## Erasing
 
 test "a debate is erased 90 days after its last turn, but what it published stays" {
