@@ -2,7 +2,7 @@
 import tasks
 import server/scenarios {
   checkpoint, close, count_files_containing, count_writes_containing, day, move_clock, power_loss,
-  send_sigterm, set_disk_fault, start, stored_rows, wait, write_bytes,
+  send_sigterm, set_disk_fault, start, stored_rows, wait, write_bytes, write_file,
 }
 import ./protocol
 
@@ -104,6 +104,18 @@ test "a reader who hangs up leaves the line" {
   })
 }
 
+test "of two equally good partners, the one who has waited longer is chosen" {
+  with_server(() => {
+    for i in 0..8 { _ = join("reader-{i}", "YES NO SKIP") }
+
+    _ = join("bo", "NO NO SKIP")
+    wait(10s)
+    for i in 0..8 {
+      expect receive("reader-{i}").starts_with("PAIRED ") == (i == 0)
+    }
+  })
+}
+
 test "one address can join only so often" {
   with_server(() => {
     send_sigterm()
@@ -137,6 +149,79 @@ test "a code leads back to its reader's side after a power failure, and is kept 
 
     reply = write_bytes("stranger", "RESUME {lobby.key_of(code)}\n", 1s)
     expect reply.contains("ERR bad_code ") and reply.is_closed()
+  })
+}
+
+// ## Unusual common ground
+
+// Each of these readers joins the line and hangs up, which leaves only their votes.
+fn cast_votes(count: Int, answers: Str) {
+  for _ in 0..count {
+    _ = join("voter", answers)
+    close("voter")
+  }
+}
+
+fn restart_with_questions(questions: Str) {
+  power_loss()
+  write_file("questions.txt", questions)
+  start([])
+}
+
+// Ann differs from two readers on the first question. She shares the second with the one who has
+// waited longer, and the third with the other. Returns the common ground that she's told of.
+fn common_ground_chosen() -> List<Text> {
+  wait(10s)
+  _ = (join("ann", "YES YES YES"), join("bo", "NO YES SKIP"), join("cy", "NO SKIP YES"))
+  wait(10s)
+  news_in(receive("ann")).filter(line => line.starts_with("COMMON "))
+}
+
+test "with no votes to go by, the longer wait wins" {
+  with_server(() => {
+    expect common_ground_chosen() == ["COMMON Close zoos? Both say yes, like 2 of 2 readers."]
+  })
+}
+
+test "the rarer common ground wins, by votes that outlast their readers and a power failure" {
+  with_server(() => {
+    cast_votes(3, "SKIP YES NO")
+    if each(false, true) {
+      restart_with_questions("Ban cars?\nClose zoos?\nEnd homework?\n")
+    }
+
+    expect common_ground_chosen() == ["COMMON End homework? Both say yes, like 2 of 5 readers."]
+  })
+}
+
+test "votes follow their question when the file is reordered" {
+  with_server(() => {
+    cast_votes(3, "SKIP NO YES")
+    restart_with_questions("Ban cars?\nEnd homework?\nClose zoos?\n")
+    expect common_ground_chosen() == ["COMMON Close zoos? Both say yes, like 2 of 5 readers."]
+  })
+}
+
+test "rewording a question starts its count again" {
+  with_server(() => {
+    cast_votes(3, "SKIP YES YES")
+    restart_with_questions("Ban cars?\nClose zoos?\nAbolish homework?\n")
+    expect common_ground_chosen() == ["COMMON Abolish homework? Both say yes, like 2 of 2 readers."]
+  })
+}
+
+test "new questions and new votes don't affect a debate that has begun" {
+  with_server(() => {
+    (ann_code, _) = pair_ann_and_bo()
+    tree = quoted_lines(send("ann", "TREE"))
+    cast_votes(3, "YES YES YES")
+    restart_with_questions("Close every zoo?\nBan all cars?\n")
+    expect news_in(send("ann again", "RESUME {ann_code}")) == [
+      "PAIRED Ban cars?",
+      "SIDE Yes. You said a strong yes, and your partner said no.",
+      "COMMON Close zoos? Both say no, like 2 of 2 readers.",
+    ]
+    expect quoted_lines(send("ann again", "END")) == tree
   })
 }
 

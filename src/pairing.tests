@@ -24,8 +24,9 @@ test "readers aren't paired without both a difference and common ground" {
   expect pairs_of(["YES NO YES", "YES NO SKIP"]) == []
 }
 
-test "a pair debates its sharpest difference" {
+test "a pair debates its sharpest difference, or the first of two that are as sharp" {
   expect pairs_of(["YES NO! YES", "NO YES! YES"]) == ["1 0 on 1"]
+  expect pairs_of(["YES NO! YES", "NO! YES YES"]) == ["0 1 on 0"]
 }
 
 test "a sharper difference or more common ground beats a longer wait" {
@@ -56,4 +57,49 @@ test "nobody is paired twice, and no two who could be paired are left waiting" (
 
   left = line.filter(reader => not paired.has(reader.key))
   expect left.all(a => left.all(b => pair(a, b) is none))
+}
+
+// ## A plain version of the rule in NOTES.md
+
+table strength(answer: Answer) -> Int {
+  :strong_yes or :strong_no => 2
+  :yes or :no               => 1
+  :skip                     => 0
+}
+
+fn plain_score(a: Reader, b: Reader, tallies: [Tally]) -> Int {
+  var sharpest = 0, rarity = 0
+  for i, tally in tallies {
+    (mine, theirs) = (a.answers[i], b.answers[i])
+    if mine is :skip or theirs is :skip { continue }
+    is_yes = mine is :yes | :strong_yes
+    if is_yes == (theirs is :yes | :strong_yes) {
+      dissenters = if is_yes { tally.no } else { tally.yes }
+      rarity += (1_000 * (dissenters + 1)).ceil_div(tally.yes + tally.no + 2)
+    } else {
+      sharpest = max(sharpest, strength(mine) + strength(theirs))
+    }
+  }
+
+  sharpest * rarity
+}
+
+test "whoever has waited longest gets their best partner, and a tie goes to the longer wait" (
+  sheets: List<[Answer; 4]>,
+  votes: [(u8, u8); 4],
+) {
+  var line = List.filled_by(sheets.size, i => Reader { key: "{i}", answers: copy sheets[i][..] })
+  tallies = votes.map(((yes, no)) => Tally { yes, no })
+  pairs = pair_up(line, tallies).map(it => Set.of([copy it.yes.key, copy it.no.key]))
+
+  var expected = List<Set<Text>>()
+  while not line.is_empty() {
+    reader = line.remove(0)
+    scores = line.map(other => plain_score(reader, other, tallies))
+    if scores.max() is some(best) and best > 0 and scores.find(best) is some(at) {
+      expected.push(Set.of([reader.key, line.remove(at).key]))
+    }
+  }
+
+  expect pairs == expected
 }
