@@ -1,3 +1,4 @@
+import random
 import ./debate { Move }
 import ./pairing { Reader }
 import ./speech { Speech }
@@ -82,4 +83,110 @@ test "every point is drawn once, whatever it rebuts" (targets: List<u8>) {
 
   page = draw(sample_topic(), debate)
   for index, point in debate.points { expect page.count("#{index + 1} {point.author.title} ") == 1 }
+}
+
+// ## Reading a tree back
+
+// A point as someone who reads the page would take it in.
+data Entry { depth: Int, heading: Text, said: Text = "", heard: Text? = none }
+
+fn read_entries(page: Str) -> List<Entry> {
+  var entries = List<Entry>()
+  for line in page.lines() {
+    if not line.starts_with("#") and not line.starts_with("│  ") { continue }
+    var rest = line, depth = 0
+    while rest.strip_prefix("│  ") is some(inner) {
+      rest = inner
+      depth += 1
+    }
+
+    if rest == "│" { continue }
+    if rest.starts_with("#") {
+      entries.push(Entry { depth, heading: rest })
+      continue
+    }
+
+    edit entry = entries[entries.size - 1]
+    expect depth == entry.depth + 1
+    match (rest[..8], entry.heard) {
+      ("said  > ", none) => entry.said.add(rest[8..])
+      ("      > ", none) => entry.said.add(" {rest[8..]}")
+      ("heard > ", none) => entry.heard = rest[8..]
+      ("      > ", some(heard)) => entry.heard = "{heard} {rest[8..]}"
+      else => panic("a stray line: {line}")
+    }
+  }
+
+  entries
+}
+
+// Words that could be taken for part of the tree, or that aren't one column for each byte.
+const vocabulary = ["#2", "No", "rebuts", "CONCEDED", ">", "│", "heard", "très", "日本語"]
+
+fn some_words(edit rng: random.Rng, first: Str) -> Speech {
+  var words = copy first
+  for _ in 0..rng.below(30) { words.add(" {vocabulary[rng.below(vocabulary.size)]}") }
+
+  words
+}
+
+// `path` is the numbers of the points that lead to this one, ending with its own.
+data Made { path: List<Int>, author: Text, said: Text, heard: Text?, is_conceded: Bool = false }
+
+// Makes a point that may rebut an earlier one and may never be understood, and notes what was said.
+fn Debate.make_any_point(edit self, edit rng: random.Rng, made: [Made]) -> Made {
+  (author, number) = (@floor, made.size + 1)
+  title: Text = if author is :yes { "Yes" } else { "No" }
+  targets = made.filter(it => it.author != title and it.heard is not none and not it.is_conceded)
+  parent = if rng.below(4) == 0 { none } else { rng.choice(targets.last_items(3)) }
+  ancestors: List<Int> = parent?.path else []
+  said = some_words(edit rng, "Point-{number}")
+  @play(author, if ancestors.last() is some(target) { :rebut(target, said) } else { :point(said) })
+
+  var heard: Text? = none
+  for attempt in 1..=3 {
+    summary = some_words(edit rng, "Summary-{number}-{attempt}")
+    @play(author.other(), :say_back(summary))
+    if rng.below(2) == 0 {
+      @play(author, :accept(number, attempt))
+      heard = summary
+      break
+    }
+
+    @play(author, :clarify("Not quite."))
+  }
+
+  Made { path: ancestors + [number], author: title, said, heard }
+}
+
+fn Made.outcome(self) -> Str {
+  if @heard is none { "NEVER UNDERSTOOD" } else if @is_conceded { "CONCEDED" } else { "DISPUTED" }
+}
+
+fn Made.entry(self) -> Entry {
+  depth = @path.size - 1
+  role: Text = if depth == 0 { "makes a point" } else { "rebuts #{@path[depth - 1]}" }
+  heading = "#{@path[depth]} {@author} {role}: {@outcome()}"
+  Entry { depth: min(depth, 8), heading, said: @said, heard: @heard }
+}
+
+test "a tree reads back with each point's words, summary, outcome and place" (seed: u64) {
+  var rng = random.new(seed), debate = Debate.new(), made = List<Made>()
+  for _ in 0..2 + rng.below(40) {
+    made.push(debate.make_any_point(edit rng, made))
+    at = rng.below(made.size)
+    if rng.below(3) == 0 and made[at].outcome() == "DISPUTED" {
+      debate.play(if made[at].author == "Yes" { :no } else { :yes }, :concede(at + 1))
+      made[at].is_conceded = true
+    }
+  }
+
+  page = draw(sample_topic(), debate)
+  expect read_entries(page) == made.sorted_by(it => it.path[..]).map(it => it.entry())
+
+  totals = ["CONCEDED", "DISPUTED", "NEVER UNDERSTOOD"].map(outcome => {
+    "{made.count(it => it.outcome() == outcome)} {outcome.lower_ascii()}"
+  })
+
+  expect page.ends_with("\n\n{made.size} points: {totals.join(", ")}.\n")
 }
