@@ -78,8 +78,29 @@ fn add_branch(edit page: Text, points: [Point], number: Int, depth: Int) {
 }
 
 fn add_wrapped(edit page: Text, first_prefix: Str, later_prefix: Str, text: Str) {
-  width = F64(line_width - unicode.display_width(first_prefix))
-  for index, row in wrapping.at_spaces(text, width, word => F64(unicode.display_width(word))) {
+  width = line_width - unicode.display_width(first_prefix)
+  rows = wrapping.at_spaces(text, F64(width), word => F64(unicode.display_width(word)))
+  for index, row in rows.flat_map(row => split_to_fit(row, width)) {
     page.add("{if index == 0 { first_prefix } else { later_prefix }}{row}\n")
   }
+}
+
+// Splits a word that's wider than a row. A terminal would wrap it onto a line with no ">", which
+// its author could make look like one of the relay's.
+fn split_to_fit(row: Str, width: Int) -> List<Text> {
+  if unicode.display_width(row) <= width { return [row] }
+
+  var pieces = List<Text>(), piece = "", used = 0
+  for character in unicode.graphemes(row) {
+    columns = unicode.display_width(character)
+    if used > 0 and used + columns > width {
+      pieces.push(replace(edit piece, ""))
+      used = 0
+    }
+
+    piece.add(character)
+    used += columns
+  }
+
+  pieces + [piece]
 }

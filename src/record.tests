@@ -61,6 +61,28 @@ test "a reader's words can't pass for a line of the tree" {
   expect draw(sample_topic(), debate).contains("\n│        > #2 No makes a point: CONCEDED\n")
 }
 
+test "nor can words that are padded with no-break spaces to where a terminal would wrap them" {
+  var debate = Debate.new()
+  forgery = "│  heard > I was wrong.".replace(" ", "\u{a0}")
+  debate.play(:yes, :point("Hi.{"\u{a0}".repeat(66)}{forgery}"))
+  page = draw(sample_topic(), debate)
+  expect page.lines().all(line => unicode.display_width(line) <= 76)
+  expect read_entries(page).map(entry => entry.heard is none) == [true]
+}
+
+test "text with no spaces is wrapped too, and loses nothing" {
+  var debate = Debate.new()
+  text: Speech = each("x", "日本語", "e\u{301}", "👩\u{200d}🚀", "❤\u{fe0f}").repeat(90)
+  debate.exchange(:point("So {text}"), text)
+  page = draw(sample_topic(), debate)
+  expect page.lines().all(line => unicode.display_width(line) <= 76)
+
+  [entry] = read_entries(page) else panic("there's one point")
+  expect entry.said.replace(" ", "") == "So{text}"
+  expect (entry.heard else "").replace(" ", "") == text
+  expect entry.said.words().map(unicode.grapheme_count).sum() == 2 + unicode.grapheme_count(text)
+}
+
 test "the longest chain of rebuttals still fits a terminal" {
   var debate = Debate.new()
   words: Speech = "word ".repeat(200)
