@@ -1,9 +1,11 @@
 // These tests run the real main on a simulated network, disk and clock.
+import random
 import tasks
 import server/scenarios {
   checkpoint, close, count_files_containing, count_writes_containing, day, move_clock, power_loss,
   send_sigterm, set_disk_fault, start, stored_rows, wait, write_bytes, write_file,
 }
+import ./model { Model, Role }
 import ./protocol
 
 with scenarios
@@ -535,6 +537,101 @@ test "nobody else can tell what a pair has said or decided, or whether it has sp
     "no-2 DECLINE",
   ]
   expect sent_to_outsiders(script[..each(1..=7)]) == sent_to_outsiders([])
+}
+
+// ## Against a plain model
+
+// The three debates, as they should be. `published` has their numbers, in order of publication.
+data Expected { codes: Map<Text, Text>, debates: List<Model>, published: List<Int> = [] }
+
+// Returns the lines of a record that are about its points, without their indents.
+fn points_in(reply: Str) -> List<Text> {
+  lines = quoted_lines(reply).map(line => copy line[1..].replace("│", "").trim())
+  lines.filter(line => line.starts_with("#") or line.contains("> "))
+}
+
+// Checks that a reader was told just what has happened since the debate was as `before`.
+fn Expected.check_news(self, number: Int, role: Role, before: Model, lines: [Text]) {
+  debate = @debates[number - 1]
+  var expected = debate.history[before.history.size..].map(((author, line)) => {
+    line.replace("WHO", if author == role { "You" } else { "Your partner" })
+  })
+
+  has_new_draft = debate.draft > before.draft and not debate.is_closed()
+  if has_new_draft {
+    expected.push("DRAFT {debate.draft} This is published only if you both approve it.")
+  }
+
+  if not before.is_published() and @published.find(number) is some(at) {
+    expected.push("PUBLISHED {at + 1} Anyone can now see it by typing READ {at + 1}")
+  }
+
+  expect lines.filter(line => not line.starts_with("|")) == expected
+  expect points_in(lines.join("\n")) == if has_new_draft { debate.tree() } else { [] }
+}
+
+fn Expected.give_any_order(edit self, edit rng: random.Rng, number: Int, text: Str) {
+  before = copy @debates[number - 1]
+  (role, order) = before.choose_order(edit rng, text)
+  is_allowed = @debates[number - 1].obey(role, order)
+  if is_allowed and @debates[number - 1].is_published() { @published.push(number) }
+
+  sender = "{role.name}-{number}"
+  var reply = news_in(send(sender, order.line()))
+  if not is_allowed { expect reply.remove(0).starts_with("ERR ") }
+  @check_news(number, role, before, reply)
+  @check_news(number, role.partner(), before, news_in(receive("{role.partner().name}-{number}")))
+}
+
+fn Expected.call_back(self, number: Int, role: Role) {
+  reader = "{role.name}-{number}"
+  close(reader)
+  replay = news_in(send(reader, "RESUME {@codes[reader]}"))
+  expect replay[1].lower_ascii().starts_with("side {role.name}. ")
+  @check_news(number, role, Model(), replay[3..])
+}
+
+fn Expected.check_records(self) {
+  for number in 1..=3 {
+    for role in Role.all {
+      reader = "{role.name}-{number}"
+      expect news_in(receive(reader)) == []
+      expect points_in(send(reader, "TREE")) == @debates[number - 1].tree()
+    }
+
+    reply = send("yes-1", "READ {number}")
+    match @published.get(number - 1) {
+      some(source) => expect quoted_lines(reply) == quoted_lines(send("no-{source}", "TREE"))
+      none => expect reply.starts_with("ERR no_such_record ")
+    }
+  }
+}
+
+test "whatever three pairs do, each reader is told what the model says, across crashes" (
+  seed: u64,
+) {
+  set_time_limit(120s)
+  with_server(() => {
+    var rng = random.new(seed)
+    var expected = Expected { codes: open_three_debates(), debates: List.filled(3, Model()) }
+    for step in 0..150 {
+      number = 1 + rng.below(3)
+      match rng.below(50) {
+        0 => {
+          expected.check_records()
+          power_loss()
+          start([])
+          for each_number in 1..=3 {
+            for role in Role.all { expected.call_back(each_number, role) }
+          }
+        }
+        1..=2 => expected.call_back(number, Role.all[rng.below(2)])
+        else => expected.give_any_order(edit rng, number, "Text {step} of debate {number}.")
+      }
+    }
+
+    expected.check_records()
+  })
 }
 
 // ## Erasing
