@@ -1,4 +1,5 @@
 // These tests run the real main on a simulated network, disk and clock.
+import codec
 import random
 import tasks
 import server/scenarios {
@@ -96,6 +97,14 @@ test "a pair is told what it differs on and what it shares, and others go on wai
   })
 }
 
+test "a strong no is described as one" {
+  with_server(() => {
+    _ = (join("ann", "YES NO SKIP"), join("bo", "NO! NO SKIP"))
+    wait(10s)
+    expect receive("ann").contains("SIDE Yes. You said yes, and your partner said a strong no.\n")
+  })
+}
+
 test "a reader who hangs up leaves the line" {
   with_server(() => {
     _ = join("ann", "YES NO SKIP")
@@ -151,6 +160,20 @@ test "a code leads back to its reader's side after a power failure, and is kept 
 
     reply = write_bytes("stranger", "RESUME {lobby.key_of(code)}\n", 1s)
     expect reply.contains("ERR bad_code ") and reply.is_closed()
+  })
+}
+
+test "a code has 128 bits, and only the whole of it lets a caller in" {
+  with_server(() => {
+    (code, _) = pair_ann_and_bo()
+    expect codec.from_hex(code)?.size == 16
+
+    other_digit = if code.ends_with("0") { "1" } else { "0" }
+    guess = each("", code[..31], code[1..], "{code[..31]}{other_digit}", "{code}0")
+    reply = write_bytes("stranger", "RESUME {guess}\nTREE\n", 1s)
+    expect reply.is_closed()
+    expect news_in(reply.bytes().utf8_lossy()) == ["ERR bad_code No debate has that code."]
+    expect send("ann's phone", "RESUME {code.upper_ascii()}").contains("\nSIDE Yes. ")
   })
 }
 
@@ -385,6 +408,19 @@ test "a late concession makes a new draft, which needs both approvals again" {
   })
 }
 
+test "each concession of an earlier point is announced as that point, and makes its own draft" {
+  with_server(() => {
+    _ = pair_ann_and_bo()
+    act_out(first_point_understood)
+    act_out(["bo POINT Shops need drivers.", "ann SAYBACK Trade would suffer.", "bo ACCEPT 2a"])
+    act_out(["ann POINT Children could play.", "ann END"])
+    expect send("bo", "CONCEDE 1").starts_with("CONCEDED 1 You conceded it.\nDRAFT 2 ")
+    expect receive("ann").starts_with("CONCEDED 1 Your partner conceded it.\nDRAFT 2 ")
+    expect send("ann", "CONCEDE 2").starts_with("CONCEDED 2 You conceded it.\nDRAFT 3 ")
+    expect send("ann", "APPROVE 3").starts_with("APPROVED 3 You approved that draft.\n")
+  })
+}
+
 test "a reader can decline even after approving, and can then start a new debate" {
   with_server(() => {
     _ = pair_ann_and_bo()
@@ -494,6 +530,33 @@ test "when three pairs speak at once, each reader hears only their own debate, l
       expect news_in(receive("no-{number}")) == heard
       expect news_in(send("phone-{number}", "RESUME {codes["no-{number}"]}"))[3..] == heard
     }
+  })
+}
+
+test "only a reader's own partner is told that they have hung up" {
+  with_server(() => {
+    codes = open_three_debates()
+    number = each(1..=3)
+    close("yes-{number}")
+    for reader, _ in codes {
+      if reader == "yes-{number}" { continue }
+      expect receive(reader).starts_with("AWAY ") == (reader == "no-{number}")
+    }
+  })
+}
+
+test "a call can move to another seat only once its debate is closed, and then leaves the first" {
+  with_server(() => {
+    codes = open_three_debates()
+    _ = join("waiting", "YES YES YES")
+    for caller in ["waiting", "yes-1"] {
+      expect send(caller, "RESUME {codes["yes-2"]}").starts_with("ERR not_now ")
+    }
+
+    act_out(["yes-1 DECLINE", "yes-1 RESUME {codes["yes-2"]}", "yes-1 POINT Hello."])
+    expect news_in(receive("no-2")) == ["POINT 1 Your partner said: Hello."]
+    reply = receive("no-1")
+    expect reply.contains("\nAWAY ") and not reply.contains("Hello.")
   })
 }
 
@@ -687,6 +750,15 @@ test "erasing a debate leaves the codes and turns of those before and after it" 
       expect send("no-{number} again", "RESUME {codes["no-{number}"]}").contains("\nSUMMARY 1a ")
       expect news_in(send("yes-{number} again", "ACCEPT 1a")) == ["UNDERSTOOD 1 You accepted 1a."]
     }
+  })
+}
+
+test "a debate in which nobody ever speaks is erased too" {
+  with_server(() => {
+    _ = open_three_debates()
+    move_clock(day * 90)
+    wait(5s)
+    for table in ["seats", "rooms", "erasures"] { expect stored_rows(table).is_empty() }
   })
 }
 
