@@ -31,6 +31,12 @@ pub data Point {
 }
 
 pub fn Point.accepted_summary(self) -> Speech? {
+  claim if @stage is :understood(summary) | :conceded(summary) {
+    result == summary
+  } else {
+    result is none
+  }
+
   match @stage {
     :understood(summary) | :conceded(summary) => summary
     :unheard | :said_back(_) | :never_understood => none
@@ -89,6 +95,13 @@ spec fn is_fair_step(number: Int, before: Point, after: Point, side: Side, move:
   }
 }
 
+// Whether this reader has had their summary of this point accepted, and hasn't conceded it.
+spec fn has_earned(points: [Point], side: Side, number: Int) -> Bool {
+  1 <= number <= points.size
+    and points[number - 1].author != side
+    and points[number - 1].stage is :understood(_)
+}
+
 // This is the only way to change a debate.
 pub fn Debate.play(edit self, side: Side, move: Move) fails Refusal {
   spec before = old @points
@@ -124,11 +137,32 @@ pub fn Debate.play(edit self, side: Side, move: Move) fails Refusal {
       and side == old @floor
       and before.size < max_points
       and before.all(point => not point.is_open())
-    spec is_earned = 1 <= number <= before.size
-      and before[number - 1].author != side
-      and before[number - 1].stage is :understood(_)
 
-    succeeds == (may_speak and is_earned) and succeeds == (@points.size > before.size)
+    succeeds == (may_speak and has_earned(before, side, number))
+      and succeeds == (@points.size > before.size)
+  }
+
+  // So does a concession, even after the end, and it lands on the point that it names.
+  claim if move is :concede(number) {
+    succeeds == has_earned(before, side, number)
+      and if succeeds { @points[number - 1].stage is :conceded(_) }
+  }
+
+  // The listener can always offer a summary that's due, and the author can always accept it.
+  claim if move is :say_back(summary) {
+    succeeds == (not old @is_over and before.last()?.stage == :unheard and side != old @floor)
+      and if succeeds { @points[before.size - 1].stage == :said_back(summary) }
+  }
+
+  claim if move is :accept(number, attempt) {
+    spec is_offered = before.last() is some(latest)
+      and latest.stage is :said_back(_)
+      and (side, number, attempt) == (latest.author, before.size, latest.attempts)
+
+    succeeds == (not old @is_over and is_offered)
+      and if succeeds {
+        @points[number - 1].stage is :understood(_) and @floor != side
+      }
   }
 
   // A reader can still concede afterward, since whatever they haven't conceded is shown as
@@ -148,6 +182,14 @@ pub fn Debate.play(edit self, side: Side, move: Move) fails Refusal {
     :pass => @pass(side)
     :end => @is_over = true
   }
+}
+
+// Returns what `play` would make of the debate, or none if it would refuse. A claim can't call a
+// function that edits, so it calls this.
+pub fn Debate.after(self, side: Side, move: Move) -> Debate? {
+  var next = copy self
+  next.play(side, move) catch _ { return none }
+  next
 }
 
 // Fails unless this reader may rebut or concede the point with this number.

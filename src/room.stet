@@ -46,14 +46,40 @@ pub fn Room.agreed_record(self) -> Str? {
   none
 }
 
-pub fn Room.is_closed(self) -> Bool { @is_declined or @agreed_record() is not none }
+pub fn Room.is_closed(self) -> Bool {
+  claim result == (@is_declined or (@is_approved_by(:yes) and @is_approved_by(:no)))
+
+  @is_declined or @agreed_record() is not none
+}
 
 // This is the only way to change a room.
 pub fn Room.act(edit self, side: Side, action: Action) -> Turn fails Refusal {
   claim if fails { self == old self }
   claim if succeeds { result.side == side and result.action == action }
+  claim if succeeds {
+    result.point == @debate.points.size and @turns_taken == old @turns_taken + 1
+  }
+
+  claim if succeeds and @debate.points.last() is some(latest) { result.attempt == latest.attempts }
   claim @topic == old @topic
   claim if action is not :move(_) { @debate == old @debate }
+
+  // **A move is played just as it was sent, for the side that sent it.** The room refuses only what
+  // the debate does, until it's closed.
+  claim if action is :move(move) and not (old self).is_closed() {
+    match (old @debate).after(side, move) {
+      some(played) => succeeds and @debate == played
+      none => fails
+    }
+  }
+
+  // **A draft is the record of the debate as it stands.** Every move that leaves the debate over
+  // draws it again, and nothing else touches its text.
+  claim if succeeds and action is :move(_) and @debate.is_over {
+    @draft?.text == record.draw(@topic, @debate)
+  } else {
+    @draft?.text == (old @draft)?.text
+  }
 
   // A draft's number always means the same text.
   claim if old @draft is some(was) {
@@ -81,6 +107,7 @@ pub fn Room.act(edit self, side: Side, action: Action) -> Turn fails Refusal {
 
   // Once it's agreed or declined, that's final.
   claim if (old self).is_closed() { fails }
+  claim if @is_declined { old @is_declined or action is :decline }
 
   if @is_closed() { fail Refusal.closed }
   match action {
