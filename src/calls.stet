@@ -3,11 +3,9 @@ import server/rate
 import server/rules
 import ./archive
 import ./lobby { Visit }
-import ./news
 import ./protocol { Command }
-import ./record
 import ./refusal { Refusal }
-import ./sitting { Sitting }
+import ./sitting { Sitting, show_tree }
 import ./speech { Speech }
 import ./state { Seat, State, database, retention_days }
 import ./survey { Answer }
@@ -53,10 +51,7 @@ pub fn Call.run(edit self, command: Command) -> Text {
       database.change(rules.no_caller(), (state, tx) => state.act(seat, action, tx.now))
       ""
     }
-    :tree => {
-      room = database.state().room(@seat()) else fail Refusal.erased
-      news.quote(room.draft?.text else record.draw(room.topic, room.debate))
-    }
+    :tree => show_tree(database.state(), @seat())
     :records(before) => archive.list(database.state(), before)
     :read(number) => archive.read(database.state(), number)
     :help => protocol.help

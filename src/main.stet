@@ -12,10 +12,15 @@ import server/rate
 import server/saved_state
 import ./calls { Setup }
 import ./lobby
+import ./record
+import ./room { Room }
 import ./speech { Speech }
 import ./state { database, erase_old_debates }
 import ./survey
 import ./talk
+
+// Only a room draws a record, so nothing can show a fresh drawing in place of its draft.
+claim never uses record.draw except [Room.act, Room.current_record]
 
 type RoundSeconds = Int where 1 <= it <= 3_600
 type JoinsPerHour = Int where 1 <= it <= 1_000_000

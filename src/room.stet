@@ -46,6 +46,14 @@ pub fn Room.agreed_record(self) -> Str? {
   none
 }
 
+// Returns the record so far. Once there's a draft, that's the text that an approval would publish,
+// even if this release would draw it differently.
+pub fn Room.current_record(self) -> Text {
+  claim result == if @draft is some(draft) { draft.text } else { record.draw(@topic, @debate) }
+
+  @draft?.text else record.draw(@topic, @debate)
+}
+
 pub fn Room.is_closed(self) -> Bool {
   claim result == (@is_declined or (@is_approved_by(:yes) and @is_approved_by(:no)))
 

@@ -1,5 +1,6 @@
 // Keeps one call up to date with its debate.
 import ./news
+import ./refusal { Refusal }
 import ./room { Room }
 import ./state { Seat, State }
 
@@ -56,4 +57,13 @@ fn Sitting.tell_presence(edit self, state: State, room: Room) -> Text {
   if is_here { return "BACK Your partner is here again.\n" }
   hint = if room.debate.is_over { "" } else { " Wait for them to come back, or type END." }
   "AWAY Your partner has hung up.{hint}\n"
+}
+
+// Returns the reply to TREE.
+pub fn show_tree(state: State, seat: Seat) -> Text fails Refusal {
+  // **Once there's a draft, a reader is shown the very text that they would be approving.**
+  claim if state.room(seat)?.draft is some(draft) { succeeds and result == news.quote(draft.text) }
+
+  room = state.room(seat) else fail Refusal.erased
+  news.quote(room.current_record())
 }
