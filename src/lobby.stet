@@ -5,7 +5,7 @@ import tasks
 import server/rules
 import ./speech { Speech }
 import ./state { database }
-import ./survey { Answer }
+import ./survey { Answer, Questions }
 
 // Returns the secret that lets a reader back into their debate.
 pub fn new_code() -> Text { codec.hex(Random.bytes(16)) }
@@ -47,7 +47,7 @@ fn leave(key: Str, id: Str) {
 
 // Pairs readers in rounds. If each were paired on arrival, there would seldom be a choice of
 // partner.
-pub fn pair_in_rounds(questions: [Speech], interval: Duration) {
+pub fn pair_in_rounds(questions: Questions, interval: Duration) {
   while tasks.sleep(interval) is :woke {
     if database.state().line_size() < 2 { continue }
     database.change(

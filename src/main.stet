@@ -14,9 +14,8 @@ import ./calls { Setup }
 import ./lobby
 import ./record
 import ./room { Room }
-import ./speech { Speech }
 import ./state { database, erase_old_debates }
-import ./survey
+import ./survey { Questions }
 import ./talk
 
 // Only a room draws a record, so nothing can show a fresh drawing in place of its draft.
@@ -33,12 +32,12 @@ data Options is cli.Cli {
   joins_per_hour: JoinsPerHour = 100,  // how often one address may join the line
 }
 
-fn read_questions(file: Path) -> List<Speech> {
+fn read_questions(file: Path) -> Questions {
   text = io.read_text(file)
   survey.parse_questions(text) catch e { fail config.exit_error(2, "--questions: {e}") }
 }
 
-fn serve(options: Options, questions: [Speech]) {
+fn serve(options: Options, questions: Questions) {
   address = options.listen
   setup = Setup {
     questions,

@@ -21,6 +21,11 @@ pub type Room {
   pub readonly is_declined: Bool = false,
   pub readonly turns_taken: Int = 0,
 }
+  claim (@draft is not none) == @debate.is_over
+  // A debate that was declined can never be published.
+  claim if @is_declined and @draft is some(draft) {
+    not (draft.approvals.has(:yes) and draft.approvals.has(:no))
+  }
 
 pub Room is store.Row
 
@@ -137,6 +142,8 @@ fn Room.play(edit self, side: Side, move: Move) fails Refusal {
 }
 
 fn Room.approve(edit self, side: Side, number: Int) fails Refusal {
+  proved require not @is_declined
+
   edit draft = @draft else fail Refusal.not_now
   if number != draft.number { fail Refusal.old_draft }
   if draft.approvals.has(side) { fail Refusal.already_approved }

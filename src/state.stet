@@ -6,7 +6,7 @@ import ./pairing { Reader }
 import ./refusal { Refusal }
 import ./room { Action, Room, Turn }
 import ./speech { Speech }
-import ./survey { Answer, Tally }
+import ./survey { Answer, Questions, Tally }
 import ./topic { Side, Topic }
 
 // A round compares every two readers in the line.
@@ -102,7 +102,7 @@ pub fn State.join_line(edit self, key: Str, ticket: Str, questions: [Speech], an
   }
 }
 
-pub fn State.start_debates(edit self, questions: [Speech], now: Moment) {
+pub fn State.start_debates(edit self, questions: Questions, now: Moment) {
   tallies = questions.map(question => @tally(question))
   waiters = @line.all().to_list().sorted_by(((_, waiter)) => waiter.ticket[..])
   readers = waiters.map(((key, waiter)) => Reader { key, answers: waiter.answers })

@@ -4,6 +4,12 @@ import ./speech { Speech }
 
 pub const max_questions = 20
 
+// No two are the same, since a pair could then "agree" on the very question that it debates.
+pub type Questions = List<Speech>
+  where every i in 0..it.size {
+    every j in 0..i { it[i] != it[j] }
+  }
+
 // A leaning is positive for yes and negative for no.
 pub table Answer | word: Str | leaning: Int {
   strong_yes     | "YES!"    | 2
@@ -47,9 +53,8 @@ pub InvalidQuestions is Shown {
   }
 }
 
-// Reads one question from each line that isn't blank. A repeat is refused, since a pair could then
-// "agree" on the very question that it debates.
-pub fn parse_questions(text: Str) -> List<Speech> fails InvalidQuestions {
+// Reads one question from each line that isn't blank. A repeat is refused, even in another case.
+pub fn parse_questions(text: Str) -> Questions fails InvalidQuestions {
   var questions = List<Speech>(), seen = Set<Text>()
   for index, line in text.trim_prefix("\u{feff}").lines() {
     if unicode.trim(line).is_empty() { continue }

@@ -1,9 +1,9 @@
 // What a pair debates, and what they have in common. It holds the questions' texts, so a debate
 // isn't affected if the newspaper changes its questions.
 import server/store
-import ./pairing { Pair, says_no, says_yes }
+import ./pairing { Pair, says_yes }
 import ./speech { Speech }
-import ./survey { Answer, Tally }
+import ./survey { Answer, Questions, Tally }
 
 // A reader is known only by the side that they take.
 pub table Side | title: Str {
@@ -26,17 +26,23 @@ pub type Topic {
   pub readonly no_answer: Answer,
   pub readonly common_ground: List<Agreement>,
 }
+  // **Every debate is between a yes and a no, who agree on at least one other question.**
+  claim @yes_answer is :yes | :strong_yes and @no_answer is :no | :strong_no
+  claim not @common_ground.is_empty()
+  claim every agreement in @common_ground { agreement.question != @question }
 
 pub Topic is store.Row
 
-pub fn Topic.new(pair: Pair, questions: [Speech], tallies: [Tally]) -> Topic {
+pub fn Topic.new(pair: Pair, questions: Questions, tallies: [Tally]) -> Topic {
   require pair.yes.answers.size == questions.size and tallies.size == questions.size
   claim result.question == questions[pair.question]
-  claim says_yes(result.yes_answer) and says_no(result.no_answer)
+  claim result.yes_answer == pair.yes.answers[pair.question]
+  claim result.no_answer == pair.no.answers[pair.question]
   claim result.common_ground.size == pair.common_ground.size
   claim every at, index in pair.common_ground {
     result.common_ground[at].question == questions[index]
       and (result.common_ground[at].answer is :yes) == says_yes(pair.no.answers[index])
+      and result.common_ground[at].tally == tallies[index]
   }
 
   Topic {
