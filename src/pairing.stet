@@ -87,6 +87,7 @@ fn score(a: [Answer], b: [Answer], rarities: [Int]) -> Int {
 // still free. A tie goes to the one who has waited longer.
 pub fn pair_up(line: [Reader], tallies: [Tally]) -> List<Pair> {
   require line.all(reader => reader.answers.size == tallies.size)
+  claim every found in result { line.has(found.yes) and line.has(found.no) }
 
   var pairs = List<Pair>(), is_taken = List.filled(line.size, false)
   for at, reader in line {

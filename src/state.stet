@@ -103,6 +103,16 @@ pub fn State.join_line(edit self, key: Str, ticket: Str, questions: [Speech], an
 }
 
 pub fn State.start_debates(edit self, questions: Questions, now: Moment) {
+  // **Each new seat goes to a reader from the line, on the side that they answered, in a room whose
+  // common ground they share.**
+  claim every key: Text {
+    if @seats.row(key) is some(seat) and (old @seats).row(key) != seat {
+      (old @line).row(key) is some(waiter)
+        and @rooms.row(seat.room) is some(room)
+        and room.topic.is_true_of(seat.side, questions, waiter.answers)
+    }
+  }
+
   tallies = questions.map(question => @tally(question))
   waiters = @line.all().to_list().sorted_by(((_, waiter)) => waiter.ticket[..])
   readers = waiters.map(((key, waiter)) => Reader { key, answers: waiter.answers })

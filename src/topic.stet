@@ -1,7 +1,7 @@
 // What a pair debates, and what they have in common. It holds the questions' texts, so a debate
 // isn't affected if the newspaper changes its questions.
 import server/store
-import ./pairing { Pair, says_yes }
+import ./pairing { Pair, says_no, says_yes }
 import ./speech { Speech }
 import ./survey { Answer, Questions, Tally }
 
@@ -45,6 +45,9 @@ pub fn Topic.new(pair: Pair, questions: Questions, tallies: [Tally]) -> Topic {
       and result.common_ground[at].tally == tallies[index]
   }
 
+  claim result.is_true_of(:yes, questions, pair.yes.answers)
+  claim result.is_true_of(:no, questions, pair.no.answers)
+
   Topic {
     question: questions[pair.question],
     yes_answer: pair.yes.answers[pair.question],
@@ -55,6 +58,20 @@ pub fn Topic.new(pair: Pair, questions: Questions, tallies: [Tally]) -> Topic {
       tally: tallies[index],
     }),
   }
+}
+
+// Whether a reader who gave these answers belongs on this side: the topic has their own answer to
+// its question, and they gave each answer that it calls common ground.
+pub spec fn Topic.is_true_of(self, side: Side, questions: [Speech], answers: [Answer]) -> Bool {
+  own_answer = if side is :yes { @yes_answer } else { @no_answer }
+  answers.size == questions.size
+    and (any i in 0..questions.size { questions[i] == @question and answers[i] == own_answer })
+    and every agreement in @common_ground {
+      any i in 0..questions.size {
+        questions[i] == agreement.question
+          and if agreement.answer is :yes { says_yes(answers[i]) } else { says_no(answers[i]) }
+      }
+    }
 }
 
 // Returns "yes" or "no", and says so if the reader feels strongly.
