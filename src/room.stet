@@ -133,6 +133,14 @@ pub fn Room.act(edit self, side: Side, action: Action) -> Turn fails Refusal {
   Turn { side, action, point: @debate.points.size, attempt: @debate.points.last()?.attempts else 0 }
 }
 
+// Returns what `act` would make of the room and the turn that it would return, or none if it would
+// refuse.
+pub fn Room.after(self, side: Side, action: Action) -> (Room, Turn)? {
+  var next = copy self
+  turn = next.act(side, action) catch _ { return none }
+  (next, turn)
+}
+
 // A late concession changes the record, so it starts a new draft that nobody has approved.
 fn Room.play(edit self, side: Side, move: Move) fails Refusal {
   @debate.play(side, move)

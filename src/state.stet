@@ -154,6 +154,29 @@ pub fn State.room(self, seat: Seat) -> Room? { @rooms.get(seat.room) }
 pub fn State.has_room(self, seat: Seat) -> Bool { @rooms.has(seat.room) }
 
 pub fn State.act(edit self, seat: Seat, action: Action, now: Moment) {
+  // **A reader acts only in their own room, as their own side.** What the room allows is saved,
+  // along with its turn.
+  claim match (old @rooms).row(seat.room)?.after(seat.side, action) {
+    some((room, turn)) => {
+      succeeds
+        and @rooms.row(seat.room) == room
+        and @turns.row((seat.room, room.turns_taken)) == turn
+    }
+    none => fails
+  }
+
+  claim @rooms.differs_only_at(old @rooms, seat.room)
+  claim every id: Int, number: Int {
+    id == seat.room or @turns.row((id, number)) == (old @turns).row((id, number))
+  }
+
+  // The second approval does publish the record.
+  claim if succeeds and @rooms.row(seat.room)?.agreed_record() is some(text) {
+    @publications.row((old @publications).size() + 1) is some(added)
+      and added.room == seat.room
+      and added.text == text
+  }
+
   var room = @room(seat) else fail Refusal.erased
   turn = room.act(seat.side, action)
   @turns.insert((seat.room, room.turns_taken), turn)
@@ -173,7 +196,14 @@ pub fn State.publication_number(self, seat: Seat) -> Int? {
 pub fn State.has_turn(self, seat: Seat, number: Int) -> Bool { @turns.has((seat.room, number)) }
 
 pub fn State.turns_after(self, seat: Seat, number: Int) -> List<Turn> {
-  @turns.all().under(seat.room).after((seat.room, number)).values()
+  // **These are the next turns of the reader's own room,** in order and up to the last.
+  claim every index, turn in result { @turns.row((seat.room, number + index + 1)) == turn }
+  claim @turns.row((seat.room, number + result.size + 1)) is none
+
+  var turns = List<Turn>()
+  while @turns.get((seat.room, number + turns.size + 1)) is some(turn) { turns.push(turn) }
+
+  turns
 }
 
 // ## Erasing
@@ -183,8 +213,28 @@ fn State.postpone_erasure(edit self, room: Int, now: Moment) {
 }
 
 fn State.erase(edit self, room: Int) {
-  for key in @seats.all_by(it => it.place).under(room).keys() { @seats.remove(key) }
-  for key in @turns.all().under(room).keys() { @turns.remove(key) }
+  // **It takes all of this room's codes and turns, and nothing of any other's.**
+  claim every key: Text {
+    was = (old @seats).row(key)
+    if was?.room == room { @seats.row(key) is none } else { @seats.row(key) == was }
+  }
+
+  claim every id: Int, number: Int {
+    was = (old @turns).row((id, number))
+    if id == room { @turns.row((id, number)) is none } else { @turns.row((id, number)) == was }
+  }
+
+  claim @rooms.row(room) is none and @rooms.differs_only_at(old @rooms, room)
+  claim @erasures.differs_only_at(old @erasures, room)
+
+  keys = @seats.all_by(it => it.place).under(room).keys()
+  prove every key in keys { @seats.row(key)?.room == room }
+  prove every key: Text {
+    if @seats.row(key)?.room == room { keys.has(key) }
+  }
+
+  for key in keys { @seats.remove(key) }
+  _ = @turns.remove_range(:under(room))
   @rooms.remove(room)
   @erasures.remove(room)
 }
