@@ -73,6 +73,7 @@ pub State is saved_state.Stored {
       publication = added else return true
       after.rooms.get(publication.room) is some(room)
         and room.agreed_record() == publication.text[..]
+        and room.topic.question == publication.question
     })
 
     kept_agreed = tx.keeps_rule("only what both readers approved is published", is_agreed)
@@ -81,7 +82,68 @@ pub State is saved_state.Stored {
     is_fixed = after.publications.all_old_rows(before.publications, _ => false)
     kept_fixed = tx.keeps_rule("a publication is never changed or removed", is_fixed)
     proved require kept_fixed
+
+    kept_rooms = tx.keeps_rule("a room changes only by a turn", rooms_follow_turns(before, after))
+    proved require kept_rooms
+
+    kept_turns =
+      tx.keeps_rule("a turn lasts as long as its room", turns_follow_rooms(before, after))
+    proved require kept_turns
+
+    kept_seats =
+      tx.keeps_rule("a seat lasts as long as its room", seats_follow_rooms(before, after))
+    proved require kept_seats
+
+    is_postponed = after.erasures.all_changes(before.erasures, (id, _, due) => {
+      due == tx.now + 24h * retention_days or not after.rooms.has(id)
+    })
+
+    kept_postponed = tx.keeps_rule("an erasure is set 90 days ahead", is_postponed)
+    proved require kept_postponed
+
+    // A proof doesn't know that `jobs.when_due` only picks the rows whose time has come.
+    is_due = after.rooms.all_changes(before.rooms, (id, _, room) => {
+      room is not none or (before.erasures.get(id) is some(due) and due <= tx.now)
+    })
+
+    tx.guard_rule("a room is only erased when it's due", is_due)
   }
+}
+
+// A room opens empty, and then only changes as `Room.act` would for a turn that's saved with it. So
+// the claims about `Room.act` hold of the saved rooms, and what readers are told is what happened.
+fn rooms_follow_turns(before: State, after: State) -> Bool {
+  after.rooms.all_changes(before.rooms, (id, was, now) => {
+    room = now else return true
+    earlier = was else return room == Room(room.topic)
+    key = (id, room.turns_taken)
+    not before.turns.has(key)
+      and after.turns.get(key) is some(turn)
+      and earlier.after(turn.side, turn.action) == (room, turn)
+  })
+}
+
+// A turn is only added as its room takes it, is never edited, and only goes when the room does.
+fn turns_follow_rooms(before: State, after: State) -> Bool {
+  after.turns.all_changes(before.turns, ((id, number), was, now) => match (was, now) {
+    (none, some(_)) => {
+      before.rooms.get(id)?.turns_taken == number - 1 and after.rooms.get(id)?.turns_taken == number
+    }
+    (some(_), none) => not after.rooms.has(id)
+    else => false
+  })
+}
+
+// A seat is only given as its room opens, to a reader from the line, so nobody can join a debate
+// that's under way. It's never moved, and only goes when the room does.
+fn seats_follow_rooms(before: State, after: State) -> Bool {
+  after.seats.all_changes(before.seats, (key, was, now) => match (was, now) {
+    (none, some(seat)) => {
+      before.line.has(key) and not before.rooms.has(seat.room) and after.rooms.has(seat.room)
+    }
+    (some(seat), none) => not after.rooms.has(seat.room)
+    else => false
+  })
 }
 
 // ## The line
@@ -113,10 +175,28 @@ pub fn State.start_debates(edit self, questions: Questions, now: Moment) {
     }
   }
 
+  // Nobody loses a seat, or is given one in a room that was already open.
+  claim every key: Text {
+    if (old @seats).row(key) is some(kept) { @seats.row(key) == kept }
+  }
+
+  claim every key: Text {
+    if @seats.row(key) is some(seat) and (old @seats).row(key) is none {
+      (old @rooms).row(seat.room) is none
+    }
+  }
+
   tallies = questions.map(question => @tally(question))
   waiters = @line.all().to_list().sorted_by(((_, waiter)) => waiter.ticket[..])
   readers = waiters.map(((key, waiter)) => Reader { key, answers: waiter.answers })
   for pair in pairing.pair_up(readers, tallies) {
+    invariant every id: Int { (old @rooms).row(id) is none or @rooms.row(id) is not none }
+    invariant every key: Text {
+      if @seats.row(key) is some(seat) and (old @seats).row(key) is none {
+        (old @rooms).row(seat.room) is none
+      }
+    }
+
     @rooms_opened += 1
     id = @rooms_opened
     @rooms.insert(id, Room(Topic(pair, questions, tallies)))

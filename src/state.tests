@@ -34,8 +34,12 @@ fn state_approved_by(seats: [Seat]) -> State {
   state
 }
 
-fn is_allowed<E>(before: State, make_edit: fn(edit State) fails E) -> Bool {
-  var after = copy before, tx = saved_state.fake_tx("", Moment.epoch())
+fn is_allowed<E>(
+  before: State,
+  make_edit: fn(edit State) fails E,
+  now: Moment = Moment.epoch(),
+) -> Bool {
+  var after = copy before, tx = saved_state.fake_tx("", now)
   make_edit(edit after)
   saved_state.run_rules(before, after, edit tx)
   tx.broken_rule is none
@@ -62,6 +66,56 @@ test "a publication can't be changed or removed" {
   published = state_approved_by([ann, bo])
   expect not is_allowed(published, state => state.force_publication(1, "P.S."))
   expect not is_allowed(published, state => state.publications.remove(1))
+}
+
+test "a record can't be published under another question" {
+  expect not is_allowed(state_approved_by([ann]), state => {
+    state.act(bo, :approve(1), Moment.epoch())
+    _ = state.publications.update(1, publication => { publication.question = "Close zoos?" })
+  })
+}
+
+fn State.force_action(edit self, seat: Seat, action: Action) {
+  _ = @rooms.update(seat.room, room => { _ = room.act(seat.side, action) })
+}
+
+test "a room can't change without a turn, or by another turn than the one that readers are told" {
+  concede = Action.move(:concede(1))
+  expect is_allowed(state_in_debate(), state => state.act(bo, concede, Moment.epoch()))
+  expect not is_allowed(state_in_debate(), state => state.force_action(bo, concede))
+  expect not is_allowed(state_in_debate(), state => {
+    state.force_action(bo, concede)
+    state.turns.insert((1, 4), Turn { side: :no, action: :move(:pass), point: 1, attempt: 1 })
+  })
+}
+
+test "a room can't open with words already in it" {
+  room = state_in_debate().room(ann) else panic("Ann has a room")
+  expect is_allowed(State {}, state => state.rooms.insert(1, Room(room.topic)))
+  expect not is_allowed(State {}, state => state.rooms.insert(1, room))
+}
+
+test "a turn can't be made up, edited or lost" {
+  forged = Turn { side: :no, action: :move(:concede(1)), point: 1, attempt: 1 }
+  expect not is_allowed(state_in_debate(), state => state.turns.put((1, each(3, 4)), forged))
+  expect not is_allowed(state_in_debate(), state => state.turns.remove((1, 3)))
+}
+
+test "a seat can't be moved, lost or given in a debate that's under way" {
+  var start = state_in_debate()
+  expect not is_allowed(start, state => state.seats.put("ann", bo))
+  expect not is_allowed(start, state => state.seats.remove("ann"))
+
+  start.seats.remove("bo")
+  start.join_line("cy", "3", ["Ban cars?", "Close zoos?"], [:no, :no])
+  expect not is_allowed(start, state => state.seat_reader("cy", bo))
+}
+
+test "a debate can't be erased early, or have its erasure brought forward" {
+  due = Moment.epoch() + 24h * 90
+  expect is_allowed(state_in_debate(), state => state.erase(1), now: due)
+  expect not is_allowed(state_in_debate(), state => state.erase(1), now: due - 1ms)
+  expect not is_allowed(state_in_debate(), state => state.erasures.put(1, due - 1ms))
 }
 
 // ## Any sequence of actions
