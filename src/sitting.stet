@@ -8,7 +8,7 @@ import ./state { Seat, State }
 pub type Sitting {
   pub readonly seat: Seat,
   was_introduced: Bool = false,
-  turns_told: Int = 0,
+  pub readonly turns_told: Int = 0,
   draft_told: Int = 0,
   was_partner_here: Bool = true,
 }

@@ -1,4 +1,6 @@
 // The stored data, and the rules that every change to it has to follow.
+part privacy
+
 import server/jobs
 import server/saved_state
 import server/store
