@@ -20,8 +20,12 @@ pub const retention_days = 90
 // Tickets sort in order of arrival.
 data Waiter { ticket: Text, answers: List<Answer> }
 
-// A reader's place in a debate.
-pub data Seat { room: Int, side: Side }
+// A reader's place in a debate. Other modules can't make one, so they need a reader's key to get
+// it.
+pub type Seat { pub readonly room: Int, pub readonly side: Side }
+
+pub Seat is store.Row
+
 data SeatIndexes { place: store.Index<(Int, Text)> }
 
 SeatIndexes is store.Indexes<Text, Seat> {
