@@ -163,6 +163,21 @@ test "a code leads back to its reader's side after a power failure, and is kept 
   })
 }
 
+test "whatever fails, a pairing is kept for both readers or for neither, and always if one saw it" {
+  with_server(() => {
+    (ann_code, bo_code) = (join("ann", "YES NO SKIP"), join("bo", "NO NO YES"))
+    seen = simulate(() => {
+      wait(10s)
+      receive("ann") + receive("bo")
+    })
+
+    was_saved = send("ann again", "RESUME {ann_code}").contains("\nSIDE Yes. ")
+    expect was_saved or not seen.contains("PAIRED ")
+    expected = if was_saved { "\nSIDE No. " } else { "\nERR bad_code " }
+    expect send("bo again", "RESUME {bo_code}").contains(expected)
+  })
+}
+
 test "a code has 128 bits, and only the whole of it lets a caller in" {
   with_server(() => {
     (code, _) = pair_ann_and_bo()
@@ -477,6 +492,20 @@ test "whatever fails, a record is public exactly if the second approval was kept
     was_saved = send("ann again", "RESUME {ann_code}").contains("APPROVED 1 Your partner ")
     expect was_saved or not reply.contains("APPROVED 1 ")
     expect send("editor", "READ 1").contains("RECORD 1 ") == was_saved
+  })
+}
+
+test "whatever fails, a change of heart that was confirmed stops the publication" {
+  with_server(() => {
+    (ann_code, _) = pair_ann_and_bo()
+    act_out(first_point_understood + ["ann END", "bo APPROVE 1"])
+    (command, tag) = each(("CONCEDE 1", "CONCEDED "), ("DECLINE", "DECLINED "))
+    reply = simulate(() => send("bo", command))
+
+    was_saved = send("ann again", "RESUME {ann_code}").contains(tag)
+    expect was_saved or not reply.contains(tag)
+    expect send("ann again", "APPROVE 1").contains("\nPUBLISHED 1 ") == not was_saved
+    expect send("editor", "READ 1").contains("RECORD 1 ") == not was_saved
   })
 }
 
