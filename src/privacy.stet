@@ -37,8 +37,6 @@ pub fn news_is_private(edit state: State, viewer: Sitting, tampering: Tampering)
   // Each list stops at the first turn that's missing, so neither can be longer than the other.
   spec size = min(old_turns.size, new_turns.size)
   prove old_turns.get(size) == state.turns.row((seat.room, told + size + 1))
-  prove new_turns.get(size) == state.turns.row((seat.room, told + size + 1))
-  prove every i in 0..size { old_turns[i] == new_turns[i] }
   prove old_turns == new_turns
 
   after = (second.has_news(state), second.catch_up(state))

@@ -196,12 +196,8 @@ pub fn State.start_debates(edit self, questions: Questions, now: Moment) {
   waiters = @line.all().to_list().sorted_by(((_, waiter)) => waiter.ticket[..])
   readers = waiters.map(((key, waiter)) => Reader { key, answers: waiter.answers })
   for pair in pairing.pair_up(readers, tallies) {
+    // No room is removed, so an id that's free now was free at the start.
     invariant every id: Int { (old @rooms).row(id) is none or @rooms.row(id) is not none }
-    invariant every key: Text {
-      if @seats.row(key) is some(seat) and (old @seats).row(key) is none {
-        (old @rooms).row(seat.room) is none
-      }
-    }
 
     @rooms_opened += 1
     id = @rooms_opened
