@@ -4,7 +4,8 @@ import random
 import tasks
 import server/scenarios {
   checkpoint, close, count_files_containing, count_writes_containing, day, move_clock, power_loss,
-  send_sigterm, set_disk_fault, start, stored_rows, wait, write_bytes, write_file,
+  send_sigterm, set_disk_fault, start, stored_rows, wait, write_bytes, write_bytes_until,
+  write_file,
 }
 import ./model { Model, Role }
 import ./protocol
@@ -25,9 +26,17 @@ fn send(reader: Str, line: Str) -> Text { write_bytes(reader, "{line}\n", 1s).by
 
 fn receive(reader: Str) -> Text { write_bytes(reader, "", 1s).bytes().utf8_lossy() }
 
+// `send` stops at the first pause, and a slow disk can put one between the greeting and the reply.
+// This reads on until a line has this tag, or the relay hangs up.
+fn send_and_await(reader: Str, line: Str, tag: Str) -> Text {
+  write_bytes_until(reader, "{line}\n", 10s, it => it.contains("\n{tag} ")).bytes().utf8_lossy()
+}
+
+fn resume(reader: Str, code: Str) -> Text { send_and_await(reader, "RESUME {code}", "PAIRED") }
+
 // Answers the questions, as in "YES NO SKIP", and returns the reader's code.
 fn join(reader: Str, answers: Str) -> Text {
-  reply = send(reader, "START\n" + answers.replace(" ", "\n"))
+  reply = send_and_await(reader, "START\n" + answers.replace(" ", "\n"), "CODE")
   line = reply.lines().first_where(line => line.starts_with("CODE ")) else panic("no code: {reply}")
   line.words().list()[1]
 }
@@ -171,10 +180,10 @@ test "whatever fails, a pairing is kept for both readers or for neither, and alw
       receive("ann") + receive("bo")
     })
 
-    was_saved = send("ann again", "RESUME {ann_code}").contains("\nSIDE Yes. ")
+    was_saved = resume("ann again", ann_code).contains("\nSIDE Yes. ")
     expect was_saved or not seen.contains("PAIRED ")
     expected = if was_saved { "\nSIDE No. " } else { "\nERR bad_code " }
-    expect send("bo again", "RESUME {bo_code}").contains(expected)
+    expect resume("bo again", bo_code).contains(expected)
   })
 }
 
@@ -385,7 +394,7 @@ test "whatever fails, an acceptance that either reader saw is kept, and it decid
     act_out(first_point_understood[..2])
     seen = simulate(() => send("ann", "ACCEPT 1a") + receive("bo"))
 
-    was_saved = send("bo again", "RESUME {bo_code}").contains("UNDERSTOOD 1 ")
+    was_saved = resume("bo again", bo_code).contains("UNDERSTOOD 1 ")
     expect was_saved or not seen.contains("UNDERSTOOD 1 ")
     expect send("bo again", "REBUT 1 No.").contains("POINT 2 ") == was_saved
   })
@@ -489,7 +498,7 @@ test "whatever fails, a record is public exactly if the second approval was kept
     act_out(["ann END", "ann APPROVE 1"])
     reply = simulate(() => send("bo", "APPROVE 1"))
 
-    was_saved = send("ann again", "RESUME {ann_code}").contains("APPROVED 1 Your partner ")
+    was_saved = resume("ann again", ann_code).contains("APPROVED 1 Your partner ")
     expect was_saved or not reply.contains("APPROVED 1 ")
     expect send("editor", "READ 1").contains("RECORD 1 ") == was_saved
   })
@@ -502,7 +511,7 @@ test "whatever fails, a change of heart that was confirmed stops the publication
     (command, tag) = each(("CONCEDE 1", "CONCEDED "), ("DECLINE", "DECLINED "))
     reply = simulate(() => send("bo", command))
 
-    was_saved = send("ann again", "RESUME {ann_code}").contains(tag)
+    was_saved = resume("ann again", ann_code).contains(tag)
     expect was_saved or not reply.contains(tag)
     expect send("ann again", "APPROVE 1").contains("\nPUBLISHED 1 ") == not was_saved
     expect send("editor", "READ 1").contains("RECORD 1 ") == not was_saved
