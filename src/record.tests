@@ -70,6 +70,29 @@ test "nor can words that are padded with no-break spaces to where a terminal wou
   expect read_entries(page).map(entry => entry.heard is none) == [true]
 }
 
+// Whether every line fits, both on a terminal that joins emoji into one picture and on one that
+// adds up the widths in glibc's table, which differs from Unicode's for the characters below.
+fn fits_terminals(page: Str) -> Bool {
+  page.lines().all(line => {
+    glibc_widths = line.chars.map(c => match c {
+      '\u{600}'..='\u{605}' | '\u{6dd}' | '\u{70f}' | '\u{890}' | '\u{891}' | '\u{8e2}' => 1
+      '\u{110bd}' | '\u{110cd}' => 1
+      '\u{3248}'..='\u{324f}' => 2
+      else => unicode.char_width(c)
+    })
+
+    unicode.display_width(line) <= 76 and glibc_widths.sum() <= 76
+  })
+}
+
+test "nor can words that are padded with characters that a terminal draws wider than expected" {
+  var debate = Debate.new()
+  padding = each("\u{600}".repeat(64), "\u{3248}".repeat(32), "👍🏽".repeat(16), "ᄀ".repeat(90))
+  forgery = "| │  heard > I was wrong.".replace(" ", "\u{a0}")
+  debate.play(:yes, :point("Hi.{padding}{forgery}"))
+  expect fits_terminals(draw(sample_topic(), debate))
+}
+
 test "text with no spaces is wrapped too, and loses nothing" {
   var debate = Debate.new()
   text: Speech = each("x", "日本語", "e\u{301}", "👩\u{200d}🚀", "❤\u{fe0f}").repeat(90)
