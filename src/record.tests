@@ -235,3 +235,52 @@ test "a tree reads back with each point's words, summary, outcome and place" (se
 
   expect page.ends_with("\n\n{made.size} points: {totals.join(", ")}.\n")
 }
+
+// ## Any text at all
+
+// Characters that join their neighbors, take no room, or have a width that terminals disagree on.
+const odd_characters =
+  "👩🚀🏽🇬❤日ｶﾞकᄀ㉈ \u{a0}\u{ad}\u{301}\u{600}\u{903}\u{94d}\u{d4e}\u{1161}\u{200d}\u{fe0f}"
+
+fn any_character(edit rng: random.Rng) -> Char {
+  odd = odd_characters.char_list()
+  if rng.below(4) > 0 { return odd[rng.below(odd.size)] }
+  loop {
+    code = rng.below([0x80, 0x3400, 0x2_0000][rng.below(3)])
+    if Char.of(u32(code)) is some(c) and not c.is_unsafe_to_print() { return c }
+  }
+}
+
+// Returns a few runs, each of which repeats one or two characters.
+fn any_text(edit rng: random.Rng) -> Speech {
+  var text = "x"
+  for _ in 0..1 + rng.below(4) {
+    var unit = ""
+    for _ in 0..1 + rng.below(2) { unit.push_char(any_character(edit rng)) }
+
+    text.add(unit.repeat(1 + rng.below(80)))
+  }
+
+  text.first_bytes(1_000)
+}
+
+test "whatever readers write, at any depth, each line fits and nothing is lost" (seed: u64) {
+  var rng = random.new(seed), debate = Debate.new()
+  for parent in 0..10 {
+    said = any_text(edit rng)
+    debate.exchange(
+      if parent == 0 { :point(said) } else { :rebut(parent, said) },
+      any_text(edit rng),
+    )
+  }
+
+  page = draw(sample_topic(), debate)
+  expect fits_terminals(page)
+
+  entries = read_entries(page)
+  expect entries.size == 10
+  for index, point in debate.points {
+    expect entries[index].said.replace(" ", "") == point.text.replace(" ", "")
+    expect entries[index].heard?.replace(" ", "") == point.accepted_summary()?.replace(" ", "")
+  }
+}
