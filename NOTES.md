@@ -19,7 +19,7 @@
 - `YES!` agrees with `YES`. `SKIP` neither agrees nor differs, and a reader needs two other answers to join.
 - Rarity counts everyone who has ever joined the line. Rewording a question starts its count again, and doesn't affect debates that have begun.
 - The record shows the pair's common ground, but none of their other answers, and no names.
-- The record wraps text at 76 columns, and marks every line of a reader's words with `>`. A word that's too wide for a line is split, even if it's a link. News isn't wrapped, so each item is one line however long it is.
+- The record wraps text at 76 columns, and marks every line of a reader's words with `>`. A word that's too wide for a line is split, even if it's a link. Emoji and combining marks count as the most room that a terminal may give them, so their lines can be shorter. News isn't wrapped, so each item is one line however long it is.
 - Clarifications, and summaries that weren't accepted, reach the partner but stay out of the record. The relay can't tell whether one is really a rebuttal.
 - A point that has no accepted summary yet is shown as never understood, even if the debate ended before anyone tried.
 - A point can have several rebuttals, and can be conceded after them. A conceded point can't be rebutted, and a concession can't be taken back.

@@ -78,28 +78,43 @@ fn add_branch(edit page: Text, points: [Point], number: Int, depth: Int) {
 }
 
 fn add_wrapped(edit page: Text, first_prefix: Str, later_prefix: Str, text: Str) {
-  width = line_width - unicode.display_width(first_prefix)
-  rows = wrapping.at_spaces(text, F64(width), word => F64(unicode.display_width(word)))
+  width = line_width - most_columns(first_prefix)
+  rows = wrapping.at_spaces(text, F64(width), word => F64(most_columns(word)))
   for index, row in rows.flat_map(row => split_to_fit(row, width)) {
     page.add("{if index == 0 { first_prefix } else { later_prefix }}{row}\n")
   }
 }
 
+// The most room that a terminal may give this text. Terminals disagree about which characters join
+// or take no room, and about which are wide from the CJK blocks on, so this assumes the worst.
+fn most_columns(text: Str) -> Int {
+  text.chars.map(c => if c >= '\u{2e80}' { 2 } else { max(unicode.char_width(c), 1) }).sum()
+}
+
 // Splits a word that's wider than a row. A terminal would wrap it onto a line with no ">", which
 // its author could make look like one of the relay's.
 fn split_to_fit(row: Str, width: Int) -> List<Text> {
-  if unicode.display_width(row) <= width { return [row] }
+  if most_columns(row) <= width { return [row] }
 
   var pieces = List<Text>(), piece = "", used = 0
-  for character in unicode.graphemes(row) {
-    columns = unicode.display_width(character)
-    if used > 0 and used + columns > width {
-      pieces.push(replace(edit piece, ""))
-      used = 0
+  for grapheme in unicode.graphemes(row) {
+    // A letter stays with its marks, unless they're too wide for a row of their own.
+    parts: List<Text> = if most_columns(grapheme) <= width {
+      [grapheme]
+    } else {
+      grapheme.chars.map(c => "{c}")
     }
 
-    piece.add(character)
-    used += columns
+    for part in parts {
+      columns = most_columns(part)
+      if used + columns > width {
+        pieces.push(replace(edit piece, ""))
+        used = 0
+      }
+
+      piece.add(part)
+      used += columns
+    }
   }
 
   pieces + [piece]
