@@ -875,6 +875,15 @@ test "a quiet caller gets ten minutes, and a reader who has joined gets an hour"
   })
 }
 
+test "a reader whose terminal sends each key can stop to think partway through a point" {
+  with_server(() => {
+    _ = pair_ann_and_bo()
+    _ = write_bytes("ann", "POINT Cars are", 1s)
+    wait(11m)
+    expect send("ann", " loud.").starts_with("POINT 1 You said: Cars are loud.\n")
+  })
+}
+
 test "a shutdown says goodbye, and doesn't wait for an idle reader" {
   with_server(() => {
     _ = send("ann", "START")
