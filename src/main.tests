@@ -875,6 +875,32 @@ test "a quiet caller gets ten minutes, and a reader who has joined gets an hour"
   })
 }
 
+test "at any stage, and anywhere in a line, a call ends only after its full time with no input" {
+  set_time_limit(120s)
+  with_server(() => {
+    stage = each("answering", "waiting", "debating")
+    match stage {
+      "answering" => _ = send("ann", "START")
+      "waiting" => _ = join("ann", "YES NO SKIP")
+      else => {
+        _ = pair_ann_and_bo()
+        close("bo")
+      }
+    }
+
+    limit = if stage == "answering" { 10m } else { 1h }
+    keys = each("\n", "x", "x".repeat(5_000))
+    for _ in 0..2 {
+      expect not write_bytes("ann", keys, 1s).is_closed()
+      wait(limit - 1m, jumps: 5)
+    }
+
+    expect receive("ann") == ""
+    wait(2m, jumps: 5)
+    expect receive("ann").starts_with("BYE ")
+  })
+}
+
 test "a reader whose terminal sends each key can stop to think partway through a point" {
   with_server(() => {
     _ = pair_ann_and_bo()
