@@ -13,9 +13,9 @@ const max_line_size = 4_096
 // Enough to build the replay of the largest debate, which is about 1 MB.
 const large_reply_memory = 4 << 20
 
+// Only silence ends a call. A line may take any time, since some terminals send each key as typed.
 pub const options: listener.Options = listener.Options {
   idle_timeout: 10m,
-  request_read_timeout: 10m,  // Some terminals send each key as it's typed.
   shutdown_timeout: 4s,
   files_per_connection: 0,
 }
