@@ -458,6 +458,16 @@ test "a reader can decline even after approving, and can then start a new debate
   })
 }
 
+test "a reader whose partner declines and hangs up isn't told to wait for them" {
+  with_server(() => {
+    _ = pair_ann_and_bo()
+    act_out(["ann DECLINE"])
+    close("ann")
+    expect receive("bo")
+      == "AWAY Your partner has hung up.\nNEXT Type START for a new debate, or QUIT.\n"
+  })
+}
+
 // ## Publishing
 
 test "the draft that both approved is public, exactly as they saw it, and not before" {
