@@ -1,3 +1,7 @@
+import random
+import ./protocol
+import ./sitting { Sitting }
+
 const ann = Seat { room: 1, side: :yes }
 const bo = Seat { room: 1, side: :no }
 
@@ -159,4 +163,71 @@ fn explore(state: State, signed: [Text?; 2], steps_left: Int) {
 
 test "whatever a pair does, a record is published exactly when both have signed the same text" {
   explore(state_in_debate(), [none, none], steps_left: 9)
+}
+
+// ## Advice
+
+// Each command that a reader could send about this room, and why it would be refused.
+fn try_every_command(state: State, seat: Seat) -> List<(Text, Refusal?)> {
+  var lines: List<Text> = ["POINT Hi.", "SAYBACK Hi.", "CLARIFY Hi.", "PASS", "END", "DECLINE"]
+  for n in 1..=(state.room(seat)?.debate.points.size else 0) + 1 {
+    lines.append(["REBUT {n} Hi.", "CONCEDE {n}", "APPROVE {n}"])
+    lines.append(["ACCEPT {n}a", "ACCEPT {n}b", "ACCEPT {n}c"])
+  }
+
+  lines.map(line => (copy line, refusal_of(copy state, seat, action_of(line), Moment.epoch())))
+}
+
+fn action_of(line: Str) -> Action {
+  :act(action) = protocol.parse(line) else panic("not an action: {line}")
+  action
+}
+
+fn allowed_commands(state: State, seat: Seat) -> List<Text> {
+  try_every_command(state, seat).filter(it => it.1 is none).map(it => copy it.0)
+}
+
+// The commands that the AWAY and NEXT lines name, such as "PASS" or "ACCEPT 1a".
+fn advised_commands(state: State, seat: Seat) -> List<Text> {
+  var sitting = Sitting(seat), commands = List<Text>()
+  reply = sitting.catch_up(state) else panic("the room is there")
+  for line in reply.lines() {
+    advice = line.strip_prefix("AWAY ") else line.strip_prefix("NEXT ") else continue
+    words = advice.words().map(word => copy word.trim_chars(ascii_set(".,")))
+    for at, word in words {
+      if not word.bytes.all(byte => byte is 'A'..='Z') or word == "START" or word == "QUIT" {
+        continue
+      }
+
+      argument = words.get(at + 1)
+      commands.push(if argument is some(it) and it[0].is_digit() { "{word} {it}" } else { word })
+    }
+  }
+
+  commands
+}
+
+fn check_advice(state: State, seat: Seat) {
+  allowed = allowed_commands(state, seat)
+  advised = advised_commands(state, seat)
+  expect advised.filter(it => not allowed.any(line => "{line} ".starts_with("{it} "))) == []
+
+  // Nobody is told to say a point back unless that, or its author's verdict, can still come.
+  if try_every_command(state, seat).any(it => it.1 == :say_it_back_first) {
+    next = allowed_commands(state, ann) + allowed_commands(state, bo)
+    expect next.has("SAYBACK Hi.") or next.has("CLARIFY Hi.")
+  }
+}
+
+test "wherever a debate has got to, a reader is only told to do what's allowed" (seed: u64) {
+  var rng = random.new(seed), state = state_in_debate()
+  for _ in 0..20 {
+    for seat in [ann, bo] { check_advice(state, seat) }
+
+    // Few moves end the debate, so that it gets somewhere.
+    may_end = rng.below(5) == 0
+    seat = [ann, bo][rng.below(2)]
+    lines = allowed_commands(state, seat).filter(it => may_end or (it != "END" and it != "DECLINE"))
+    if rng.choice(lines) is some(line) { state.act(seat, action_of(line), Moment.epoch()) }
+  }
 }
