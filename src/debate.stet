@@ -45,6 +45,11 @@ pub fn Point.accepted_summary(self) -> Speech? {
 
 pub fn Point.is_open(self) -> Bool { @stage is :unheard | :said_back(_) }
 
+// Whether this reader has said the point back fairly, and has yet to concede it.
+pub fn Point.can_be_answered_by(self, side: Side) -> Bool {
+  @author != side and @stage is :understood(_)
+}
+
 pub type Move =
   | point(text: Speech)
   | rebut(number: Int, text: Speech)
@@ -199,8 +204,8 @@ fn Debate.summary_earned_by(self, side: Side, number: Int) -> Speech fails Refus
   if point.author == side { fail Refusal.own_point }
   match point.stage {
     :understood(summary) => summary
-    :unheard | :said_back(_) => fail Refusal.say_it_back_first
-    :never_understood => fail Refusal.never_understood
+    :unheard | :said_back(_) if not @is_over => fail Refusal.say_it_back_first
+    :unheard | :said_back(_) | :never_understood => fail Refusal.never_understood
     :conceded(_) => fail Refusal.already_conceded
   }
 }

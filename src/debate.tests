@@ -92,6 +92,12 @@ test "either reader can end it, and then all that's left is to concede" {
   debate.play(:no, :concede(1))
 }
 
+test "a point that was still open at the end was never understood" {
+  var debate = opened()
+  debate.play(:yes, :end)
+  expect debate.play(:no, :concede(1)) fails :never_understood
+}
+
 test "a debate has room for 100 points" {
   var debate = Debate.new()
   for number in 1..=100 {

@@ -48,7 +48,9 @@ pub fn advise(room: Room, side: Side) -> Text {
   if room.is_closed() { return "Type START for a new debate, or QUIT." }
   draft = room.draft else return advise_in_debate(room.debate, side)
   if room.is_approved_by(side) { return "Wait for your partner's approval, or type DECLINE." }
-  "Type APPROVE {draft.number} to publish it, or DECLINE to keep it private. You can still CONCEDE."
+  can_concede = room.debate.points.any(point => point.can_be_answered_by(side))
+  hint = if can_concede { " You can still CONCEDE." } else { "" }
+  "Type APPROVE {draft.number} to publish it, or DECLINE to keep it private.{hint}"
 }
 
 fn advise_in_debate(debate: Debate, side: Side) -> Text {
@@ -68,9 +70,7 @@ fn advise_in_debate(debate: Debate, side: Side) -> Text {
 
   if debate.floor != side { return "It's your partner's turn." }
   var choices = List<Text>()
-  can_answer = debate.points.last() is some(latest)
-    and latest.author != side
-    and latest.stage is :understood(_)
+  can_answer = debate.points.last() is some(latest) and latest.can_be_answered_by(side)
   if can_answer { choices.push("CONCEDE {number}") }
   if number < max_points {
     if can_answer { choices.push("REBUT {number} and your reply") }
