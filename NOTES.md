@@ -3,7 +3,10 @@
 ## Open questions
 - **Is a point disputed if it was understood, and then neither conceded nor rebutted?** The spec names three outcomes, so it counts as disputed. The tree shows whether it has a rebuttal, and a reader can still concede it before approving the record.
 - **Does an editor have to see a record before it's public?** The spec only asks for the two readers' approval, so there's no moderation, and no way to take a record down.
-- **Should readers have accounts?** The spec has none. So one person who calls twice can be paired with themself, and publish a record alone.
+- **Should readers have accounts?** The spec has none. So one person who calls twice can be paired with themself, and publish a record alone. Each join also counts as another reader, so one caller can make common ground look rare, as in "like 2 of 100 readers".
+- **How much may one caller store?** Only joins are limited, and debates and records are kept in memory. One address can add about 110 MB an hour, and what it publishes is never freed. Once memory is full, nobody can join or speak, and with under about 300 MB of memory they can't `RESUME` or `READ` either. A daily quota would slow that, and tables on disk would move the limit to the disk.
+- **Should news be wrapped, as the record is?** Each item is one line, so a partner can pad their text until a terminal wraps it, and what follows looks like a line from the relay, such as a different summary. The record shows all of that text, marked as theirs. Wrapping would stop it, but clients would have to join the lines again.
+- **Is it enough to hold back `REBUT`?** A listener can put a rebuttal in a `SAYBACK`, and the author has to read it to turn it down. It stays out of the record unless they accept it. Only a moderator could stop that.
 
 ## Rules that must always hold
 1. My partner gave the opposite answer to mine on the question that we debate, and we agree on at least one other.
