@@ -542,6 +542,36 @@ test "records are listed from the newest, 20 at a time" {
   })
 }
 
+// ## The daily allowance
+
+// Makes a point that takes three summaries and two clarifications, which is six texts.
+fn labor_point(number: Int) {
+  (author, listener) = if number % 2 == 1 { ("ann", "bo") } else { ("bo", "ann") }
+  act_out(["{author} POINT It's this."])
+  for _ in 0..2 {
+    act_out(["{listener} SAYBACK Is it that?", "{author} CLARIFY Not quite."])
+  }
+
+  act_out(["{listener} SAYBACK Is it this?", "{author} ACCEPT {number}c"])
+}
+
+test "one address has 1,000 texts taken in a day, however many debates it spreads them over" {
+  set_time_limit(120s)
+  with_server(() => {
+    _ = pair_ann_and_bo()
+    for number in 1..=100 { labor_point(number) }
+
+    act_out(["ann END", "ann APPROVE 1", "bo APPROVE 1"])
+    expect send("editor", "READ 1").contains("\n| 100 points: ")
+
+    _ = pair_ann_and_bo()
+    for number in 1..=66 { labor_point(number) }
+
+    act_out(["ann POINT 997.", "bo SAYBACK 998.", "ann CLARIFY 999.", "bo SAYBACK 1,000."])
+    expect send("ann", "CLARIFY 1,001.").starts_with("ERR too_many_texts ")
+  })
+}
+
 // ## Several debates at once
 
 // Opens debates 1, 2 and 3, for the readers "yes-1" and "no-1", and so on. Returns their codes.
