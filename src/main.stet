@@ -1,4 +1,5 @@
 // relay --listen HOST:PORT --questions FILE [--data DIR] [--round-seconds N] [--joins-per-hour N]
+//       [--texts-per-day N]
 //
 // A debate relay with a line protocol of its own, which README.md describes.
 import cli
@@ -23,6 +24,7 @@ claim never uses record.draw except [Room.act, Room.current_record]
 
 type RoundSeconds = Int where 1 <= it <= 3_600
 type JoinsPerHour = Int where 1 <= it <= 1_000_000
+type TextsPerDay = Int where 1 <= it <= 1_000_000
 
 data Options is cli.Cli {
   listen: net.Address,                 // where readers dial in
@@ -30,6 +32,7 @@ data Options is cli.Cli {
   data: cli.File?,                     // the folder that holds the debates (data by default)
   round_seconds: RoundSeconds = 10,    // how often the readers who are waiting are paired
   joins_per_hour: JoinsPerHour = 100,  // how often one address may join the line
+  texts_per_day: TextsPerDay = 1_000,  // how many texts one address may have taken in a day
 }
 
 fn read_questions(file: Path) -> Questions {

@@ -7,7 +7,7 @@ import server/scenarios {
   send_sigterm, set_disk_fault, start, stored_rows, wait, write_bytes, write_bytes_until,
   write_file,
 }
-import ./model { Model, Role }
+import ./model { Model, Quota, Role }
 import ./protocol
 
 with scenarios
@@ -19,6 +19,10 @@ fn with_server(scenario: fn()) {
     files: [("questions.txt", "Ban cars?\nClose zoos?\nEnd homework?\n")],
     scenario,
   )
+}
+
+fn restart_with_option(name: Str, value: Int) {
+  start(["--listen", "127.0.0.1:8090", "--questions", "questions.txt", name, "{value}"])
 }
 
 // Sends a line on the named connection, which stays open, and returns what arrives within a second.
@@ -138,8 +142,7 @@ test "of two equally good partners, the one who has waited longer is chosen" {
 
 test "one address can join only so often" {
   with_server(() => {
-    send_sigterm()
-    start(["--listen", "127.0.0.1:8090", "--questions", "questions.txt", "--joins-per-hour", "2"])
+    restart_with_option("--joins-per-hour", 2)
     _ = pair_ann_and_bo()
     expect send("cy", "START\nYES\nYES\nYES").contains("ERR too_many_joins ")
     wait(2h)
@@ -683,7 +686,12 @@ test "nobody else can tell what a pair has said or decided, or whether it has sp
 // ## Against a plain model
 
 // The three debates, as they should be. `published` has their numbers, in order of publication.
-data Expected { codes: Map<Text, Text>, debates: List<Model>, published: List<Int> = [] }
+data Expected {
+  codes: Map<Text, Text>,
+  debates: List<Model> = List.filled(3, Model()),
+  published: List<Int> = [],
+  quota: Quota = Quota { texts_per_day: 1_000 },
+}
 
 // Returns the lines of a record that are about its points, without their indents.
 fn points_in(reply: Str) -> List<Text> {
@@ -714,12 +722,14 @@ fn Expected.check_news(self, number: Int, role: Role, before: Model, lines: [Tex
 fn Expected.give_any_order(edit self, edit rng: random.Rng, number: Int, text: Str) {
   before = copy @debates[number - 1]
   (role, order) = before.choose_order(edit rng, text)
-  is_allowed = @debates[number - 1].obey(role, order)
+  is_allowed = @quota.covers(order) and @debates[number - 1].obey(role, order)
+  if is_allowed { @quota.charge(order) }
   if is_allowed and @debates[number - 1].is_published() { @published.push(number) }
 
   sender = "{role.name}-{number}"
   var reply = news_in(send(sender, order.line()))
-  if not is_allowed { expect reply.remove(0).starts_with("ERR ") }
+  refusal = if before.allows(role, order) { "ERR too_many_texts " } else { "ERR " }
+  if not is_allowed { expect reply.remove(0).starts_with(refusal) }
   @check_news(number, role, before, reply)
   @check_news(number, role.partner(), before, news_in(receive("{role.partner().name}-{number}")))
 }
@@ -730,6 +740,12 @@ fn Expected.call_back(self, number: Int, role: Role) {
   replay = news_in(send(reader, "RESUME {@codes[reader]}"))
   expect replay[1].lower_ascii().starts_with("side {role.name}. ")
   @check_news(number, role, Model(), replay[3..])
+}
+
+fn Expected.call_everyone_back(self) {
+  for number in 1..=3 {
+    for role in Role.all { @call_back(number, role) }
+  }
 }
 
 fn Expected.check_records(self) {
@@ -754,7 +770,7 @@ test "whatever three pairs do, each reader is told what the model says, across c
   set_time_limit(120s)
   with_server(() => {
     var rng = random.new(seed)
-    var expected = Expected { codes: open_three_debates(), debates: List.filled(3, Model()) }
+    var expected = Expected { codes: open_three_debates() }
     for step in 0..150 {
       number = 1 + rng.below(3)
       match rng.below(50) {
@@ -762,12 +778,38 @@ test "whatever three pairs do, each reader is told what the model says, across c
           expected.check_records()
           power_loss()
           start([])
-          for each_number in 1..=3 {
-            for role in Role.all { expected.call_back(each_number, role) }
-          }
+          expected.call_everyone_back()
         }
         1..=2 => expected.call_back(number, Role.all[rng.below(2)])
         else => expected.give_any_order(edit rng, number, "Text {step} of debate {number}.")
+      }
+    }
+
+    expected.check_records()
+  })
+}
+
+test "whatever one address sends, over any calls and days, just its allowance of texts is taken" (
+  seed: u64,
+) {
+  set_time_limit(120s)
+  with_server(() => {
+    var rng = random.new(seed)
+    quota = Quota { texts_per_day: 1 + rng.below(12) }
+    restart_with_option("--texts-per-day", quota.texts_per_day)
+    var expected = Expected { codes: open_three_debates(), quota }
+    for step in 0..80 {
+      number = 1 + rng.below(3)
+      match rng.below(20) {
+        0..=1 => {
+          // These never add up to nearly a day, so the model can ignore how long commands take.
+          time = 5h * (1 + rng.below(5))
+          wait(time, jumps: 2)
+          expected.quota.wait(time)
+          expected.call_everyone_back()
+        }
+        2 => expected.call_back(number, Role.all[rng.below(2)])
+        else => expected.give_any_order(edit rng, number, "Text {step}.")
       }
     }
 

@@ -35,6 +35,25 @@ pub fn Order.line(self) -> Text {
   }
 }
 
+// What one address may still send. `ages` has the time since each text that it had taken.
+pub data Quota { texts_per_day: Int, ages: List<Duration> = [] }
+
+pub fn Quota.covers(self, order: Order) -> Bool {
+  not order.is_text() or @ages.count(age => age < 24h) < @texts_per_day
+}
+
+pub fn Quota.charge(edit self, order: Order) {
+  if order.is_text() { @ages.push(0s) }
+}
+
+pub fn Quota.wait(edit self, time: Duration) {
+  for edit age in @ages { age += time }
+}
+
+fn Order.is_text(self) -> Bool {
+  self is :point(_) | :rebut(_, _) | :say_back(_) | :clarify(_)
+}
+
 data Remark {
   author: Role,
   said: Text,
@@ -78,7 +97,7 @@ pub fn Model.obey(edit self, role: Role, order: Order) -> Bool {
   true
 }
 
-fn Model.allows(self, role: Role, order: Order) -> Bool {
+pub fn Model.allows(self, role: Role, order: Order) -> Bool {
   if @is_closed() { return false }
   is_live = @draft == 0
   may_speak = is_live and role == @speaker and @pending is none
