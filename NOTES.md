@@ -4,7 +4,6 @@
 - **Is a point disputed if it was understood, and then neither conceded nor rebutted?** The spec names three outcomes, so it counts as disputed. The tree shows whether it has a rebuttal, and a reader can still concede it before approving the record.
 - **Does an editor have to see a record before it's public?** The spec only asks for the two readers' approval, so there's no moderation, and no way to take a record down.
 - **Should readers have accounts?** The spec has none. So one person who calls twice can be paired with themself, and publish a record alone. Each join also counts as another reader, so one caller can make common ground look rare, as in "like 2 of 100 readers".
-- **How much may one caller store?** Only joins are limited, and debates and records are kept in memory. One address can add about 110 MB an hour, and what it publishes is never freed. Once memory is full, nobody can join or speak, and with under about 300 MB of memory they can't `RESUME` or `READ` either. A daily quota would slow that, and tables on disk would move the limit to the disk.
 - **Should news be wrapped, as the record is?** Each item is one line, so a partner can pad their text until a terminal wraps it, and what follows looks like a line from the relay, such as a different summary. The record shows all of that text, marked as theirs. Wrapping would stop it, but clients would have to join the lines again.
 - **Is it enough to hold back `REBUT`?** A listener can put a rebuttal in a `SAYBACK`, and the author has to read it to turn it down. It stays out of the record unless they accept it. Only a moderator could stop that.
 
@@ -15,6 +14,7 @@
 4. Nothing is published unless both of us approved exactly that record, and it never changes afterward.
 5. Until then, nobody but the two of us can read our debate or speak in it.
 6. Whatever the relay has confirmed is still there after I hang up, or after it crashes.
+7. No other address can spend my allowance of texts, and running out never stops us from ending and publishing our debate.
 
 ## Other rules
 - Readers are paired every 10 seconds, from those who are still connected. Hanging up, or a restart, loses a place in line.
@@ -30,4 +30,6 @@
 - A call can't `START` or `RESUME` while it's in line, or until its debate is published or declined.
 - A debate and its codes are erased 90 days after its last turn, and are gone from the files within another day. A published record stays.
 - A text can have 1,000 bytes, with no control characters, and a debate 100 points. The line holds 2,000 readers, and one address can join it 100 times an hour.
+- Each text counts against its sender's address for 24 hours, so an allowance comes back a text at a time. A restart resets it. An IPv6 /48 is one address, as it is for joins.
+- A text that's past the allowance gets `too_many_texts` only if nothing else refuses it. It uses up no try, the partner is told nothing, and the `NEXT` line still says what the debate is waiting for.
 - The relay hangs up after 10 minutes with no input, or an hour once the reader has joined. It also hangs up after a wrong code, a first line that isn't a command, or a change that it couldn't save. `RESUME` shows whether that change was kept.

@@ -1,6 +1,7 @@
 // Where one caller has got to, what their commands do, and what they have yet to be told.
 import server/rate
 import server/rules
+import ./allowance { Sender }
 import ./archive
 import ./lobby { Visit }
 import ./protocol { Command }
@@ -15,7 +16,7 @@ const first_prompt = "NEXT Type START, or RESUME and your code, or RECORDS to re
 type Progress = arrived | answering(List<Answer>) | waiting(key: Text) | seated(Sitting)
 
 // What the newspaper has chosen. `joins` is how often one address may join the line.
-pub data Setup { questions: List<Speech>, joins: rate.Rate }
+pub data Setup { questions: List<Speech>, joins: rate.Rate, texts_per_day: Int }
 
 pub type Call {
   setup: read Setup,
@@ -48,7 +49,8 @@ pub fn Call.run(edit self, command: Command) -> Text {
     }
     :act(action) => {
       seat = @seat()
-      database.change(rules.no_caller(), (state, tx) => state.act(seat, action, tx.now))
+      sender = Sender { address: @address_key, texts_per_day: @setup.texts_per_day }
+      database.change(rules.no_caller(), (state, tx) => state.act(seat, action, sender, tx.now))
       ""
     }
     :tree => show_tree(database.state(), @seat())

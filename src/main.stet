@@ -15,7 +15,7 @@ import ./calls { Setup }
 import ./lobby
 import ./record
 import ./room { Room }
-import ./state { database, erase_old_debates }
+import ./state { database, erase_old_debates, forget_old_texts }
 import ./survey { Questions }
 import ./talk
 
@@ -45,6 +45,7 @@ fn serve(options: Options, questions: Questions) {
   setup = Setup {
     questions,
     joins: rate.Rate { name: "joins", n: options.joins_per_hour, per: 1h },
+    texts_per_day: options.texts_per_day,
   }
 
   round_interval = Duration.from_seconds(options.round_seconds)
@@ -56,7 +57,11 @@ fn serve(options: Options, questions: Questions) {
     connection => talk.handle_connection(edit connection, setup),
     talk.send_goodbye,
     background: () => {
-      _ = tasks.all(() => lobby.pair_in_rounds(questions, round_interval), erase_old_debates)
+      _ = tasks.all(
+        () => lobby.pair_in_rounds(questions, round_interval),
+        erase_old_debates,
+        forget_old_texts,
+      )
     },
   )
   if not has_listened { tasks.quit(1) }

@@ -575,6 +575,85 @@ test "one address has 1,000 texts taken in a day, however many debates it spread
   })
 }
 
+// With an allowance of three, Ann and Bo use it up, and Bo is refused. Returns their codes.
+fn run_out_of_texts() -> (Text, Text) {
+  restart_with_option("--texts-per-day", 3)
+  codes = pair_ann_and_bo()
+  act_out(["ann POINT Cars are loud.", "bo SAYBACK You hate drivers.", "ann CLARIFY The noise."])
+  expect send("bo", "SAYBACK You dislike the noise.") == """
+    ERR too_many_texts Your address has sent a day's texts. Please come back later with RESUME.
+    NEXT Type SAYBACK and point 1 in your own words, as its author would put it.
+
+    """
+  expect receive("ann") == ""
+  codes
+}
+
+test "a pair that has run out of texts can still end, publish and read its debate" {
+  with_server(() => {
+    _ = run_out_of_texts()
+    act_out(["bo END", "ann APPROVE 1", "bo APPROVE 1"])
+    expect send("bo", "READ 1").contains("| 1 point: 0 conceded, 0 disputed, 1 never understood.\n")
+    expect count_writes_containing("You dislike the noise.") == 0
+  })
+}
+
+test "a refused command costs no text, and nor do accepting and conceding" {
+  with_server(() => {
+    restart_with_option("--texts-per-day", 2)
+    _ = pair_ann_and_bo()
+    expect send("bo", "POINT Me first.").starts_with("ERR not_your_turn ")
+    expect send("ann", "POINT").starts_with("ERR bad_text ")
+    act_out(first_point_understood)
+    expect send("bo", "REBUT 1 Not so.").starts_with("ERR too_many_texts ")
+    act_out(["bo CONCEDE 1"])
+  })
+}
+
+// Every caller in a scene has the same address, so state.tests and test/run.py try another.
+test "calling again doesn't bring an allowance back, but 24 hours do, and no try was used up" {
+  with_server(() => {
+    (ann_code, bo_code) = run_out_of_texts()
+    for time in [0s, 24h - 1m] {
+      close("bo")
+      wait(time, jumps: 5)
+      _ = resume("bo", bo_code)
+      expect send("bo", "SAYBACK You dislike the noise.").starts_with("ERR too_many_texts ")
+    }
+
+    wait(1m)
+    _ = resume("ann again", ann_code)
+    act_out(["bo SAYBACK You dislike the noise."])
+    expect send("ann again", "CLARIFY And the smell.").starts_with("SUMMARY 1b ")
+    expect send("bo", "SAYBACK The noise and the smell.").contains("SUMMARY 1c You ")
+    expect send("ann again", "CLARIFY And the danger.").contains("ERR too_many_texts ")
+  })
+}
+
+test "a text that couldn't be saved costs nothing" {
+  with_server(() => {
+    restart_with_option("--texts-per-day", 1)
+    (ann_code, _) = pair_ann_and_bo()
+    set_disk_fault(:full)
+    expect send("ann", "POINT Cars are loud.").starts_with("BYE ")
+    set_disk_fault(:ok)
+    _ = resume("ann again", ann_code)
+    expect send("ann again", "POINT Cars are loud.").starts_with("POINT 1 ")
+  })
+}
+
+test "of three texts that one address sends at once, with two left, exactly two are taken" {
+  with_server(() => {
+    restart_with_option("--texts-per-day", 2)
+    _ = open_three_debates()
+    replies =
+      simulate(only: [], () => tasks.map([1, 2, 3], number => send("yes-{number}", "POINT Hi.")))
+
+    expect replies.count(reply => reply.starts_with("POINT 1 ")) == 2
+    expect replies.count(reply => reply.starts_with("ERR too_many_texts ")) == 1
+  })
+}
+
 // ## Several debates at once
 
 // Opens debates 1, 2 and 3, for the readers "yes-1" and "no-1", and so on. Returns their codes.

@@ -69,19 +69,26 @@ pub fn refusals_are_private(
   edit state: State,
   seat: Seat,
   action: Action,
+  sender: Sender,
   now: Moment,
   tampering: Tampering,
 ) -> Bool fails nothing {
   claim result
 
   if tampering.id == seat.room { return true }
-  before = refusal_of(copy state, seat, action, now)
+  before = refusal_of(copy state, seat, action, sender, now)
   state.tamper(tampering)
-  before == refusal_of(copy state, seat, action, now)
+  before == refusal_of(copy state, seat, action, sender, now)
 }
 
-fn refusal_of(take state: State, seat: Seat, action: Action, now: Moment) -> Refusal? {
+fn refusal_of(
+  take state: State,
+  seat: Seat,
+  action: Action,
+  sender: Sender,
+  now: Moment,
+) -> Refusal? {
   // allow(lost-edit): this is a dry run
-  state.act(seat, action, now) catch refusal { return refusal }
+  state.act(seat, action, sender, now) catch refusal { return refusal }
   none
 }

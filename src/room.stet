@@ -7,6 +7,14 @@ import ./topic { Side, Topic }
 
 pub type Action = move(Move) | approve(draft: Int) | decline
 
+pub fn Action.is_text(self) -> Bool {
+  :move(move) = self else return false
+  match move {
+    :point(_) | :rebut(_, _) | :say_back(_) | :clarify(_) => true
+    :accept(_, _) | :concede(_) | :pass | :end => false
+  }
+}
+
 // An action that was taken. `point` and `attempt` are the latest point and summary just after it.
 pub data Turn { side: Side, action: Action, point: Size, attempt: Attempts }
 

@@ -4,6 +4,7 @@ part privacy
 import server/jobs
 import server/saved_state
 import server/store
+import ./allowance { Allowances, Sender }
 import ./pairing { Reader }
 import ./refusal { Refusal }
 import ./room { Action, Room, Turn }
@@ -66,6 +67,8 @@ pub type State {
   // These are numbered from 1, and are all that callers can read without a code.
   pub readonly publications: store.Table<Int, Publication, store.InMemory, PublicationIndexes> =
     store.Table(),
+
+  allowances: Allowances = Allowances.new(),
 }
 
 pub State is store.Tables
@@ -235,16 +238,32 @@ pub fn State.room(self, seat: Seat) -> Room? { @rooms.get(seat.room) }
 
 pub fn State.has_room(self, seat: Seat) -> Bool { @rooms.has(seat.room) }
 
-pub fn State.act(edit self, seat: Seat, action: Action, now: Moment) {
+pub fn State.act(edit self, seat: Seat, action: Action, sender: Sender, now: Moment) {
+  spec is_text = action is :move(:point(_) | :rebut(_, _) | :say_back(_) | :clarify(_))
+  spec spent = (old @allowances).spent(sender.address, now)
+
   // **A reader acts only in their own room, as their own side.** What the room allows is saved,
-  // along with its turn.
+  // along with its turn, unless it's a text and its sender has used up their allowance.
   claim match (old @rooms).row(seat.room)?.after(seat.side, action) {
+    some(_) if is_text and spent >= sender.texts_per_day => fails
     some((room, turn)) => {
       succeeds
         and @rooms.row(seat.room) == room
         and @turns.row((seat.room, room.turns_taken)) == turn
     }
     none => fails
+  }
+
+  // **Only a text that's taken costs anything, and only to the address that sent it.**
+  claim if succeeds and is_text {
+    @allowances.has_one_more_than(old @allowances, sender.address, now)
+  } else {
+    identical(@allowances, old @allowances)
+  }
+
+  // Whatever the allowance, a reader can end a debate that's under way.
+  claim if action == :move(:end) and (old @rooms).row(seat.room) is some(room) {
+    succeeds or room.debate.is_over or room.is_declined
   }
 
   claim @rooms.differs_only_at(old @rooms, seat.room)
@@ -261,6 +280,7 @@ pub fn State.act(edit self, seat: Seat, action: Action, now: Moment) {
 
   var room = @room(seat) else fail Refusal.erased
   turn = room.act(seat.side, action)
+  if action.is_text() { @allowances.spend(sender, now) }
   @turns.insert((seat.room, room.turns_taken), turn)
   if room.agreed_record() is some(text) {
     publication = Publication { room: seat.room, at: now, question: room.topic.question, text }
@@ -327,5 +347,14 @@ pub fn erase_old_debates() {
     database,
     state => state.erasures.times(it => it.due),
     (state, _, room) => state.erase(room),
+  )
+}
+
+// Runs until the relay stops.
+pub fn forget_old_texts() {
+  jobs.when_due(
+    database,
+    state => state.allowances.expiries(),
+    (state, _, key) => state.allowances.forget(key),
   )
 }

@@ -4,6 +4,7 @@ import ./sitting { Sitting }
 
 const ann = Seat { room: 1, side: :yes }
 const bo = Seat { room: 1, side: :no }
+const home = Sender { address: "home", texts_per_day: 1_000 }
 
 // Ann has made a point, and Bo has understood it.
 fn state_in_debate() -> State {
@@ -14,9 +15,9 @@ fn state_in_debate() -> State {
   state.start_debates(questions, Moment.epoch())
   expect state.seat("ann") == ann and state.seat("bo") == bo
 
-  state.act(ann, :move(:point("Cars are loud.")), Moment.epoch())
-  state.act(bo, :move(:say_back("You dislike the noise.")), Moment.epoch())
-  state.act(ann, :move(:accept(1, 1)), Moment.epoch())
+  state.act(ann, :move(:point("Cars are loud.")), home, Moment.epoch())
+  state.act(bo, :move(:say_back("You dislike the noise.")), home, Moment.epoch())
+  state.act(ann, :move(:accept(1, 1)), home, Moment.epoch())
   state
 }
 
@@ -28,12 +29,26 @@ test "the line has room for 2,000 readers" {
   expect state.join_line("late", "late", questions, [:no, :no]) fails :line_full
 }
 
+test "a text counts against the address that sent it, whichever seat it was for" {
+  var state = state_in_debate()
+  (start, next_day) = (Moment.epoch(), Moment.epoch() + 24h)
+  (first, second) =
+    (Sender { ..home, texts_per_day: 3 }, Sender { address: "work", texts_per_day: 3 })
+  state.act(bo, :move(:rebut(1, "Buses are louder.")), first, start)
+
+  summary = Action.move(:say_back("It would get worse."))
+  expect state.act(ann, summary, first, start) fails :too_many_texts
+  state.act(ann, summary, second, start)
+  expect state.act(bo, :move(:clarify("No.")), first, next_day - 1ms) fails :too_many_texts
+  state.act(bo, :move(:clarify("No.")), first, next_day)
+}
+
 // ## The rules, broken on purpose
 
 fn state_approved_by(seats: [Seat]) -> State {
   var state = state_in_debate()
-  state.act(ann, :move(:end), Moment.epoch())
-  for seat in seats { state.act(seat, :approve(1), Moment.epoch()) }
+  state.act(ann, :move(:end), home, Moment.epoch())
+  for seat in seats { state.act(seat, :approve(1), home, Moment.epoch()) }
 
   state
 }
@@ -61,7 +76,10 @@ fn State.force_publication(edit self, number: Int, extra_text: Str) {
 }
 
 test "only the text that both approved can be published" {
-  expect is_allowed(state_approved_by([ann]), state => state.act(bo, :approve(1), Moment.epoch()))
+  expect is_allowed(
+    state_approved_by([ann]),
+    state => state.act(bo, :approve(1), home, Moment.epoch()),
+  )
   expect not is_allowed(state_approved_by([ann]), state => state.force_publication(1, ""))
   expect not is_allowed(state_approved_by([ann, bo]), state => state.force_publication(2, "P.S."))
 }
@@ -74,7 +92,7 @@ test "a publication can't be changed or removed" {
 
 test "a record can't be published under another question" {
   expect not is_allowed(state_approved_by([ann]), state => {
-    state.act(bo, :approve(1), Moment.epoch())
+    state.act(bo, :approve(1), home, Moment.epoch())
     _ = state.publications.update(1, publication => { publication.question = "Close zoos?" })
   })
 }
@@ -85,7 +103,7 @@ fn State.force_action(edit self, seat: Seat, action: Action) {
 
 test "a room can't change without a turn, or by another turn than the one that readers are told" {
   concede = Action.move(:concede(1))
-  expect is_allowed(state_in_debate(), state => state.act(bo, concede, Moment.epoch()))
+  expect is_allowed(state_in_debate(), state => state.act(bo, concede, home, Moment.epoch()))
   expect not is_allowed(state_in_debate(), state => state.force_action(bo, concede))
   expect not is_allowed(state_in_debate(), state => {
     state.force_action(bo, concede)
@@ -153,7 +171,7 @@ fn explore(state: State, signed: [Text?; 2], steps_left: Int) {
   for reader, seat in [ann, bo] {
     for action in actions_to_try {
       var next = copy state, next_signed = copy signed
-      next.act(seat, action, Moment.epoch()) catch _ { continue }
+      next.act(seat, action, home, Moment.epoch()) catch _ { continue }
       if action is :approve(_) { next_signed[reader] = state.room(seat)?.draft?.text }
       if action is :decline { next_signed[reader] = none }
       explore(next, next_signed, steps_left - 1)
@@ -175,7 +193,9 @@ fn try_every_command(state: State, seat: Seat) -> List<(Text, Refusal?)> {
     lines.append(["ACCEPT {n}a", "ACCEPT {n}b", "ACCEPT {n}c"])
   }
 
-  lines.map(line => (copy line, refusal_of(copy state, seat, action_of(line), Moment.epoch())))
+  lines.map(
+    line => (copy line, refusal_of(copy state, seat, action_of(line), home, Moment.epoch()))
+  )
 }
 
 fn action_of(line: Str) -> Action {
@@ -228,6 +248,6 @@ test "wherever a debate has got to, a reader is only told to do what's allowed" 
     may_end = rng.below(5) == 0
     seat = [ann, bo][rng.below(2)]
     lines = allowed_commands(state, seat).filter(it => may_end or (it != "END" and it != "DECLINE"))
-    if rng.choice(lines) is some(line) { state.act(seat, action_of(line), Moment.epoch()) }
+    if rng.choice(lines) is some(line) { state.act(seat, action_of(line), home, Moment.epoch()) }
   }
 }

@@ -18,8 +18,8 @@ def longest_text(label):
 
 
 class Reader:
-    def __init__(self):
-        self.socket = socket.create_connection(("127.0.0.1", PORT), timeout=60)
+    def __init__(self, address="127.0.0.1"):
+        self.socket = socket.create_connection(("127.0.0.1", PORT), 60, (address, 0))
         self.input = self.socket.makefile(encoding="utf-8")
 
     def send(self, *lines):
@@ -36,6 +36,11 @@ class Reader:
     def ask(self, line, prefix):
         self.send(line)
         return self.until(prefix)
+
+    def refusal(self, line):
+        """Sends a line, and returns the reason that it's refused for."""
+        self.send(line)
+        return next(line for line in self.input if line.startswith("ERR")).split()[1]
 
     def join(self, answers):
         self.send("START", *answers)
@@ -55,11 +60,12 @@ def start():
     assert server.stdout.readline().startswith(b"listening"), "the relay didn't start"
 
 
-def largest_debate_survives_a_kill():
-    author, listener = Reader(), Reader()
+def debate(points, address="127.0.0.1"):
+    """Makes an even number of points, of six texts each. Returns Yes, No and their codes."""
+    author, listener = Reader(address), Reader(address)
     codes = [author.join(["YES"] * QUESTIONS), listener.join(["NO"] + ["YES"] * (QUESTIONS - 1))]
     author.until("PAIRED")
-    for number in range(1, POINTS + 1):
+    for number in range(1, points + 1):
         author.send(f"{'POINT' if number == 1 else f'REBUT {number - 1}'} {longest_text(number)}")
         listener.until(f"POINT {number} ")
         for letter in "abc":
@@ -71,6 +77,11 @@ def largest_debate_survives_a_kill():
         author.send(f"ACCEPT {number}c")
         listener.until(f"UNDERSTOOD {number} ")
         author, listener = listener, author
+    return author, listener, codes
+
+
+def largest_debate_survives_a_kill():
+    author, listener, codes = debate(POINTS)
     author.ask("END", "DRAFT 1 ")
     draft = author.record()
     assert draft[-1] == "| 100 points: 0 conceded, 100 disputed, 0 never understood.\n"
@@ -87,6 +98,23 @@ def largest_debate_survives_a_kill():
     editor = Reader()
     editor.ask("READ 1", "RECORD 1 ")
     assert editor.record() == draft
+
+
+def each_address_has_its_own_texts():
+    debate(POINTS, "127.0.0.2")
+    yes, no, codes = debate(66, "127.0.0.2")
+    yes.ask("POINT 997.", "POINT 67 ")
+    no.ask("SAYBACK 998.", "SUMMARY 67a ")
+    yes.ask("CLARIFY 999.", "CLARIFIED 67 ")
+    no.ask("SAYBACK 1,000.", "SUMMARY 67b ")
+    assert yes.refusal("CLARIFY 1,001.") == "too_many_texts"
+
+    again, elsewhere = Reader("127.0.0.2"), Reader("127.0.0.3")
+    again.ask(f"RESUME {codes[0]}", "NEXT Type ACCEPT 67b ")
+    assert again.refusal("CLARIFY 1,001.") == "too_many_texts"
+    elsewhere.ask(f"RESUME {codes[0]}", "NEXT Type ACCEPT 67b ")
+    elsewhere.ask("CLARIFY 1.", "NEXT Wait ")
+    assert no.refusal("SAYBACK 1,001.") == "too_many_texts"
 
 
 def crowd_is_paired_by_the_rule():
@@ -129,15 +157,23 @@ def bad_questions_are_refused():
     assert result.returncode == 2 and b"2 to 20 questions" in result.stderr, result
 
 
+def bad_allowances_are_refused():
+    for number in ["0", "1000001"]:
+        result = subprocess.run(COMMAND + ["--texts-per-day", number], capture_output=True, timeout=60)
+        assert result.returncode == 2 and b"--texts-per-day" in result.stderr, result
+
+
 _, most_files = resource.getrlimit(resource.RLIMIT_NOFILE)
 resource.setrlimit(resource.RLIMIT_NOFILE, (min(most_files, 8192), most_files))
 with open("questions.txt", "w") as file:
     file.write("\n".join(longest_text(number) for number in range(QUESTIONS)))
 
 bad_questions_are_refused()
+bad_allowances_are_refused()
 start()
 try:
-    for check in [largest_debate_survives_a_kill, crowd_is_paired_by_the_rule, web_page_runs_no_command]:
+    for check in [largest_debate_survives_a_kill, crowd_is_paired_by_the_rule,
+                  each_address_has_its_own_texts, web_page_runs_no_command]:
         began = time.monotonic()
         check()
         print(f"{check.__name__}: {time.monotonic() - began:.1f} s")
