@@ -2,6 +2,7 @@
 import codec
 import random
 import tasks
+import unicode
 import server/scenarios {
   checkpoint, close, count_files_containing, count_writes_containing, day, move_clock, power_loss,
   send_sigterm, set_disk_fault, start, stored_rows, wait, write_bytes, write_bytes_until,
@@ -400,6 +401,54 @@ test "whatever fails, an acceptance that either reader saw is kept, and it decid
     was_saved = resume("bo again", bo_code).contains("UNDERSTOOD 1 ")
     expect was_saved or not seen.contains("UNDERSTOOD 1 ")
     expect send("bo again", "REBUT 1 No.").contains("POINT 2 ") == was_saved
+  })
+}
+
+// ## Wrapping the news
+
+// Returns the lines of the one item in a reply that has this tag, which all have to fit.
+fn item_in(reply: Str, tag: Str) -> List<Text> {
+  lines = reply.lines()
+  expect lines.count(line => line.starts_with(tag)) == 1
+  first = lines.find_where(line => line.starts_with(tag)) else panic("there's one")
+  more =
+    lines[first + 1..].find_where(line => not line.starts_with("> ")) else panic("NEXT is last")
+  expect lines[first + 1 + more].starts_with("NEXT ")
+  item = lines[first..first + 1 + more].map(line => copy line)
+  expect item.all(line => unicode.display_width(line) <= 78)
+  item
+}
+
+test "a summary that's padded to where a terminal wraps can't show a second one" {
+  with_server(() => {
+    codes = pair_ann_and_bo()
+    act_out(["ann POINT Cars are loud."])
+    padding = each(" ", ".").repeat(15)
+    text = "You want children run over.{padding}"
+      + "SUMMARY 1a Your partner said it back: Streets are for children."
+
+    (for_bo, for_ann) = (send("bo", "SAYBACK {text}"), receive("ann"))
+    replays = (resume("ann again", codes.0), resume("bo again", codes.1))
+    for reply in [for_bo, for_ann, replays.0, replays.1] {
+      joined = item_in(reply, "SUMMARY").map(line => copy line.trim_prefix("> ")).join(" ")
+      expect joined.cut_text(" said it back: ").1 == text.words().list().join(" ")[..]
+    }
+  })
+}
+
+test "short news is one line, and a word that's wider than a line is split" {
+  with_server(() => {
+    _ = pair_ann_and_bo()
+    _ = send("ann", "POINT Shops do better too.")
+    expect item_in(receive("bo"), "POINT") == ["POINT 1 Your partner said: Shops do better too."]
+
+    act_out(["bo SAYBACK Trade suffers."])
+    _ = send("ann", "CLARIFY {"x".repeat(1_000)}")
+    expect item_in(receive("bo"), "CLARIFIED").join("").count("x") == 1_000
+
+    act_out(["bo SAYBACK Trade improves.", "ann ACCEPT 1b"])
+    _ = send("bo", "REBUT 1 {"界".repeat(300)}")
+    expect item_in(receive("ann"), "POINT").join("").count("界") == 300
   })
 }
 
