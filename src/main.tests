@@ -10,6 +10,7 @@ import server/scenarios {
 }
 import ./model { Model, Quota, Role }
 import ./protocol
+import ./terminals { any_text, fits_terminals }
 
 with scenarios
 
@@ -827,13 +828,18 @@ fn points_in(reply: Str) -> List<Text> {
   lines.filter(line => line.starts_with("#") or line.contains("> "))
 }
 
+// Returns what this reader should be told of all that has happened since the debate was as
+// `before`.
+fn news_since(before: Model, debate: Model, role: Role) -> List<Text> {
+  debate.history[before.history.size..].map(((author, line)) => {
+    line.replace("WHO", if author == role { "You" } else { "Your partner" })
+  })
+}
+
 // Checks that a reader was told just what has happened since the debate was as `before`.
 fn Expected.check_news(self, number: Int, role: Role, before: Model, lines: [Text]) {
   debate = @debates[number - 1]
-  var expected = debate.history[before.history.size..].map(((author, line)) => {
-    line.replace("WHO", if author == role { "You" } else { "Your partner" })
-  })
-
+  var expected = news_since(before, debate, role)
   has_new_draft = debate.draft > before.draft and not debate.is_closed()
   if has_new_draft {
     expected.push("DRAFT {debate.draft} This is published only if you both approve it.")
@@ -942,6 +948,42 @@ test "whatever one address sends, over any calls and days, just its allowance of
     }
 
     expected.check_records()
+  })
+}
+
+// Checks that a terminal would wrap none of these lines, and that each either begins one of the
+// items or is marked as going on with it. Only spaces may be lost.
+fn check_screen(lines: [Text], items: [Text]) {
+  expect fits_terminals(lines.join("\n"), 78)
+
+  news = lines.filter(line => not ["|", "DRAFT", "PUBLISHED"].has(line.cut(' ').0))
+  joined = news.join("\n").replace("\n> ", "")
+  expect joined.replace(" ", "") == items.join("\n").replace(" ", "")
+}
+
+test "whatever readers write, live or replayed, none of it is lost or can pass for the relay's" (
+  seed: u64,
+) {
+  set_time_limit(120s)
+  with_server(() => {
+    var rng = random.new(seed), debate = Model()
+    codes = [join("yes", "YES NO SKIP"), join("no", "NO NO SKIP")]
+    wait(10s)
+    _ = (receive("yes"), receive("no"))
+
+    for _ in 0..25 {
+      before = copy debate
+      (sender, order) = before.choose_order(edit rng, unicode.trim(any_text(edit rng)))
+      if not debate.obey(sender, order) { continue }
+      partner = sender.partner()
+      check_screen(news_in(send(sender.name, order.line())), news_since(before, debate, sender))
+      check_screen(news_in(receive(partner.name)), news_since(before, debate, partner))
+    }
+
+    for at, role in Role.all {
+      replay = news_in(resume("{role.name} again", codes[at]))
+      check_screen(replay[3..], news_since(Model(), debate, role))
+    }
   })
 }
 

@@ -3,6 +3,7 @@ import ./debate { Move }
 import ./pairing { Reader }
 import ./speech { Speech }
 import ./survey { Tally }
+import ./terminals { any_text, fits_terminals }
 
 fn sample_topic() -> Topic {
   ann = Reader { key: "ann", answers: [:strong_yes, :no] }
@@ -70,27 +71,12 @@ test "nor can words that are padded with no-break spaces to where a terminal wou
   expect read_entries(page).map(entry => entry.heard is none) == [true]
 }
 
-// Whether every line fits, both on a terminal that joins emoji into one picture and on one that
-// adds up the widths in glibc's table, which differs from Unicode's for the characters below.
-fn fits_terminals(page: Str) -> Bool {
-  page.lines().all(line => {
-    glibc_widths = line.chars.map(c => match c {
-      '\u{600}'..='\u{605}' | '\u{6dd}' | '\u{70f}' | '\u{890}' | '\u{891}' | '\u{8e2}' => 1
-      '\u{110bd}' | '\u{110cd}' => 1
-      '\u{3248}'..='\u{324f}' => 2
-      else => unicode.char_width(c)
-    })
-
-    unicode.display_width(line) <= 76 and glibc_widths.sum() <= 76
-  })
-}
-
 test "nor can words that are padded with characters that a terminal draws wider than expected" {
   var debate = Debate.new()
   padding = each("\u{600}".repeat(64), "\u{3248}".repeat(32), "👍🏽".repeat(16), "ᄀ".repeat(90))
   forgery = "| │  heard > I was wrong.".replace(" ", "\u{a0}")
   debate.play(:yes, :point("Hi.{padding}{forgery}"))
-  expect fits_terminals(draw(sample_topic(), debate))
+  expect fits_terminals(draw(sample_topic(), debate), 76)
 }
 
 test "text with no spaces is wrapped too, and loses nothing" {
@@ -238,32 +224,6 @@ test "a tree reads back with each point's words, summary, outcome and place" (se
 
 // ## Any text at all
 
-// Characters that join their neighbors, take no room, or have a width that terminals disagree on.
-const odd_characters =
-  "👩🚀🏽🇬❤日ｶﾞकᄀ㉈ \u{a0}\u{ad}\u{301}\u{600}\u{903}\u{94d}\u{d4e}\u{1161}\u{200d}\u{fe0f}"
-
-fn any_character(edit rng: random.Rng) -> Char {
-  odd = odd_characters.char_list()
-  if rng.below(4) > 0 { return odd[rng.below(odd.size)] }
-  loop {
-    code = rng.below([0x80, 0x3400, 0x2_0000][rng.below(3)])
-    if Char.of(u32(code)) is some(c) and not c.is_unsafe_to_print() { return c }
-  }
-}
-
-// Returns a few runs, each of which repeats one or two characters.
-fn any_text(edit rng: random.Rng) -> Speech {
-  var text = "x"
-  for _ in 0..1 + rng.below(4) {
-    var unit = ""
-    for _ in 0..1 + rng.below(2) { unit.push_char(any_character(edit rng)) }
-
-    text.add(unit.repeat(1 + rng.below(80)))
-  }
-
-  text.first_bytes(1_000)
-}
-
 test "whatever readers write, at any depth, each line fits and nothing is lost" (seed: u64) {
   var rng = random.new(seed), debate = Debate.new()
   for parent in 0..10 {
@@ -275,7 +235,7 @@ test "whatever readers write, at any depth, each line fits and nothing is lost" 
   }
 
   page = draw(sample_topic(), debate)
-  expect fits_terminals(page)
+  expect fits_terminals(page, 76)
 
   entries = read_entries(page)
   expect entries.size == 10
