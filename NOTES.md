@@ -4,7 +4,6 @@
 - **Is a point disputed if it was understood, and then neither conceded nor rebutted?** The spec names three outcomes, so it counts as disputed. The tree shows whether it has a rebuttal, and a reader can still concede it before approving the record.
 - **Does an editor have to see a record before it's public?** The spec only asks for the two readers' approval, so there's no moderation, and no way to take a record down.
 - **Should readers have accounts?** The spec has none. So one person who calls twice can be paired with themself, and publish a record alone. Each join also counts as another reader, so one caller can make common ground look rare, as in "like 2 of 100 readers".
-- **Should news be wrapped, as the record is?** Each item is one line, so a partner can pad their text until a terminal wraps it, and what follows looks like a line from the relay, such as a different summary. The record shows all of that text, marked as theirs. Wrapping would stop it, but clients would have to join the lines again.
 - **Is it enough to hold back `REBUT`?** A listener can put a rebuttal in a `SAYBACK`, and the author has to read it to turn it down. It stays out of the record unless they accept it. Only a moderator could stop that.
 
 ## Rules that must always hold
@@ -15,6 +14,7 @@
 5. Until then, nobody but the two of us can read our debate or speak in it.
 6. Whatever the relay has confirmed is still there after I hang up, or after it crashes.
 7. No other address can spend my allowance of texts, and running out never stops us from ending and publishing our debate.
+8. On an 80-column terminal, nothing that my partner types can pass for a line of the relay's, and none of their words is lost.
 
 ## Other rules
 - Readers are paired every 10 seconds, from those who are still connected. Hanging up, or a restart, loses a place in line.
@@ -22,7 +22,8 @@
 - `YES!` agrees with `YES`. `SKIP` neither agrees nor differs, and a reader needs two other answers to join.
 - Rarity counts everyone who has ever joined the line. Rewording a question starts its count again, and doesn't affect debates that have begun.
 - The record shows the pair's common ground, but none of their other answers, and no names.
-- The record wraps text at 76 columns, and marks every line of a reader's words with `>`. A word that's too wide for a line is split, even if it's a link. Emoji and combining marks count as the most room that a terminal may give them, so their lines can be shorter. News isn't wrapped, so each item is one line however long it is.
+- The record wraps text at 76 columns, and marks every line of a reader's words with `>`. A word that's too wide for a line is split, even if it's a link. Emoji and combining marks count as the most room that a terminal may give them, so their lines can be shorter.
+- News that's over 78 columns is wrapped at 76 by the same rules, with `> ` before each later line. A run of spaces in it becomes one, and nothing shows whether a break was a space or a split word. Only news with a reader's words is wrapped.
 - Clarifications, and summaries that weren't accepted, reach the partner but stay out of the record. The relay can't tell whether one is really a rebuttal.
 - A point that has no accepted summary yet is shown as never understood, even if the debate ended before anyone tried.
 - A point can have several rebuttals, and can be conceded after them. A conceded point can't be rebutted, and a concession can't be taken back.

@@ -1,8 +1,11 @@
 // Words what has happened in a debate, for one of its two readers.
 import ./debate { Debate, Move, max_attempts, max_points }
+import ./margin
 import ./protocol { summary_label }
 import ./room { Draft, Room, Turn }
 import ./topic { Side, Topic }
+
+const line_width = 78
 
 pub fn introduce(topic: Topic, side: Side) -> Text {
   var lines = "PAIRED {topic.question}\n"
@@ -24,24 +27,36 @@ pub fn report(turn: Turn, side: Side) -> Text {
 
 fn report_move(turn: Turn, who: Str, move: Move) -> Text {
   match move {
-    :point(text) => "POINT {turn.point} {who} said: {text}\n"
-    :rebut(number, text) => "POINT {turn.point} {who} rebutted {number}: {text}\n"
+    :point(text) => wrap("POINT {turn.point} {who} said: {text}")
+    :rebut(number, text) => wrap("POINT {turn.point} {who} rebutted {number}: {text}")
     :say_back(summary) => {
-      "SUMMARY {summary_label(turn.point, turn.attempt)} {who} said it back: {summary}\n"
+      wrap("SUMMARY {summary_label(turn.point, turn.attempt)} {who} said it back: {summary}")
     }
     :accept(number, attempt) => {
       "UNDERSTOOD {number} {who} accepted {summary_label(number, attempt)}.\n"
     }
     :clarify(text) => {
-      line = "CLARIFIED {turn.point} {who} said that's not quite it: {text}\n"
-      if turn.attempt < max_attempts { return line }
-      line + "MISSED {turn.point} After {max_attempts} tries, it goes down as never understood.\n"
+      item = wrap("CLARIFIED {turn.point} {who} said that's not quite it: {text}")
+      if turn.attempt < max_attempts { return item }
+      item + "MISSED {turn.point} After {max_attempts} tries, it goes down as never understood.\n"
     }
     :concede(number) => "CONCEDED {number} {who} conceded it.\n"
     :pass => "PASSED {who} passed.\n"
     :end => "ENDED {who} ended the debate.\n"
   }
 }
+
+// Returns the lines of an item that has a reader's words. Each after the first is marked with ">",
+// so none can pass for one of the relay's.
+fn wrap(item: Str) -> Text {
+  if margin.most_columns(item) <= line_width { return "{item}\n" }
+  mark = "> "
+  margin.wrap(item, line_width - mark.size).join("\n{mark}") + "\n"
+}
+
+expect wrap("POINT  {"x".repeat(71)}") == "POINT  {"x".repeat(71)}\n"
+expect wrap("POINT  {"x".repeat(72)}") == "POINT\n> {"x".repeat(72)}\n"
+expect wrap("POINT {"x".repeat(77)} y") == "POINT\n> {"x".repeat(76)}\n> x\n> y\n"
 
 // Says what the reader can do next.
 pub fn advise(room: Room, side: Side) -> Text {

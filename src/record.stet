@@ -2,9 +2,8 @@
 //
 // Of all that they wrote, it only has the points and the summaries that were accepted. The rest
 // could be a rebuttal in disguise.
-import unicode
-import unicode/wrapping
 import ./debate { Debate, Point }
+import ./margin
 import ./topic { Topic }
 
 const line_width = 76
@@ -78,44 +77,7 @@ fn add_branch(edit page: Text, points: [Point], number: Int, depth: Int) {
 }
 
 fn add_wrapped(edit page: Text, first_prefix: Str, later_prefix: Str, text: Str) {
-  width = line_width - most_columns(first_prefix)
-  rows = wrapping.at_spaces(text, F64(width), word => F64(most_columns(word)))
-  for index, row in rows.flat_map(row => split_to_fit(row, width)) {
+  for index, row in margin.wrap(text, line_width - margin.most_columns(first_prefix)) {
     page.add("{if index == 0 { first_prefix } else { later_prefix }}{row}\n")
   }
-}
-
-// The most room that a terminal may give this text. Terminals disagree about which characters join
-// or take no room, and about which are wide from the CJK blocks on, so this assumes the worst.
-fn most_columns(text: Str) -> Int {
-  text.chars.map(c => if c >= '\u{2e80}' { 2 } else { max(unicode.char_width(c), 1) }).sum()
-}
-
-// Splits a word that's wider than a row. A terminal would wrap it onto a line with no ">", which
-// its author could make look like one of the relay's.
-fn split_to_fit(row: Str, width: Int) -> List<Text> {
-  if most_columns(row) <= width { return [row] }
-
-  var pieces = List<Text>(), piece = "", used = 0
-  for grapheme in unicode.graphemes(row) {
-    // A letter stays with its marks, unless they're too wide for a row of their own.
-    parts: List<Text> = if most_columns(grapheme) <= width {
-      [grapheme]
-    } else {
-      grapheme.chars.map(c => "{c}")
-    }
-
-    for part in parts {
-      columns = most_columns(part)
-      if used + columns > width {
-        pieces.push(replace(edit piece, ""))
-        used = 0
-      }
-
-      piece.add(part)
-      used += columns
-    }
-  }
-
-  pieces + [piece]
 }

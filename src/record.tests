@@ -1,4 +1,5 @@
 import random
+import unicode
 import ./debate { Move }
 import ./pairing { Reader }
 import ./speech { Speech }

@@ -93,6 +93,9 @@ def largest_debate_survives_a_kill():
     listener = Reader()
     replay = listener.ask(f"RESUME {codes[1]}", "DRAFT 1 ")
     assert sum(line.startswith("SUMMARY") for line in replay) == 3 * POINTS
+    news = [line for line in replay if line.startswith(("POINT", "SUMMARY", "CLARIFIED", "> "))]
+    assert max(len(line.rstrip("\n")) for line in news) <= 78
+    assert "".join(news).count("word") == 6 * POINTS * longest_text(1).count("word")
     assert listener.record() == draft
     listener.ask("APPROVE 1", "PUBLISHED 1 ")
     editor = Reader()
@@ -172,7 +175,8 @@ bad_questions_are_refused()
 bad_allowances_are_refused()
 start()
 try:
-    for check in [largest_debate_survives_a_kill, crowd_is_paired_by_the_rule,
+    # The crowd goes first, since new calls wait some milliseconds each after a very large debate.
+    for check in [crowd_is_paired_by_the_rule, largest_debate_survives_a_kill,
                   each_address_has_its_own_texts, web_page_runs_no_command]:
         began = time.monotonic()
         check()
