@@ -1106,6 +1106,16 @@ test "a mistake is forgiven, unless it's the first line" {
   })
 }
 
+test "a caller who is cut off after a refusal is told to call again, and what to type first" {
+  with_server(() => {
+    _ = receive("caller")
+    reply = write_bytes("caller", "{each("hello", "READ", "RESUME 12ab")}\nSTART\n", 1s)
+    lines = reply.bytes().utf8_lossy().lines().map(line => copy line)
+    expect reply.is_closed() and lines.map(line => copy line.cut(' ').0) == ["ERR", "BYE"]
+    expect lines[1].contains("call again") and lines[1].contains("START")
+  })
+}
+
 test "a blank line is ignored, and HELP lists only real commands" {
   with_server(() => {
     expect send("ann", "").starts_with("HELLO ")
