@@ -1116,6 +1116,35 @@ test "a caller who is cut off after a refusal is told to call again, and what to
   })
 }
 
+// Returns a command's name or some other word, and then an argument that may or may not suit it.
+fn any_line(edit rng: random.Rng) -> Text {
+  names = protocol.help.lines().map(line => copy line.words().list()[1]) + ["YES", "hello"]
+  arguments: List<Text> = ["", "", "1", "1a", "1 Not so.", "\u{1b}", "x".repeat(5_000)]
+  "{names[rng.below(names.size)]} {arguments[rng.below(arguments.size)]}"
+}
+
+test "whatever a caller types, the reply ends by saying what to do next, or else goodbye" (
+  seed: u64,
+) {
+  set_time_limit(120s)
+  with_server(() => {
+    var rng = random.new(seed)
+    _ = pair_ann_and_bo()
+    for _ in 0..40 {
+      caller = ["ann", "stranger"][rng.below(2)]
+      _ = receive(caller)
+      reply = write_bytes(caller, "{any_line(edit rng)}\n", 1s)
+      last = copy (reply.bytes().utf8_lossy().lines().last() else panic("there's a reply"))
+      expect last.starts_with(if reply.is_closed() { "BYE " } else { "NEXT " })
+      if reply.is_closed() and reply.contains("ERR ") {
+        expect last.contains("call again") and last.contains("START")
+      }
+
+      if reply.is_closed() or (caller == "stranger" and rng.below(2) == 0) { close(caller) }
+    }
+  })
+}
+
 test "a blank line is ignored, and HELP lists only real commands" {
   with_server(() => {
     expect send("ann", "").starts_with("HELLO ")
