@@ -201,7 +201,10 @@ test "a code has 128 bits, and only the whole of it lets a caller in" {
     guess = each("", code[..31], code[1..], "{code[..31]}{other_digit}", "{code}0")
     reply = write_bytes("stranger", "RESUME {guess}\nTREE\n", 1s)
     expect reply.is_closed()
-    expect news_in(reply.bytes().utf8_lossy()) == ["ERR bad_code No debate has that code."]
+    expect news_in(reply.bytes().utf8_lossy()) == [
+      "ERR bad_code No debate has that code.",
+      "BYE Please call again, and first type START, or RESUME and your code, or HELP.",
+    ]
     expect send("ann's phone", "RESUME {code.upper_ascii()}").contains("\nSIDE Yes. ")
   })
 }

@@ -27,6 +27,9 @@ const greeting = """
 
   """
 
+const call_again =
+  "BYE Please call again, and first type START, or RESUME and your code, or HELP.\n"
+
 pub fn handle_connection(edit connection: listener.Connection, setup: Setup) {
   var call = Call(setup, "{connection.source()}"), has_sent_command = false
   connection.send(greeting + call.catch_up(database.state()))
@@ -51,7 +54,10 @@ pub fn handle_connection(edit connection: listener.Connection, setup: Setup) {
 
           // A first line that isn't a command may be another protocol's, whose later lines mustn't
           // run.
-          if not has_sent_command or refusal is :bad_code { return connection.send(complaint) }
+          if not has_sent_command or refusal is :bad_code {
+            return connection.send(complaint + call_again)
+          }
+
           complaint
         }
         error.Error(failure) => {
