@@ -312,6 +312,20 @@ test "a rebuttal reaches its target only after the summary is accepted" {
   })
 }
 
+test "an ACCEPT without a summary's label is asked for its number and letter" {
+  with_server(() => {
+    _ = pair_ann_and_bo()
+    act_out(first_point_understood[..2])
+    for line in ["ACCEPT 1", "ACCEPT", "ACCEPT 1d"] {
+      reply = send("ann", line)
+      expect reply.starts_with("ERR bad_label ") and reply.contains("number and letter")
+    }
+
+    expect send("ann", "ACCEPT 1b").starts_with("ERR old_summary ")
+    expect send("ann", "ACCEPT 1a").starts_with("UNDERSTOOD 1 ")
+  })
+}
+
 test "a point that's missed three times is announced and drawn as never understood" {
   with_server(() => {
     _ = pair_ann_and_bo()
