@@ -26,6 +26,7 @@
 - News that's over 78 columns is wrapped at 76 by the same rules, with `> ` before each later line. A run of spaces in it becomes one, and nothing shows whether a break was a space or a split word. Only news with a reader's words is wrapped.
 - Clarifications, and summaries that weren't accepted, reach the partner but stay out of the record. The relay can't tell whether one is really a rebuttal.
 - A point that has no accepted summary yet is shown as never understood, even if the debate ended before anyone tried.
+- An `ACCEPT` gets `bad_label` unless it's followed by a number and then a, b or c.
 - A point can have several rebuttals, and can be conceded after them. A conceded point can't be rebutted, and a concession can't be taken back.
 - A code is for one debate, and works from several calls at once. A reader is told when their partner's last call ends, and nobody loses a turn for being slow.
 - A call can't `START` or `RESUME` while it's in line, or until its debate is published or declined.

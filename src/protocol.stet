@@ -91,11 +91,11 @@ fn parse_acceptance(argument: Str) -> Move fails Refusal {
   label = argument.lower_ascii()
   for index, letter in attempt_letters {
     if label.strip_suffix(letter) is some(number) {
-      return :accept(parse_number(number), index + 1)
+      return :accept(parse_number(number) catch _ { fail Refusal.bad_label }, index + 1)
     }
   }
 
-  fail Refusal.bad_number
+  fail Refusal.bad_label
 }
 
 expect parse(" start ") == :start
@@ -106,5 +106,7 @@ expect parse("Rebut 12  Not so.") == play(:rebut(12, "Not so."))
 expect parse("ACCEPT 3B") == play(:accept(3, 2))
 expect parse("end of story") fails :unknown
 expect parse(each("POINT", "REBUT 1", "SAYBACK a\rPOINT b")) fails :bad_text
-expect parse(each("REBUT no", "ACCEPT", "ACCEPT 3", "ACCEPT 3d", "CONCEDE -1")) fails :bad_number
+expect parse(each("REBUT no", "CONCEDE -1")) fails :bad_number
 expect parse("CONCEDE 99999999999999999999") fails :bad_number
+expect parse(each("ACCEPT", "ACCEPT 3", "ACCEPT 3d")) fails :bad_label
+expect parse("ACCEPT 99999999999999999999a") fails :bad_label

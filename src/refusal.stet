@@ -4,6 +4,7 @@ pub table Refusal   | explanation: Str {
   too_long          | "That line is too long."
   bad_text          | "Follow that with up to 1,000 bytes of text, with no control characters."
   bad_number        | "Follow that with a number, as the NEXT line shows."
+  bad_label         | "Follow that with the summary's number and letter, as in ACCEPT 1a."
   not_now           | "You can't do that now."
   too_few_answers   | "A pair needs two answers that aren't SKIP, so please start again."
   line_full         | "Too many readers are waiting. Please try again later."
