@@ -1,10 +1,7 @@
 # Notes
 
 ## Open questions
-- **Is a point disputed if it was understood, and then neither conceded nor rebutted?** The spec names three outcomes, so it counts as disputed. The tree shows whether it has a rebuttal, and a reader can still concede it before approving the record.
-- **Does an editor have to see a record before it's public?** The spec only asks for the two readers' approval, so there's no moderation, and no way to take a record down.
-- **Should readers have accounts?** The spec has none. So one person who calls twice can be paired with themself, and publish a record alone. Each join also counts as another reader, so one caller can make common ground look rare, as in "like 2 of 100 readers".
-- **Is it enough to hold back `REBUT`?** A listener can put a rebuttal in a `SAYBACK`, and the author has to read it to turn it down. It stays out of the record unless they accept it. Only a moderator could stop that.
+None.
 
 ## Rules that must always hold
 1. My partner gave the opposite answer to mine on the question that we debate, and we agree on at least one other.
@@ -24,7 +21,8 @@
 - The record shows the pair's common ground, but none of their other answers, and no names.
 - The record wraps text at 76 columns, and marks every line of a reader's words with `>`. A word that's too wide for a line is split, even if it's a link. Emoji and combining marks count as the most room that a terminal may give them, so their lines can be shorter.
 - News that's over 78 columns is wrapped at 76 by the same rules, with `> ` before each later line. A run of spaces in it becomes one, and nothing shows whether a break was a space or a split word. Only news with a reader's words is wrapped.
-- Clarifications, and summaries that weren't accepted, reach the partner but stay out of the record. The relay can't tell whether one is really a rebuttal.
+- Clarifications, and summaries that weren't accepted, reach the partner but stay out of the record.
+- A point that was understood, and then neither conceded nor rebutted, is shown as disputed.
 - A point that has no accepted summary yet is shown as never understood, even if the debate ended before anyone tried.
 - An `ACCEPT` gets `bad_label` unless it's followed by a number and then a, b or c.
 - A point can have several rebuttals, and can be conceded after them. A conceded point can't be rebutted, and a concession can't be taken back.
