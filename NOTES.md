@@ -12,9 +12,20 @@ None.
 6. Whatever the relay has confirmed is still there after I hang up, or after it crashes.
 7. No other address can spend my allowance of texts, and running out never stops us from ending and publishing our debate.
 8. On an 80-column terminal, nothing that my partner types can pass for a line of the relay's, and none of their words is lost.
+9. My held place ends only when I'm paired, leave or let the hold run out. I'm never paired twice, or after being told `LEFT`.
+10. Without a hold, I'm never paired with someone who's away, or while I am.
+11. However the questions change, I'm paired and described only by answers that I gave to those very words.
 
 ## Other rules
-- Readers are paired every 10 seconds, from those who are still connected. Hanging up, or a restart, loses a place in line.
+- Readers are paired every 10 seconds. A round first pairs those who are connected, held or not. It then pairs the held readers who remain, connected or not, but only if they're close or have both been in line for 24 hours.
+- Two readers are close if they agree on more questions than they differ on, and at least one feels strongly on some question where they differ.
+- A wait counts from joining the line. `LATER`, `RESUME` and restarts don't change it, and none of them is a vote or a join.
+- If just one of a pair is connected when it's made, that reader goes first. Otherwise Yes does.
+- A hold runs out 7 days after the latest `LATER`, to the millisecond, though `HELD` only gives the UTC date. Only the call that typed `LATER` is sent `HELD`.
+- Without a hold, a place lasts until its reader's last call ends, or the relay restarts. That goes for a reader whose hold runs out during a call, too. They aren't told, and their next `LATER` is a new hold on the same place.
+- `LEAVE` ends a place, held or not, and each of its reader's calls is told `LEFT`. The code of a place that was left or lost gets `bad_code`. Outside the line, `LATER` and `LEAVE` get `not_now`.
+- A held answer follows its question's exact text, and a question that the reader was never asked counts as `SKIP`. If a question is dropped and later restored, its answer counts again. A reader left with under two answers keeps their place, and is advised to `LEAVE` and `START` again.
+- A sheet of answers is only saved by `LATER`. It's erased when its place ends, and is gone from the files within a day. Votes and a debate's common ground stay.
 - Whoever has waited longest gets their best partner first. A pair's score is its sharpest difference, times the total rarity of the answers that it shares. A tie goes to the longer wait, and then to the earlier question.
 - `YES!` agrees with `YES`. `SKIP` neither agrees nor differs, and a reader needs two other answers to join.
 - Rarity counts everyone who has ever joined the line. Rewording a question starts its count again, and doesn't affect debates that have begun.
@@ -26,10 +37,11 @@ None.
 - A point that has no accepted summary yet is shown as never understood, even if the debate ended before anyone tried.
 - An `ACCEPT` gets `bad_label` unless it's followed by a number and then a, b or c.
 - A point can have several rebuttals, and can be conceded after them. A conceded point can't be rebutted, and a concession can't be taken back.
-- A code is for one debate, and works from several calls at once. A reader is told when their partner's last call ends, and nobody loses a turn for being slow.
-- A call can't `START` or `RESUME` while it's in line, or until its debate is published or declined.
+- A code is for one place in line and the debate that it leads to, and works from several calls at once. A reader is told when their partner isn't there, and that they can hang up and `RESUME` later, unless the debate is closed. Nobody loses a turn for being slow.
+- A call can't `START` or `RESUME` while it's in line, even with its own code, or until its debate is published or declined.
 - A debate and its codes are erased 90 days after its last turn, and are gone from the files within another day. A published record stays.
-- A text can have 1,000 bytes, with no control characters, and a debate 100 points. The line holds 2,000 readers, and one address can join it 100 times an hour.
+- A text can have 1,000 bytes, with no control characters, and a debate 100 points. The line has 2,000 places, of which 1,000 may be held, and one address can join it 100 times an hour.
+- An address may have 20 `LATER`s taken in any 24 hours, renewals included, and a restart resets that. They're counted apart from its texts. A `LATER` that's past both limits gets `holds_full`, which a renewal never does. A refusal costs nothing and changes nothing.
 - Each text counts against its sender's address for 24 hours, so an allowance comes back a text at a time. A restart resets it. An IPv6 /48 is one address, as it is for joins.
 - A text that's past the allowance gets `too_many_texts` only if nothing else refuses it. It uses up no try, the partner is told nothing, and the `NEXT` line still says what the debate is waiting for.
 - The relay hangs up after 10 minutes with no input, or an hour once the reader has joined. It also hangs up after a wrong code, a first line that isn't a command, or a change that it couldn't save. `RESUME` shows whether that change was kept.
