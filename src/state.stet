@@ -1,5 +1,5 @@
 // The stored data, and the rules that every change to it has to follow.
-part privacy
+part line, privacy
 
 import server/jobs
 import server/saved_state
@@ -12,14 +12,8 @@ import ./speech { Speech }
 import ./survey { Answer, Questions, Tally }
 import ./topic { Side, Topic }
 
-// A round compares every two readers in the line.
-const max_line_size = 2_000
-
 // A debate is erased this long after its last turn. What was published from it stays.
 pub const retention_days = 90
-
-// Tickets sort in order of arrival.
-data Waiter { ticket: Text, answers: List<Answer> }
 
 // A reader's place in a debate. Other modules can't make one, so they need a reader's key to get
 // it.
@@ -153,81 +147,6 @@ fn seats_follow_rooms(before: State, after: State) -> Bool {
     (some(seat), none) => not after.rooms.has(seat.room)
     else => false
   })
-}
-
-// ## The line
-
-fn State.tally(self, question: Str) -> Tally { @tallies.get(question) else Tally {} }
-
-pub fn State.line_size(self) -> Size { @line.size() }
-
-pub fn State.join_line(edit self, key: Str, ticket: Str, questions: [Speech], answers: [Answer]) {
-  require answers.size == questions.size
-
-  if @line.size() >= max_line_size { fail Refusal.line_full }
-  @line.insert(key, Waiter { ticket, answers })
-  for index, question in questions {
-    var tally = @tally(question)
-    tally.add(answers[index])
-    @tallies.put(question, tally)
-  }
-}
-
-pub fn State.start_debates(edit self, questions: Questions, now: Moment) {
-  // **Each new seat goes to a reader from the line, on the side that they answered, in a room whose
-  // common ground they share.**
-  claim every key: Text {
-    if @seats.row(key) is some(seat) and (old @seats).row(key) != seat {
-      (old @line).row(key) is some(waiter)
-        and @rooms.row(seat.room) is some(room)
-        and room.topic.is_true_of(seat.side, questions, waiter.answers)
-    }
-  }
-
-  // Nobody loses a seat, or is given one in a room that was already open.
-  claim every key: Text {
-    if (old @seats).row(key) is some(kept) { @seats.row(key) == kept }
-  }
-
-  claim every key: Text {
-    if @seats.row(key) is some(seat) and (old @seats).row(key) is none {
-      (old @rooms).row(seat.room) is none
-    }
-  }
-
-  tallies = questions.map(question => @tally(question))
-  waiters = @line.all().to_list().sorted_by(((_, waiter)) => waiter.ticket[..])
-  readers = waiters.map(((key, waiter)) => Reader { key, answers: waiter.answers })
-  for pair in pairing.pair_up(readers, tallies) {
-    // No room is removed, so an id that's free now was free at the start.
-    invariant every id: Int { (old @rooms).row(id) is none or @rooms.row(id) is not none }
-
-    @rooms_opened += 1
-    id = @rooms_opened
-    @rooms.insert(id, Room(Topic(pair, questions, tallies)))
-    @postpone_erasure(id, now)
-    @seat_reader(pair.yes.key, Seat { room: id, side: :yes })
-    @seat_reader(pair.no.key, Seat { room: id, side: :no })
-  }
-}
-
-fn State.seat_reader(edit self, key: Str, seat: Seat) {
-  @line.remove(key)
-  @seats.insert(key, seat)
-}
-
-// ## Who is here
-
-pub fn State.begin_visit(edit self, key: Str, id: Str) { @visits.insert((key, id), ()) }
-
-pub fn State.end_visit(edit self, key: Str, id: Str) {
-  @visits.remove((key, id))
-  @line.remove(key)
-}
-
-pub fn State.is_partner_here(self, seat: Seat) -> Bool {
-  @seats.find(it => it.place, (seat.room, seat.side.other().name)) is some((key, _))
-    and @visits.count_under(key) > 0
 }
 
 // ## Debates
