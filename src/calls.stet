@@ -42,10 +42,9 @@ pub fn Call.run(edit self, command: Command) -> Text {
     :resume(code) => {
       if @is_busy() { fail Refusal.not_now }
       key = lobby.key_of(code)
-      seat = database.state().seat(key) else fail Refusal.bad_code
       @visit = lobby.come_back(key)
-      @progress = :seated(Sitting(seat))
-      ""
+      @progress = :waiting(key)  // If they have a seat, `catch_up` takes them to it.
+      describe_place(database.state(), key)
     }
     :act(action) => {
       seat = @seat()
@@ -91,6 +90,12 @@ fn Call.answer(edit self, answer: Answer) -> Text {
   @visit = lobby.join(key, @setup.questions, answers)
   @progress = :waiting(key)
   "CODE {code} Keep this secret. Once you're paired, it gets you back in if you hang up.\n"
+}
+
+// Returns nothing for a reader who isn't in line.
+fn describe_place(state: State, key: Str) -> Text {
+  place = state.place(key) else return ""
+  "WAITING {survey.count_answered(place.answers)}/{place.answers.size}\n"
 }
 
 pub fn Call.has_news(self, state: State) -> Bool {

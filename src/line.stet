@@ -4,18 +4,17 @@ part of state
 // A round compares every two readers in the line.
 const max_line_size = 2_000
 
-// Tickets sort in order of arrival.
-data Waiter { ticket: Text, answers: List<Answer> }
-
 fn State.tally(self, question: Str) -> Tally { @tallies.get(question) else Tally {} }
 
 pub fn State.line_size(self) -> Size { @line.size() }
+
+pub fn State.place(self, key: Str) -> Place? { @line.get(key) }
 
 pub fn State.join_line(edit self, key: Str, ticket: Str, questions: [Speech], answers: [Answer]) {
   require answers.size == questions.size
 
   if @line.size() >= max_line_size { fail Refusal.line_full }
-  @line.insert(key, Waiter { ticket, answers })
+  @line.insert(key, Place { ticket, answers })
   for index, question in questions {
     var tally = @tally(question)
     tally.add(answers[index])
@@ -28,9 +27,9 @@ pub fn State.start_debates(edit self, questions: Questions, now: Moment) {
   // common ground they share.**
   claim every key: Text {
     if @seats.row(key) is some(seat) and (old @seats).row(key) != seat {
-      (old @line).row(key) is some(waiter)
+      (old @line).row(key) is some(place)
         and @rooms.row(seat.room) is some(room)
-        and room.topic.is_true_of(seat.side, questions, waiter.answers)
+        and room.topic.is_true_of(seat.side, questions, place.answers)
     }
   }
 
@@ -46,8 +45,8 @@ pub fn State.start_debates(edit self, questions: Questions, now: Moment) {
   }
 
   tallies = questions.map(question => @tally(question))
-  waiters = @line.all().to_list().sorted_by(((_, waiter)) => waiter.ticket[..])
-  readers = waiters.map(((key, waiter)) => Reader { key, answers: waiter.answers })
+  places = @line.all().to_list().sorted_by(((_, place)) => place.ticket[..])
+  readers = places.map(((key, place)) => Reader { key, answers: place.answers })
   for pair in pairing.pair_up(readers, tallies) {
     // No room is removed, so an id that's free now was free at the start.
     invariant every id: Int { (old @rooms).row(id) is none or @rooms.row(id) is not none }
@@ -68,14 +67,22 @@ fn State.seat_reader(edit self, key: Str, seat: Seat) {
 
 // ## Who is here
 
-pub fn State.begin_visit(edit self, key: Str, id: Str) { @visits.insert((key, id), ()) }
+fn State.is_here(self, key: Str) -> Bool { @visits.count_under(key) > 0 }
+
+// Whether this key leads to a debate or a place in line.
+pub fn State.knows(self, key: Str) -> Bool { @seats.has(key) or @line.has(key) }
+
+pub fn State.begin_visit(edit self, key: Str, id: Str) {
+  if not @knows(key) { fail Refusal.bad_code }
+  @visits.insert((key, id), ())
+}
 
 pub fn State.end_visit(edit self, key: Str, id: Str) {
   @visits.remove((key, id))
-  @line.remove(key)
+  if not @is_here(key) { @line.remove(key) }
 }
 
 pub fn State.is_partner_here(self, seat: Seat) -> Bool {
   @seats.find(it => it.place, (seat.room, seat.side.other().name)) is some((key, _))
-    and @visits.count_under(key) > 0
+    and @is_here(key)
 }

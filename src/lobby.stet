@@ -3,11 +3,12 @@ import codec
 import sha256
 import tasks
 import server/rules
+import ./refusal { Refusal }
 import ./speech { Speech }
 import ./state { database }
 import ./survey { Answer, Questions }
 
-// Returns the secret that lets a reader back into their debate.
+// Returns the secret that lets a reader back into their place or their debate.
 pub fn new_code() -> Text { codec.hex(Random.bytes(16)) }
 
 // A reader is stored under the hash of their code, so a copy of the data can't be used to dial in.
@@ -30,6 +31,9 @@ pub fn join(key: Str, questions: [Speech], answers: [Answer]) -> Visit {
 }
 
 pub fn come_back(key: Str) -> Visit {
+  // The change tests this again. Testing it first means that a wrong code never waits for the disk.
+  if not database.state().knows(key) { fail Refusal.bad_code }
+
   visit = Visit(key)
   database.change(rules.no_caller(), (state, tx) => {
     tx.allow_when_full()

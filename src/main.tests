@@ -202,7 +202,7 @@ test "a code has 128 bits, and only the whole of it lets a caller in" {
     reply = write_bytes("stranger", "RESUME {guess}\nTREE\n", 1s)
     expect reply.is_closed()
     expect news_in(reply.bytes().utf8_lossy()) == [
-      "ERR bad_code No debate has that code.",
+      "ERR bad_code No debate or place has that code. A place may have been left or lost.",
       "BYE Please call again, and first type START, or RESUME and your code, or HELP.",
     ]
     expect send("ann's phone", "RESUME {code.upper_ascii()}").contains("\nSIDE Yes. ")
@@ -279,6 +279,51 @@ test "new questions and new votes don't affect a debate that has begun" {
       "COMMON Close zoos? Both say no, like 2 of 2 readers.",
     ]
     expect quoted_lines(send("ann again", "END")) == tree
+  })
+}
+
+// ## Coming back to the line
+
+test "a place lasts until its reader's last call ends" {
+  with_server(() => {
+    code = join("ann", "YES NO SKIP")
+    expect news_in(send("ann's phone", "RESUME {code}")) == ["WAITING 2/3"]
+    expect send("ann's phone", "RESUME {code}").starts_with("ERR not_now ")
+    close("ann")
+    expect news_in(send("ann's tablet", "RESUME {code}")) == ["WAITING 2/3"]
+    close("ann's phone")
+    close("ann's tablet")
+    wait(1s)
+    expect send("ann", "RESUME {code}").contains("\nERR bad_code ")
+  })
+}
+
+test "each of a reader's calls is told of their pairing, and only the first was a vote or a join" {
+  with_server(() => {
+    restart_with_option("--joins-per-hour", 2)
+    code = join("ann", "YES NO SKIP")
+    for call in ["phone", "tablet"] { _ = send(call, "RESUME {code}") }
+
+    close("ann")
+    _ = join("bo", "NO NO YES")
+    wait(10s)
+    for call in ["phone", "tablet"] {
+      expect receive(call).contains("\nCOMMON Close zoos? Both say no, like 2 of 2 readers.\nNEXT ")
+    }
+  })
+}
+
+test "a RESUME that races with the last hang-up either keeps the place or is refused" {
+  with_server(() => {
+    code = join("ann", "YES NO SKIP")
+    _ = receive("phone")
+    (_, reply) =
+      simulate(only: [], () => tasks.all(() => close("ann"), () => send("phone", "RESUME {code}")))
+
+    _ = join("bo", "NO NO YES")
+    wait(10s)
+    is_paired = receive("bo").starts_with("PAIRED ")
+    expect reply.starts_with(if is_paired { "WAITING 2/3\n" } else { "ERR bad_code " })
   })
 }
 

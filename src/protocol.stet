@@ -18,7 +18,7 @@ pub type Command =
 
 pub const help = """
   HELP START             Answer the questions, and wait for a partner.
-  HELP RESUME code       Come back to your debate.
+  HELP RESUME code       Come back to your place in line, or your debate.
   HELP POINT text        On your turn, make a point.
   HELP SAYBACK text      Restate your partner's point. They give you up to three tries.
   HELP ACCEPT 1a         Accept that summary of your point. It's then your partner's turn.

@@ -10,7 +10,7 @@ pub table Refusal   | explanation: Str {
   line_full         | "Too many readers are waiting. Please try again later."
   too_many_joins    | "Your address has joined too often. Please try again later."
   too_many_texts    | "Your address has sent a day's texts. Please come back later with RESUME."
-  bad_code          | "No debate has that code."
+  bad_code          | "No debate or place has that code. A place may have been left or lost."
   say_it_back_first | "Say it back first. Nobody moves on until the summary is accepted."
   not_your_turn     | "It's your partner's turn."
   no_such_point     | "There's no point with that number."

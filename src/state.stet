@@ -6,6 +6,7 @@ import server/saved_state
 import server/store
 import ./allowance { Allowances, Sender }
 import ./pairing { Reader }
+import ./place { Place }
 import ./refusal { Refusal }
 import ./room { Action, Room, Turn }
 import ./speech { Speech }
@@ -48,7 +49,7 @@ pub type State {
 
   // These three go by a reader's key. The first two aren't saved, since a restart ends every call.
   visits: store.Table<(Text, Text), (), store.Unsaved> = store.Table(),
-  line: store.Table<Text, Waiter, store.Unsaved> = store.Table(),
+  line: store.Table<Text, Place, store.Unsaved> = store.Table(),
   seats: store.Table<Text, Seat, store.InMemory, SeatIndexes> = store.Table(),
 
   rooms: store.Table<Int, Room> = store.Table(),

@@ -38,8 +38,10 @@ expect Tally {}.rarity(:yes) == 500
 expect Tally { yes: 1, no: 7 }.rarity(:strong_yes) == 800
 expect Tally { yes: 0, no: 1_000_000 }.rarity(:no) == 1
 
+pub fn count_answered(answers: [Answer]) -> Size { answers.count(answer => answer != :skip) }
+
 // A pair needs one question to differ on and another to agree on.
-pub fn can_be_paired(answers: [Answer]) -> Bool { answers.count(answer => answer != :skip) >= 2 }
+pub fn can_be_paired(answers: [Answer]) -> Bool { count_answered(answers) >= 2 }
 
 pub type InvalidQuestions = wrong_count | unreadable(line: Int) | repeated(line: Int)
 
