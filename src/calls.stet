@@ -46,6 +46,10 @@ pub fn Call.run(edit self, command: Command) -> Text {
       @progress = :waiting(key)  // If they have a seat, `catch_up` takes them to it.
       describe_place(database.state(), key)
     }
+    :leave => {
+      lobby.leave(@key_in_line())
+      ""
+    }
     :act(action) => {
       seat = @seat()
       sender = Sender { address: @address_key, texts_per_day: @setup.texts_per_day }
@@ -66,6 +70,11 @@ fn Call.is_busy(self) -> Bool {
     :waiting(_) => true
     :seated(sitting) => database.state().room(sitting.seat) is some(room) and not room.is_closed()
   }
+}
+
+fn Call.key_in_line(self) -> Text fails Refusal {
+  :waiting(key) = @progress else fail Refusal.not_now
+  key
 }
 
 fn Call.seat(self) -> Seat fails Refusal {
@@ -101,7 +110,7 @@ fn describe_place(state: State, key: Str) -> Text {
 pub fn Call.has_news(self, state: State) -> Bool {
   match @progress {
     :arrived | :answering(_) => false
-    :waiting(key) => state.seat(key) is not none
+    :waiting(key) => not state.is_in_line(key)
     :seated(sitting) => sitting.has_news(state)
   }
 }
@@ -118,7 +127,14 @@ pub fn Call.catch_up(edit self, state: State) -> Text {
       question = "ASK {answers.size + 1}/{@setup.questions.size} {@setup.questions[answers.size]}\n"
       question + "NEXT Type YES, NO or SKIP. If you feel strongly, type YES! or NO!\n"
     }
-    :waiting(_) => "NEXT Stay on the line while we find you a partner.\n"
+    :waiting(key) => {
+      if state.is_in_line(key) {
+        return "NEXT Stay on the line while we find you a partner, or type LEAVE.\n"
+      }
+
+      @progress = :arrived
+      "LEFT\n" + first_prompt
+    }
     :seated(sitting) => sitting.catch_up(state) else {
       @progress = :arrived
       "ERASED Nobody has spoken in this debate for {retention_days} days.\n" + first_prompt

@@ -10,6 +10,8 @@ pub fn State.line_size(self) -> Size { @line.size() }
 
 pub fn State.place(self, key: Str) -> Place? { @line.get(key) }
 
+pub fn State.is_in_line(self, key: Str) -> Bool { @line.has(key) }
+
 pub fn State.join_line(edit self, key: Str, ticket: Str, questions: [Speech], answers: [Answer]) {
   require answers.size == questions.size
 
@@ -20,6 +22,11 @@ pub fn State.join_line(edit self, key: Str, ticket: Str, questions: [Speech], an
     tally.add(answers[index])
     @tallies.put(question, tally)
   }
+}
+
+pub fn State.leave_line(edit self, key: Str) {
+  if not @line.has(key) { fail Refusal.not_now }
+  @line.remove(key)
 }
 
 pub fn State.start_debates(edit self, questions: Questions, now: Moment) {

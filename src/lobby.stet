@@ -16,7 +16,7 @@ pub fn key_of(code: Str) -> Text { codec.hex(sha256.sha256(code.lower_ascii())) 
 
 // A reader counts as present, and keeps their place in line, only while a call holds one of these.
 // A reader may have several calls at once.
-pub unique type Visit { pub readonly key: Text, id: Text } cleanup leave(key, id)
+pub unique type Visit { pub readonly key: Text, id: Text } cleanup hang_up(key, id)
 
 fn Visit.new(key: Str) -> Visit { Visit { key, id: codec.hex(Random.bytes(16)) } }
 
@@ -43,7 +43,14 @@ pub fn come_back(key: Str) -> Visit {
   visit
 }
 
-fn leave(key: Str, id: Str) {
+pub fn leave(key: Str) {
+  database.change(rules.no_caller(), (state, tx) => {
+    tx.allow_when_full()
+    state.leave_line(key)
+  })
+}
+
+fn hang_up(key: Str, id: Str) {
   database.change(rules.no_caller(), (state, _) => state.end_visit(key, id)) catch e {
     Log.line("can't note that a reader hung up: {e}")
   }

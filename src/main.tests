@@ -327,6 +327,38 @@ test "a RESUME that races with the last hang-up either keeps the place or is ref
   })
 }
 
+// ## Leaving the line
+
+test "each of a reader's calls is told that they left, and may start again" {
+  with_server(() => {
+    code = join("ann", "YES NO SKIP")
+    _ = send("phone", "RESUME {code}")
+    for reply in [send("phone", "LEAVE"), receive("ann")] {
+      expect reply.starts_with("LEFT\nNEXT Type START")
+    }
+
+    _ = join("bo", "NO NO YES")
+    wait(10s)
+    expect receive("bo") == ""
+    expect send("tablet", "RESUME {code}").contains("\nERR bad_code ")
+
+    _ = join(each("ann", "phone"), "YES NO SKIP")
+    wait(10s)
+    expect receive("bo").contains("\nCOMMON Close zoos? Both say no, like 3 of 3 readers.\n")
+  })
+}
+
+test "only a reader who is in line can leave it" {
+  with_server(() => {
+    _ = pair_ann_and_bo()
+    _ = send("answering", "START")
+    _ = (join("gone", "YES YES YES"), send("gone", "LEAVE"), receive("stranger"))
+    for caller in ["stranger", "answering", "gone", "ann"] {
+      expect send(caller, "LEAVE").starts_with("ERR not_now ")
+    }
+  })
+}
+
 // ## Debating
 
 test "a rebuttal reaches its target only after the summary is accepted" {
@@ -1212,7 +1244,7 @@ test "a blank line is ignored, and HELP lists only real commands" {
     expect send("ann", "").starts_with("HELLO ")
     help =
       send("ann", "help").lines().filter_map(line => line.strip_prefix("HELP ").map(it => copy it))
-    expect help.size == 16
+    expect help.size == 17
     for line in help { _ = protocol.parse(line.cut_text("  ").0) }
   })
 }

@@ -9,6 +9,7 @@ pub type Command =
   | start
   | answer(Answer)
   | resume(code: Text)
+  | leave
   | act(Action)
   | tree
   | records(before: Int?)
@@ -19,6 +20,7 @@ pub type Command =
 pub const help = """
   HELP START             Answer the questions, and wait for a partner.
   HELP RESUME code       Come back to your place in line, or your debate.
+  HELP LEAVE             Give up your place in line, and erase your answers.
   HELP POINT text        On your turn, make a point.
   HELP SAYBACK text      Restate your partner's point. They give you up to three tries.
   HELP ACCEPT 1a         Accept that summary of your point. It's then your partner's turn.
@@ -47,6 +49,7 @@ pub fn parse(line: [u8]) -> Command fails Refusal {
   match name {
     "START" => alone(:start, argument)
     "RESUME" => :resume(argument)
+    "LEAVE" => alone(:leave, argument)
     "POINT" => play(:point(parse_speech(argument)))
     "REBUT" => {
       (number, text) = argument.cut(' ')
@@ -104,7 +107,7 @@ expect parse("resume  12ab") == :resume("12ab")
 expect parse(each("", "START now", "yes!!", "no way")) fails :unknown
 expect parse("Rebut 12  Not so.") == play(:rebut(12, "Not so."))
 expect parse("ACCEPT 3B") == play(:accept(3, 2))
-expect parse("end of story") fails :unknown
+expect parse(each("end of story", "leave it")) fails :unknown
 expect parse(each("POINT", "REBUT 1", "SAYBACK a\rPOINT b")) fails :bad_text
 expect parse(each("REBUT no", "CONCEDE -1")) fails :bad_number
 expect parse("CONCEDE 99999999999999999999") fails :bad_number
