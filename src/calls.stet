@@ -44,7 +44,7 @@ pub fn Call.run(edit self, command: Command) -> Text {
       key = lobby.key_of(code)
       @visit = lobby.come_back(key)
       @progress = :waiting(key)  // If they have a seat, `catch_up` takes them to it.
-      describe_place(database.state(), key)
+      @describe_place(database.state(), key)
     }
     :leave => {
       lobby.leave(@key_in_line())
@@ -102,9 +102,9 @@ fn Call.answer(edit self, answer: Answer) -> Text {
 }
 
 // Returns nothing for a reader who isn't in line.
-fn describe_place(state: State, key: Str) -> Text {
-  place = state.place(key) else return ""
-  "WAITING {survey.count_answered(place.answers)}/{place.answers.size}\n"
+fn Call.describe_place(self, state: State, key: Str) -> Text {
+  answers = state.place(key)?.answers_to(@setup.questions) else return ""
+  "WAITING {survey.count_answered(answers)}/{answers.size}\n"
 }
 
 pub fn Call.has_news(self, state: State) -> Bool {

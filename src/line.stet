@@ -16,7 +16,7 @@ pub fn State.join_line(edit self, key: Str, ticket: Str, questions: [Speech], an
   require answers.size == questions.size
 
   if @line.size() >= max_line_size { fail Refusal.line_full }
-  @line.insert(key, Place { ticket, answers })
+  @line.insert(key, Place { ticket, questions, answers })
   for index, question in questions {
     var tally = @tally(question)
     tally.add(answers[index])
@@ -36,7 +36,7 @@ pub fn State.start_debates(edit self, questions: Questions, now: Moment) {
     if @seats.row(key) is some(seat) and (old @seats).row(key) != seat {
       (old @line).row(key) is some(place)
         and @rooms.row(seat.room) is some(room)
-        and room.topic.is_true_of(seat.side, questions, place.answers)
+        and room.topic.is_true_of(seat.side, place.questions, place.answers)
     }
   }
 
@@ -53,7 +53,7 @@ pub fn State.start_debates(edit self, questions: Questions, now: Moment) {
 
   tallies = questions.map(question => @tally(question))
   places = @line.all().to_list().sorted_by(((_, place)) => place.ticket[..])
-  readers = places.map(((key, place)) => Reader { key, answers: place.answers })
+  readers = places.map(((key, place)) => Reader { key, answers: place.answers_to(questions) })
   for pair in pairing.pair_up(readers, tallies) {
     // No room is removed, so an id that's free now was free at the start.
     invariant every id: Int { (old @rooms).row(id) is none or @rooms.row(id) is not none }

@@ -1,5 +1,23 @@
 // One reader's place in line.
+import ./speech { Speech }
 import ./survey { Answer }
 
-// Tickets sort in order of arrival.
-pub data Place { ticket: Text, answers: List<Answer> }
+// Tickets sort in order of arrival. `questions` are those that the reader was asked, which the
+// newspaper may have changed since.
+pub data Place { ticket: Text, questions: List<Speech>, answers: List<Answer> }
+  where answers.size == questions.size
+
+// Returns the reader's answer to each of these, or SKIP if they were never asked those very words.
+pub fn Place.answers_to(self, questions: [Speech]) -> List<Answer> {
+  questions.map(question => if @questions.find(question) is some(at) {
+    @answers[at]
+  } else {
+    :skip
+  })
+}
+
+test "an answer follows its question's exact text" {
+  place = Place { ticket: "1", questions: ["Cars?", "Zoos?"], answers: [:strong_yes, :no] }
+  expect place.answers_to(["Zoos?", "Homework?", "Cars?"]) == [:no, :skip, :strong_yes]
+  expect place.answers_to(["cars?", "Zoos", "Zoos? Really?"]) == [:skip, :skip, :skip]
+}

@@ -29,6 +29,18 @@ test "the line has room for 2,000 readers" {
   expect state.join_line("late", "late", questions, [:no, :no]) fails :line_full
 }
 
+test "readers who were asked different questions are paired only by the words that both saw" {
+  var state = State {}
+  state.join_line("ann", "1", ["Ban cars?", "End homework?", "Close zoos?"], [:yes, :no, :no])
+  today: List<Speech> = ["Close zoos?", "Abolish homework?", "Ban cars?"]
+  state.join_line("bo", "2", today, [:no, :no, :no])
+  state.start_debates(today, Moment.epoch())
+
+  topic = state.room(ann)?.topic else panic("they're paired")
+  expect state.seat("ann") == ann and topic.question == "Ban cars?"
+  expect topic.common_ground.map(it => copy it.question) == ["Close zoos?"]
+}
+
 test "a text counts against the address that sent it, whichever seat it was for" {
   var state = state_in_debate()
   (start, next_day) = (Moment.epoch(), Moment.epoch() + 24h)
