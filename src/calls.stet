@@ -1,4 +1,5 @@
 // Where one caller has got to, what their commands do, and what they have yet to be told.
+import time
 import server/rate
 import server/rules
 import ./allowance { Sender }
@@ -46,6 +47,7 @@ pub fn Call.run(edit self, command: Command) -> Text {
       @progress = :waiting(key)  // If they have a seat, `catch_up` takes them to it.
       @describe_place(database.state(), key)
     }
+    :later => describe_hold(lobby.hold(@key_in_line()))
     :leave => {
       lobby.leave(@key_in_line())
       ""
@@ -98,13 +100,28 @@ fn Call.answer(edit self, answer: Answer) -> Text {
   key = lobby.key_of(code)
   @visit = lobby.join(key, @setup.questions, answers)
   @progress = :waiting(key)
-  "CODE {code} Keep this secret. Once you're paired, it gets you back in if you hang up.\n"
+  "CODE {code} Keep this secret. If you hang up after LATER, or once you're paired, RESUME needs it.\n"
 }
 
 // Returns nothing for a reader who isn't in line.
 fn Call.describe_place(self, state: State, key: Str) -> Text {
   answers = state.place(key)?.answers_to(@setup.questions) else return ""
-  "WAITING {survey.count_answered(answers)}/{answers.size}\n"
+  waiting = "WAITING {survey.count_answered(answers)}/{answers.size}\n"
+  until = state.held_until(key, Clock.now()) else return waiting
+  waiting + describe_hold(until)
+}
+
+fn describe_hold(until: Moment) -> Text { "HELD {time.format(until)[..10]}\n" }
+
+// Says what a reader in line can do next.
+fn advise_in_line(answers: [Answer], is_held: Bool) -> Str {
+  if not survey.can_be_paired(answers) {
+    "The questions have changed too much for you to be paired. Type LEAVE, and then START again."
+  } else if is_held {
+    "Wait, or hang up and RESUME later. Type LATER to renew your hold, or LEAVE."
+  } else {
+    "Stay on the line while we find you a partner. Type LATER to hold your place, or LEAVE."
+  }
 }
 
 pub fn Call.has_news(self, state: State) -> Bool {
@@ -128,12 +145,13 @@ pub fn Call.catch_up(edit self, state: State) -> Text {
       question + "NEXT Type YES, NO or SKIP. If you feel strongly, type YES! or NO!\n"
     }
     :waiting(key) => {
-      if state.is_in_line(key) {
-        return "NEXT Stay on the line while we find you a partner, or type LEAVE.\n"
+      place = state.place(key) else {
+        @progress = :arrived
+        return "LEFT\n" + first_prompt
       }
 
-      @progress = :arrived
-      "LEFT\n" + first_prompt
+      is_held = state.held_until(key, Clock.now()) is not none
+      "NEXT {advise_in_line(place.answers_to(@setup.questions), is_held)}\n"
     }
     :seated(sitting) => sitting.catch_up(state) else {
       @progress = :arrived

@@ -1,8 +1,20 @@
 // The readers who are waiting for a partner, and who is connected.
+//
+// A place is in `line` while its reader is connected, and in `holds` while it's held. It may be in
+// both, and ends when it's in neither.
 part of state
 
 // A round compares every two readers in the line.
 const max_line_size = 2_000
+
+const hold_time = 24h * 7
+
+data Hold { place: Place, until: Moment }
+data HoldIndexes { due: store.Due }
+
+HoldIndexes is store.Indexes<Text, Hold> {
+  fn add_keys(edit self, _key: Text, hold: Hold) { @due.add(hold.until) }
+}
 
 fn State.tally(self, question: Str) -> Tally { @tallies.get(question) else Tally {} }
 
@@ -26,7 +38,12 @@ pub fn State.join_line(edit self, key: Str, ticket: Str, questions: [Speech], an
 
 pub fn State.leave_line(edit self, key: Str) {
   if not @line.has(key) { fail Refusal.not_now }
+  @end_place(key)
+}
+
+fn State.end_place(edit self, key: Str) {
   @line.remove(key)
+  @holds.remove(key)
 }
 
 pub fn State.start_debates(edit self, questions: Questions, now: Moment) {
@@ -68,8 +85,38 @@ pub fn State.start_debates(edit self, questions: Questions, now: Moment) {
 }
 
 fn State.seat_reader(edit self, key: Str, seat: Seat) {
-  @line.remove(key)
+  @end_place(key)
   @seats.insert(key, seat)
+}
+
+// ## Holds
+
+// Returns when the reader's hold runs out, or none if it has, even if it isn't erased yet.
+pub fn State.held_until(self, key: Str, now: Moment) -> Moment? {
+  until = try @holds.read(key, hold => hold.until)
+  if now < until { until } else { none }
+}
+
+// Makes or renews a hold, and returns when it runs out.
+pub fn State.hold_place(edit self, key: Str, now: Moment) -> Moment {
+  place = @line.get(key) else fail Refusal.not_now
+  until = now + hold_time
+  @holds.put(key, Hold { place, until })
+  until
+}
+
+// A reader who is connected keeps their place.
+fn State.expire_hold(edit self, key: Str, now: Moment) {
+  if @held_until(key, now) is none { @holds.remove(key) }
+}
+
+// Runs until the relay stops.
+pub fn erase_old_holds() {
+  jobs.when_due(
+    database,
+    state => state.holds.times(it => it.due),
+    (state, tx, key) => state.expire_hold(key, tx.now),
+  )
 }
 
 // ## Who is here
@@ -77,10 +124,13 @@ fn State.seat_reader(edit self, key: Str, seat: Seat) {
 fn State.is_here(self, key: Str) -> Bool { @visits.count_under(key) > 0 }
 
 // Whether this key leads to a debate or a place in line.
-pub fn State.knows(self, key: Str) -> Bool { @seats.has(key) or @line.has(key) }
+pub fn State.knows(self, key: Str, now: Moment) -> Bool {
+  @seats.has(key) or @line.has(key) or @held_until(key, now) is not none
+}
 
-pub fn State.begin_visit(edit self, key: Str, id: Str) {
-  if not @knows(key) { fail Refusal.bad_code }
+pub fn State.begin_visit(edit self, key: Str, id: Str, now: Moment) {
+  if not @knows(key, now) { fail Refusal.bad_code }
+  if @holds.get(key) is some(hold) { @line.put(key, hold.place) }
   @visits.insert((key, id), ())
 }
 

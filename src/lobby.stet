@@ -14,8 +14,8 @@ pub fn new_code() -> Text { codec.hex(Random.bytes(16)) }
 // A reader is stored under the hash of their code, so a copy of the data can't be used to dial in.
 pub fn key_of(code: Str) -> Text { codec.hex(sha256.sha256(code.lower_ascii())) }
 
-// A reader counts as present, and keeps their place in line, only while a call holds one of these.
-// A reader may have several calls at once.
+// A reader counts as present, and keeps a place that isn't held, only while a call has one of
+// these. A reader may have several calls at once.
 pub unique type Visit { pub readonly key: Text, id: Text } cleanup hang_up(key, id)
 
 fn Visit.new(key: Str) -> Visit { Visit { key, id: codec.hex(Random.bytes(16)) } }
@@ -24,7 +24,7 @@ pub fn join(key: Str, questions: [Speech], answers: [Answer]) -> Visit {
   visit = Visit(key)
   database.change(rules.no_caller(), (state, tx) => {
     state.join_line(key, tx.new_id(), questions, answers)
-    state.begin_visit(key, visit.id)
+    state.begin_visit(key, visit.id, tx.now)
   })
 
   visit
@@ -32,15 +32,20 @@ pub fn join(key: Str, questions: [Speech], answers: [Answer]) -> Visit {
 
 pub fn come_back(key: Str) -> Visit {
   // The change tests this again. Testing it first means that a wrong code never waits for the disk.
-  if not database.state().knows(key) { fail Refusal.bad_code }
+  if not database.state().knows(key, Clock.now()) { fail Refusal.bad_code }
 
   visit = Visit(key)
   database.change(rules.no_caller(), (state, tx) => {
     tx.allow_when_full()
-    state.begin_visit(key, visit.id)
+    state.begin_visit(key, visit.id, tx.now)
   })
 
   visit
+}
+
+// Returns when the hold runs out.
+pub fn hold(key: Str) -> Moment {
+  database.change(rules.no_caller(), (state, tx) => state.hold_place(key, tx.now))
 }
 
 pub fn leave(key: Str) {

@@ -15,7 +15,7 @@ import ./calls { Setup }
 import ./lobby
 import ./record
 import ./room { Room }
-import ./state { database, erase_old_debates, forget_old_texts }
+import ./state { database, erase_old_debates, erase_old_holds, forget_old_texts }
 import ./survey { Questions }
 import ./talk
 
@@ -29,7 +29,7 @@ type TextsPerDay = Int where 1 <= it <= 1_000_000
 data Options is cli.Cli {
   listen: net.Address,                 // where readers dial in
   questions: cli.File,                 // a file with one yes-or-no question on each line
-  data: cli.File?,                     // the folder that holds the debates (data by default)
+  data: cli.File?,                     // the folder that has the saved data (data by default)
   round_seconds: RoundSeconds = 10,    // how often the readers who are waiting are paired
   joins_per_hour: JoinsPerHour = 100,  // how often one address may join the line
   texts_per_day: TextsPerDay = 1_000,  // how many texts one address may have taken in a day
@@ -60,6 +60,7 @@ fn serve(options: Options, questions: Questions) {
       _ = tasks.all(
         () => lobby.pair_in_rounds(questions, round_interval),
         erase_old_debates,
+        erase_old_holds,
         forget_old_texts,
       )
     },

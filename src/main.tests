@@ -4,9 +4,9 @@ import random
 import tasks
 import unicode
 import server/scenarios {
-  checkpoint, close, count_files_containing, count_writes_containing, day, move_clock, power_loss,
-  send_sigterm, set_disk_fault, start, stored_rows, wait, write_bytes, write_bytes_until,
-  write_file,
+  checkpoint, close, count_files_containing, count_writes_containing, day, kill, move_clock,
+  power_loss, send_sigterm, set_disk_fault, start, stored_rows, wait, write_bytes,
+  write_bytes_until, write_file,
 }
 import ./model { Model, Quota, Role }
 import ./protocol
@@ -348,14 +348,169 @@ test "each of a reader's calls is told that they left, and may start again" {
   })
 }
 
-test "only a reader who is in line can leave it" {
+test "only a reader who is in line can leave it, or hold a place" {
   with_server(() => {
     _ = pair_ann_and_bo()
     _ = send("answering", "START")
     _ = (join("gone", "YES YES YES"), send("gone", "LEAVE"), receive("stranger"))
     for caller in ["stranger", "answering", "gone", "ann"] {
-      expect send(caller, "LEAVE").starts_with("ERR not_now ")
+      for line in ["LEAVE", "LATER"] { expect send(caller, line).starts_with("ERR not_now ") }
     }
+  })
+}
+
+// ## Holding a place
+
+const usual_questions: List<Text> = [
+  "Should cars be banned from the city centre?",
+  "Should voting be compulsory?",
+  "Should schools stop setting homework?",
+  "Should we build new nuclear power stations?",
+  "Should zoos be closed?",
+]
+
+const ann_answers = "YES! YES YES YES YES"
+const di_answers = "YES YES YES YES YES"
+
+// Begins on 2027-01-09, with those five questions.
+fn with_usual_questions(scenario: fn()) {
+  with_server(() => {
+    move_clock(day * -51)
+    restart_with_questions(usual_questions.join("\n"))
+    scenario()
+  })
+}
+
+// Joins, types LATER and hangs up. Returns the reader's code.
+fn hold(reader: Str, answers: Str) -> Text {
+  code = join(reader, answers)
+  expect send(reader, "LATER").starts_with("HELD ")
+  close(reader)
+  code
+}
+
+// Returns what a new call is told of this code, and hangs up.
+fn look_up(code: Str) -> List<Text> {
+  reply = send("visitor", "RESUME {code}")
+  close("visitor")
+  news_in(reply)
+}
+
+fn is_lost(code: Str) -> Bool { look_up(code)[0].starts_with("ERR bad_code ") }
+
+test "the greeting and the prompts tell of LATER and LEAVE, and LATER leaves the call open" {
+  with_usual_questions(() => {
+    expect receive("ann").contains("LATER saves your answers")
+    lines = send("ann", "START\nYES\nYES\nYES\nYES\nYES").lines().last_items(2).map(it => copy it)
+    expect lines[0].starts_with("CODE ") and lines[0].contains("LATER")
+    expect lines[1].contains("LATER") and lines[1].contains("LEAVE")
+    expect send("ann", "later") == """
+      HELD 2027-01-16
+      NEXT Wait, or hang up and RESUME later. Type LATER to renew your hold, or LEAVE.
+
+      """
+    expect send("ann", "START").starts_with("ERR not_now ")
+  })
+}
+
+test "a restart keeps the places that are held, and no others, whose answers are never saved" {
+  with_usual_questions(() => {
+    (ann_code, di_code) = (join("ann", ann_answers), join("di", di_answers))
+    _ = send("ann", "LATER")
+    match each("kill", "power", "stop") {
+      "kill" => kill()
+      "power" => power_loss()
+      else => send_sigterm()
+    }
+
+    start([])
+    expect look_up(ann_code) == ["WAITING 5/5", "HELD 2027-01-16"]
+    expect is_lost(di_code)
+    expect count_writes_containing(lobby.key_of(di_code)) == 0
+    expect count_writes_containing(ann_code) == 0
+  })
+}
+
+test "LATER renews a hold and RESUME doesn't, and LEAVE ends it for good" {
+  with_usual_questions(() => {
+    (ann_code, di_code) = (hold("ann", ann_answers), hold("di", di_answers))
+    move_clock(day * 6)
+    expect look_up(ann_code) == ["WAITING 5/5", "HELD 2027-01-16"]
+    _ = send("di", "RESUME {di_code}")
+    expect news_in(send("di", "LATER")) == ["HELD 2027-01-22"]
+    close("di")
+
+    move_clock(day * 2)
+    expect is_lost(ann_code)
+    for call in ["di", "phone"] {
+      expect news_in(send(call, "RESUME {di_code}")) == ["WAITING 5/5", "HELD 2027-01-22"]
+    }
+
+    expect news_in(send("di", "LEAVE")) == ["LEFT"] and news_in(receive("phone")) == ["LEFT"]
+    power_loss()
+    start([])
+    expect is_lost(di_code)
+  })
+}
+
+test "a reader whose hold runs out during a call keeps their place until they hang up" {
+  with_usual_questions(() => {
+    code = join("ann", ann_answers)
+    _ = send("ann", "LATER")
+    move_clock(day * 7)
+    wait(each(0s, 5s))
+    expect look_up(code) == ["WAITING 5/5"]
+
+    is_held_again = each(false, true)
+    if is_held_again { expect news_in(send("ann", "LATER")) == ["HELD 2027-01-23"] }
+    close("ann")
+    wait(1s)
+    expect is_lost(code) == not is_held_again
+  })
+}
+
+test "a reader left with under two answers is advised to start again, but loses nothing" {
+  with_usual_questions(() => {
+    code = hold("ann", "YES NO SKIP SKIP YES")
+    restart_with_questions([usual_questions[1], usual_questions[2], "Ban cars?"].join("\n"))
+    reply = send("ann", "RESUME {code}")
+    expect news_in(reply) == ["WAITING 1/3", "HELD 2027-01-16"]
+    expect reply.ends_with(" Type LEAVE, and then START again.\n")
+    expect send("ann", "LATER").starts_with("HELD ")
+
+    restart_with_questions(usual_questions.join("\n"))
+    expect look_up(code)[0] == "WAITING 3/5"
+  })
+}
+
+test "however a held place ends, its sheet is gone from the files within a day" {
+  set_time_limit(120s)
+  with_usual_questions(() => {
+    _ = (join("ann", ann_answers), send("ann", "LATER"))
+
+    // The ticket is saved in the sheet's row, and nowhere else.
+    ticket =
+      copy (stored_rows("holds")[0].value.cut_text(`"ticket":"`).1 else panic("it has one"))[..32]
+    expect count_files_containing(ticket) > 0
+    match each("left", "paired", "ran out") {
+      "left" => _ = send("ann", "LEAVE")
+      "paired" => _ = join("bo", "NO YES YES YES YES")
+      else => {
+        close("ann")
+        move_clock(day * 7)
+      }
+    }
+
+    wait(10s)
+    expect stored_rows("holds").is_empty() and stored_rows("tallies").size == 5
+    restarts = each(1, 24)
+    for _ in 0..restarts {
+      kill()
+      start([])
+      wait(day / restarts, jumps: 24 / restarts)
+    }
+
+    expect count_files_containing(ticket) == 0
   })
 }
 
@@ -1244,7 +1399,7 @@ test "a blank line is ignored, and HELP lists only real commands" {
     expect send("ann", "").starts_with("HELLO ")
     help =
       send("ann", "help").lines().filter_map(line => line.strip_prefix("HELP ").map(it => copy it))
-    expect help.size == 17
+    expect help.size == 18
     for line in help { _ = protocol.parse(line.cut_text("  ").0) }
   })
 }

@@ -9,6 +9,7 @@ pub type Command =
   | start
   | answer(Answer)
   | resume(code: Text)
+  | later
   | leave
   | act(Action)
   | tree
@@ -20,6 +21,7 @@ pub type Command =
 pub const help = """
   HELP START             Answer the questions, and wait for a partner.
   HELP RESUME code       Come back to your place in line, or your debate.
+  HELP LATER             Save your answers, and hold your place in line for 7 days.
   HELP LEAVE             Give up your place in line, and erase your answers.
   HELP POINT text        On your turn, make a point.
   HELP SAYBACK text      Restate your partner's point. They give you up to three tries.
@@ -49,6 +51,7 @@ pub fn parse(line: [u8]) -> Command fails Refusal {
   match name {
     "START" => alone(:start, argument)
     "RESUME" => :resume(argument)
+    "LATER" => alone(:later, argument)
     "LEAVE" => alone(:leave, argument)
     "POINT" => play(:point(parse_speech(argument)))
     "REBUT" => {
@@ -107,7 +110,7 @@ expect parse("resume  12ab") == :resume("12ab")
 expect parse(each("", "START now", "yes!!", "no way")) fails :unknown
 expect parse("Rebut 12  Not so.") == play(:rebut(12, "Not so."))
 expect parse("ACCEPT 3B") == play(:accept(3, 2))
-expect parse(each("end of story", "leave it")) fails :unknown
+expect parse(each("end of story", "leave it", "later on")) fails :unknown
 expect parse(each("POINT", "REBUT 1", "SAYBACK a\rPOINT b")) fails :bad_text
 expect parse(each("REBUT no", "CONCEDE -1")) fails :bad_number
 expect parse("CONCEDE 99999999999999999999") fails :bad_number

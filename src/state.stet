@@ -47,9 +47,10 @@ pub type State {
   // These go by a question's text, so the newspaper can add, drop and reorder its questions.
   tallies: store.Table<Text, Tally> = store.Table(),
 
-  // These three go by a reader's key. The first two aren't saved, since a restart ends every call.
+  // These four go by a reader's key. The first two aren't saved, since a restart ends every call.
   visits: store.Table<(Text, Text), (), store.Unsaved> = store.Table(),
   line: store.Table<Text, Place, store.Unsaved> = store.Table(),
+  holds: store.Table<Text, Hold, store.InMemory, HoldIndexes> = store.Table(),
   seats: store.Table<Text, Seat, store.InMemory, SeatIndexes> = store.Table(),
 
   rooms: store.Table<Int, Room> = store.Table(),

@@ -24,6 +24,7 @@ const greeting = """
   HELLO Say It Back First. Answer a few questions, and meet a reader who disagrees with you.
   HELLO Neither of you may reply until you have restated the other's point to their satisfaction.
   HELLO Your partner will see the answers that you have in common. HELP lists the commands.
+  HELLO If you can't wait, LATER saves your answers and holds your place in line. LEAVE erases them.
 
   """
 
