@@ -7,6 +7,9 @@ part of state
 // A round compares every two readers in the line.
 const max_line_size = 2_000
 
+// The rest of the line is left for readers who stay connected.
+const max_holds = 1_000
+
 const hold_time = 24h * 7
 
 data Hold { place: Place, until: Moment }
@@ -18,20 +21,20 @@ HoldIndexes is store.Indexes<Text, Hold> {
 
 fn State.tally(self, question: Str) -> Tally { @tallies.get(question) else Tally {} }
 
-pub fn State.line_size(self) -> Size { @line.size() }
+pub fn State.line_size(self, now: Moment) -> Int {
+  @line.size() + @held_keys(now).count(key => not @line.has(key))
+}
 
 pub fn State.place(self, key: Str) -> Place? { @line.get(key) }
 
 pub fn State.is_in_line(self, key: Str) -> Bool { @line.has(key) }
 
-pub fn State.join_line(edit self, key: Str, ticket: Str, questions: [Speech], answers: [Answer]) {
-  require answers.size == questions.size
-
-  if @line.size() >= max_line_size { fail Refusal.line_full }
-  @line.insert(key, Place { ticket, questions, answers })
-  for index, question in questions {
+pub fn State.join_line(edit self, key: Str, place: Place) {
+  if @line_size(place.since) >= max_line_size { fail Refusal.line_full }
+  @line.insert(key, place)
+  for index, question in place.questions {
     var tally = @tally(question)
-    tally.add(answers[index])
+    tally.add(place.answers[index])
     @tallies.put(question, tally)
   }
 }
@@ -97,9 +100,16 @@ pub fn State.held_until(self, key: Str, now: Moment) -> Moment? {
   if now < until { until } else { none }
 }
 
+fn State.held_keys(self, now: Moment) -> List<Text> {
+  @holds.all_by(it => it.due.index).after(now).keys()
+}
+
 // Makes or renews a hold, and returns when it runs out.
 pub fn State.hold_place(edit self, key: Str, now: Moment) -> Moment {
   place = @line.get(key) else fail Refusal.not_now
+  is_renewal = @held_until(key, now) is not none
+  if not is_renewal and @held_keys(now).size >= max_holds { fail Refusal.holds_full }
+
   until = now + hold_time
   @holds.put(key, Hold { place, until })
   until

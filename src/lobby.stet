@@ -3,6 +3,7 @@ import codec
 import sha256
 import tasks
 import server/rules
+import ./place { Place }
 import ./refusal { Refusal }
 import ./speech { Speech }
 import ./state { database }
@@ -23,7 +24,7 @@ fn Visit.new(key: Str) -> Visit { Visit { key, id: codec.hex(Random.bytes(16)) }
 pub fn join(key: Str, questions: [Speech], answers: [Answer]) -> Visit {
   visit = Visit(key)
   database.change(rules.no_caller(), (state, tx) => {
-    state.join_line(key, tx.new_id(), questions, answers)
+    state.join_line(key, Place { ticket: tx.new_id(), since: tx.now, questions, answers })
     state.begin_visit(key, visit.id, tx.now)
   })
 
@@ -65,7 +66,7 @@ fn hang_up(key: Str, id: Str) {
 // partner.
 pub fn pair_in_rounds(questions: Questions, interval: Duration) {
   while tasks.sleep(interval) is :woke {
-    if database.state().line_size() < 2 { continue }
+    if database.state().line_size(Clock.now()) < 2 { continue }
     database.change(
       rules.no_caller(),
       (state, tx) => state.start_debates(questions, tx.now),

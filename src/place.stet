@@ -2,9 +2,9 @@
 import ./speech { Speech }
 import ./survey { Answer }
 
-// Tickets sort in order of arrival. `questions` are those that the reader was asked, which the
-// newspaper may have changed since.
-pub data Place { ticket: Text, questions: List<Speech>, answers: List<Answer> }
+// Tickets sort in order of arrival, and `since` is when that was. `questions` are those that the
+// reader was asked, which the newspaper may have changed.
+pub data Place { ticket: Text, since: Moment, questions: List<Speech>, answers: List<Answer> }
   where answers.size == questions.size
 
 // Returns the reader's answer to each of these, or SKIP if they were never asked those very words.
@@ -17,7 +17,13 @@ pub fn Place.answers_to(self, questions: [Speech]) -> List<Answer> {
 }
 
 test "an answer follows its question's exact text" {
-  place = Place { ticket: "1", questions: ["Cars?", "Zoos?"], answers: [:strong_yes, :no] }
+  place = Place {
+    ticket: "1",
+    since: Moment.epoch(),
+    questions: ["Cars?", "Zoos?"],
+    answers: [:strong_yes, :no],
+  }
+
   expect place.answers_to(["Zoos?", "Homework?", "Cars?"]) == [:no, :skip, :strong_yes]
   expect place.answers_to(["cars?", "Zoos", "Zoos? Really?"]) == [:skip, :skip, :skip]
 }

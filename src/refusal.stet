@@ -8,6 +8,7 @@ pub table Refusal   | explanation: Str {
   not_now           | "You can't do that now."
   too_few_answers   | "A pair needs two answers that aren't SKIP, so please start again."
   line_full         | "Too many readers are waiting. Please try again later."
+  holds_full        | "Too many places are held. You keep yours while you stay on the line."
   too_many_joins    | "Your address has joined too often. Please try again later."
   too_many_texts    | "Your address has sent a day's texts. Please come back later with RESUME."
   bad_code          | "No debate or place has that code. A place may have been left or lost."

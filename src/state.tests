@@ -6,12 +6,24 @@ const ann = Seat { room: 1, side: :yes }
 const bo = Seat { room: 1, side: :no }
 const home = Sender { address: "home", texts_per_day: 1_000 }
 
+// Joins the line on a call that has the reader's name. Names are tickets too.
+fn State.arrive(
+  edit self,
+  name: Str,
+  questions: [Speech],
+  answers: [Answer],
+  now: Moment = Moment.epoch(),
+) {
+  @join_line(name, Place { ticket: name, since: now, questions, answers })
+  @begin_visit(name, name, now)
+}
+
 // Ann has made a point, and Bo has understood it.
 fn state_in_debate() -> State {
   var state = State {}
   questions: List<Speech> = ["Ban cars?", "Close zoos?"]
-  state.join_line("ann", "1", questions, [:yes, :no])
-  state.join_line("bo", "2", questions, [:no, :no])
+  state.arrive("ann", questions, [:yes, :no])
+  state.arrive("bo", questions, [:no, :no])
   state.start_debates(questions, Moment.epoch())
   expect state.seat("ann") == ann and state.seat("bo") == bo
 
@@ -24,16 +36,46 @@ fn state_in_debate() -> State {
 test "the line has room for 2,000 readers" {
   var state = State {}
   questions: List<Speech> = ["Ban cars?", "Close zoos?"]
-  for i in 0..2_000 { state.join_line("{i}", "{i}", questions, [:yes, :no]) }
+  for i in 0..2_000 { state.arrive("{i}", questions, [:yes, :no]) }
 
-  expect state.join_line("late", "late", questions, [:no, :no]) fails :line_full
+  expect state.arrive("late", questions, [:no, :no]) fails :line_full
+}
+
+// Each of these readers has held a place at the epoch, and all but the first have hung up.
+fn state_with_holds(count: Int) -> State {
+  var state = State {}
+  for i in 0..count {
+    state.arrive("{i}", ["Ban cars?", "Close zoos?"], [:yes, :no])
+    _ = state.hold_place("{i}", Moment.epoch())
+    if i > 0 { state.end_visit("{i}", "{i}") }
+  }
+
+  state
+}
+
+test "a held place counts once toward the 2,000, and counts toward neither limit once it runs out" {
+  var state = state_with_holds(1_000)
+  questions: List<Speech> = ["Ban cars?", "Close zoos?"]
+  for i in 1_000..2_000 { state.arrive("{i}", questions, [:yes, :no]) }
+
+  end = Moment.epoch() + 24h * 7
+  expect state.arrive("late", questions, [:no, :no], end - 1ms) fails :line_full
+  expect state.hold_place("1000", end - 1ms) fails :holds_full
+  state.begin_visit("1", "phone", end - 1ms)
+
+  // No hold has been erased yet.
+  expect state.begin_visit("2", "phone", end) fails :bad_code
+  state.arrive("late", questions, [:no, :no], end)
+  for i in 1_000..2_000 { _ = state.hold_place("{i}", end) }
+
+  expect state.hold_place("0", end) fails :holds_full
 }
 
 test "readers who were asked different questions are paired only by the words that both saw" {
   var state = State {}
-  state.join_line("ann", "1", ["Ban cars?", "End homework?", "Close zoos?"], [:yes, :no, :no])
+  state.arrive("ann", ["Ban cars?", "End homework?", "Close zoos?"], [:yes, :no, :no])
   today: List<Speech> = ["Close zoos?", "Abolish homework?", "Ban cars?"]
-  state.join_line("bo", "2", today, [:no, :no, :no])
+  state.arrive("bo", today, [:no, :no, :no])
   state.start_debates(today, Moment.epoch())
 
   topic = state.room(ann)?.topic else panic("they're paired")
@@ -141,7 +183,7 @@ test "a seat can't be moved, lost or given in a debate that's under way" {
   expect not is_allowed(start, state => state.seats.remove("ann"))
 
   start.seats.remove("bo")
-  start.join_line("cy", "3", ["Ban cars?", "Close zoos?"], [:no, :no])
+  start.arrive("cy", ["Ban cars?", "Close zoos?"], [:no, :no])
   expect not is_allowed(start, state => state.seat_reader("cy", bo))
 }
 
