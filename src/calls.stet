@@ -17,7 +17,7 @@ const first_prompt = "NEXT Type START, or RESUME and your code, or RECORDS to re
 type Progress = arrived | answering(List<Answer>) | waiting(key: Text) | seated(Sitting)
 
 // What the newspaper has chosen. `joins` is how often one address may join the line.
-pub data Setup { questions: List<Speech>, joins: rate.Rate, texts_per_day: Int }
+pub data Setup { questions: List<Speech>, joins: rate.Rate, texts_per_day: Int, holds_per_day: Int }
 
 pub type Call {
   setup: read Setup,
@@ -47,14 +47,17 @@ pub fn Call.run(edit self, command: Command) -> Text {
       @progress = :waiting(key)  // If they have a seat, `catch_up` takes them to it.
       @describe_place(database.state(), key)
     }
-    :later => describe_hold(lobby.hold(@key_in_line()))
+    :later => {
+      sender = Sender { address: @address_key, per_day: @setup.holds_per_day }
+      describe_hold(lobby.hold(@key_in_line(), sender))
+    }
     :leave => {
       lobby.leave(@key_in_line())
       ""
     }
     :act(action) => {
       seat = @seat()
-      sender = Sender { address: @address_key, texts_per_day: @setup.texts_per_day }
+      sender = Sender { address: @address_key, per_day: @setup.texts_per_day }
       database.change(rules.no_caller(), (state, tx) => state.act(seat, action, sender, tx.now))
       ""
     }

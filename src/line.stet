@@ -105,10 +105,11 @@ fn State.held_keys(self, now: Moment) -> List<Text> {
 }
 
 // Makes or renews a hold, and returns when it runs out.
-pub fn State.hold_place(edit self, key: Str, now: Moment) -> Moment {
+pub fn State.hold_place(edit self, key: Str, sender: Sender, now: Moment) -> Moment {
   place = @line.get(key) else fail Refusal.not_now
   is_renewal = @held_until(key, now) is not none
   if not is_renewal and @held_keys(now).size >= max_holds { fail Refusal.holds_full }
+  @hold_allowances.spend(sender, now, :too_many_holds)
 
   until = now + hold_time
   @holds.put(key, Hold { place, until })
@@ -126,6 +127,15 @@ pub fn erase_old_holds() {
     database,
     state => state.holds.times(it => it.due),
     (state, tx, key) => state.expire_hold(key, tx.now),
+  )
+}
+
+// Runs until the relay stops.
+pub fn forget_old_laters() {
+  jobs.when_due(
+    database,
+    state => state.hold_allowances.expiries(),
+    (state, _, key) => state.hold_allowances.forget(key),
   )
 }
 

@@ -3,6 +3,7 @@ import codec
 import sha256
 import tasks
 import server/rules
+import ./allowance { Sender }
 import ./place { Place }
 import ./refusal { Refusal }
 import ./speech { Speech }
@@ -45,8 +46,8 @@ pub fn come_back(key: Str) -> Visit {
 }
 
 // Returns when the hold runs out.
-pub fn hold(key: Str) -> Moment {
-  database.change(rules.no_caller(), (state, tx) => state.hold_place(key, tx.now))
+pub fn hold(key: Str, sender: Sender) -> Moment {
+  database.change(rules.no_caller(), (state, tx) => state.hold_place(key, sender, tx.now))
 }
 
 pub fn leave(key: Str) {

@@ -1,5 +1,5 @@
 // relay --listen HOST:PORT --questions FILE [--data DIR] [--round-seconds N] [--joins-per-hour N]
-//       [--texts-per-day N]
+//       [--texts-per-day N] [--holds-per-day N]
 //
 // A debate relay with a line protocol of its own, which README.md describes.
 import cli
@@ -15,7 +15,7 @@ import ./calls { Setup }
 import ./lobby
 import ./record
 import ./room { Room }
-import ./state { database, erase_old_debates, erase_old_holds, forget_old_texts }
+import ./state { database, erase_old_debates, erase_old_holds, forget_old_laters, forget_old_texts }
 import ./survey { Questions }
 import ./talk
 
@@ -25,6 +25,7 @@ claim never uses record.draw except [Room.act, Room.current_record]
 type RoundSeconds = Int where 1 <= it <= 3_600
 type JoinsPerHour = Int where 1 <= it <= 1_000_000
 type TextsPerDay = Int where 1 <= it <= 1_000_000
+type HoldsPerDay = Int where 1 <= it <= 1_000_000
 
 data Options is cli.Cli {
   listen: net.Address,                 // where readers dial in
@@ -33,6 +34,7 @@ data Options is cli.Cli {
   round_seconds: RoundSeconds = 10,    // how often the readers who are waiting are paired
   joins_per_hour: JoinsPerHour = 100,  // how often one address may join the line
   texts_per_day: TextsPerDay = 1_000,  // how many texts one address may have taken in a day
+  holds_per_day: HoldsPerDay = 20,     // how many LATERs one address may have taken in a day
 }
 
 fn read_questions(file: Path) -> Questions {
@@ -46,6 +48,7 @@ fn serve(options: Options, questions: Questions) {
     questions,
     joins: rate.Rate { name: "joins", n: options.joins_per_hour, per: 1h },
     texts_per_day: options.texts_per_day,
+    holds_per_day: options.holds_per_day,
   }
 
   round_interval = Duration.from_seconds(options.round_seconds)
@@ -62,6 +65,7 @@ fn serve(options: Options, questions: Questions) {
         erase_old_debates,
         erase_old_holds,
         forget_old_texts,
+        forget_old_laters,
       )
     },
   )

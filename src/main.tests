@@ -514,6 +514,59 @@ test "however a held place ends, its sheet is gone from the files within a day" 
   })
 }
 
+// ## The allowance of LATERs
+
+test "an address that has used up its LATERs is refused, and no place or hold is changed" {
+  with_usual_questions(() => {
+    restart_with_option("--holds-per-day", 2)
+    expect send("ann", "LATER").contains("\nERR not_now ")
+    ann_code = join("ann", ann_answers)
+    for _ in 0..2 { expect news_in(send("ann", "LATER")) == ["HELD 2027-01-16"] }
+
+    move_clock(20h)
+    expect send("ann", "LATER").starts_with("ERR too_many_holds ")
+    close("ann")
+    expect look_up(ann_code) == ["WAITING 5/5", "HELD 2027-01-16"]
+
+    di_code = join("di", di_answers)
+    expect send("di", "LATER").starts_with("ERR too_many_holds ")
+    _ = send("phone", "RESUME {di_code}")
+    close("di")
+    expect look_up(di_code) == ["WAITING 5/5"]
+    close("phone")
+    wait(1s)
+    expect is_lost(di_code)
+  })
+}
+
+test "an address has 20 LATERs a day, and one that couldn't be saved costs nothing" {
+  with_usual_questions(() => {
+    code = hold("ann", ann_answers)
+    _ = send("ann", "RESUME {code}")
+    set_disk_fault(:full)
+    expect send("ann", "LATER").starts_with("BYE ")
+    set_disk_fault(:ok)
+    _ = send("phone", "RESUME {code}")
+    for _ in 1..20 { expect send("phone", "LATER").starts_with("HELD ") }
+
+    expect send("phone", "LATER").starts_with("ERR too_many_holds ")
+    move_clock(day)
+    expect send("phone", "LATER").starts_with("HELD 2027-01-17\n")
+  })
+}
+
+test "of three LATERs that one address sends at once, with two left, exactly two are taken" {
+  with_usual_questions(() => {
+    restart_with_option("--holds-per-day", 2)
+    readers = ["ann", "bo", "cy"]
+    for reader in readers { _ = join(reader, di_answers) }
+
+    replies = simulate(only: [], () => tasks.map(readers, reader => send(reader, "LATER")))
+    expect replies.count(reply => reply.starts_with("HELD ")) == 2
+    expect replies.count(reply => reply.starts_with("ERR too_many_holds ")) == 1
+  })
+}
+
 // ## Debating
 
 test "a rebuttal reaches its target only after the summary is accepted" {

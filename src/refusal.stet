@@ -11,6 +11,7 @@ pub table Refusal   | explanation: Str {
   holds_full        | "Too many places are held. You keep yours while you stay on the line."
   too_many_joins    | "Your address has joined too often. Please try again later."
   too_many_texts    | "Your address has sent a day's texts. Please come back later with RESUME."
+  too_many_holds    | "Your address has typed LATER too often in a day. Your place is as it was."
   bad_code          | "No debate or place has that code. A place may have been left or lost."
   say_it_back_first | "Say it back first. Nobody moves on until the summary is accepted."
   not_your_turn     | "It's your partner's turn."

@@ -64,7 +64,9 @@ pub type State {
   pub readonly publications: store.Table<Int, Publication, store.InMemory, PublicationIndexes> =
     store.Table(),
 
+  // One counts texts, and the other LATERs.
   allowances: Allowances = Allowances.new(),
+  hold_allowances: Allowances = Allowances.new(),
 }
 
 pub State is store.Tables
@@ -166,7 +168,7 @@ pub fn State.act(edit self, seat: Seat, action: Action, sender: Sender, now: Mom
   // **A reader acts only in their own room, as their own side.** What the room allows is saved,
   // along with its turn, unless it's a text and its sender has used up their allowance.
   claim match (old @rooms).row(seat.room)?.after(seat.side, action) {
-    some(_) if is_text and spent >= sender.texts_per_day => fails
+    some(_) if is_text and spent >= sender.per_day => fails
     some((room, turn)) => {
       succeeds
         and @rooms.row(seat.room) == room
@@ -201,7 +203,7 @@ pub fn State.act(edit self, seat: Seat, action: Action, sender: Sender, now: Mom
 
   var room = @room(seat) else fail Refusal.erased
   turn = room.act(seat.side, action)
-  if action.is_text() { @allowances.spend(sender, now) }
+  if action.is_text() { @allowances.spend(sender, now, :too_many_texts) }
   @turns.insert((seat.room, room.turns_taken), turn)
   if room.agreed_record() is some(text) {
     publication = Publication { room: seat.room, at: now, question: room.topic.question, text }

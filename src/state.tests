@@ -4,7 +4,7 @@ import ./sitting { Sitting }
 
 const ann = Seat { room: 1, side: :yes }
 const bo = Seat { room: 1, side: :no }
-const home = Sender { address: "home", texts_per_day: 1_000 }
+const home = Sender { address: "home", per_day: 1_000 }
 
 // Joins the line on a call that has the reader's name. Names are tickets too.
 fn State.arrive(
@@ -46,7 +46,7 @@ fn state_with_holds(count: Int) -> State {
   var state = State {}
   for i in 0..count {
     state.arrive("{i}", ["Ban cars?", "Close zoos?"], [:yes, :no])
-    _ = state.hold_place("{i}", Moment.epoch())
+    _ = state.hold_place("{i}", home, Moment.epoch())
     if i > 0 { state.end_visit("{i}", "{i}") }
   }
 
@@ -60,15 +60,27 @@ test "a held place counts once toward the 2,000, and counts toward neither limit
 
   end = Moment.epoch() + 24h * 7
   expect state.arrive("late", questions, [:no, :no], end - 1ms) fails :line_full
-  expect state.hold_place("1000", end - 1ms) fails :holds_full
+  expect state.hold_place("1000", home, end - 1ms) fails :holds_full
   state.begin_visit("1", "phone", end - 1ms)
 
   // No hold has been erased yet.
   expect state.begin_visit("2", "phone", end) fails :bad_code
   state.arrive("late", questions, [:no, :no], end)
-  for i in 1_000..2_000 { _ = state.hold_place("{i}", end) }
+  for i in 1_000..2_000 { _ = state.hold_place("{i}", home, end) }
 
-  expect state.hold_place("0", end) fails :holds_full
+  expect state.hold_place("0", home, end) fails :holds_full
+}
+
+test "a LATER counts against its own address for 24 hours, and apart from texts" {
+  var state = state_in_debate()
+  state.arrive("cy", ["Ban cars?", "Close zoos?"], [:yes, :no])
+  (start, next_day) = (Moment.epoch(), Moment.epoch() + 24h)
+  _ = state.hold_place("cy", Sender { ..home, per_day: 1 }, start)
+  state.act(bo, :move(:point("Buses are louder.")), Sender { ..home, per_day: 3 }, start)
+
+  expect state.hold_place("cy", Sender { ..home, per_day: 1 }, next_day - 1ms) fails :too_many_holds
+  _ = state.hold_place("cy", Sender { address: "work", per_day: 1 }, start)
+  _ = state.hold_place("cy", Sender { ..home, per_day: 1 }, next_day)
 }
 
 test "readers who were asked different questions are paired only by the words that both saw" {
@@ -86,8 +98,7 @@ test "readers who were asked different questions are paired only by the words th
 test "a text counts against the address that sent it, whichever seat it was for" {
   var state = state_in_debate()
   (start, next_day) = (Moment.epoch(), Moment.epoch() + 24h)
-  (first, second) =
-    (Sender { ..home, texts_per_day: 3 }, Sender { address: "work", texts_per_day: 3 })
+  (first, second) = (Sender { ..home, per_day: 3 }, Sender { address: "work", per_day: 3 })
   state.act(bo, :move(:rebut(1, "Buses are louder.")), first, start)
 
   summary = Action.move(:say_back("It would get worse."))

@@ -161,9 +161,10 @@ def bad_questions_are_refused():
 
 
 def bad_allowances_are_refused():
-    for number in ["0", "1000001"]:
-        result = subprocess.run(COMMAND + ["--texts-per-day", number], capture_output=True, timeout=60)
-        assert result.returncode == 2 and b"--texts-per-day" in result.stderr, result
+    for flag in ["--texts-per-day", "--holds-per-day"]:
+        for number in ["0", "1000001"]:
+            result = subprocess.run(COMMAND + [flag, number], capture_output=True, timeout=60)
+            assert result.returncode == 2 and flag.encode() in result.stderr, result
 
 
 _, most_files = resource.getrlimit(resource.RLIMIT_NOFILE)
