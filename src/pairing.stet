@@ -2,7 +2,7 @@
 import ./survey { Answer, Tally }
 
 // `answers` has one for each question.
-pub data Reader { key: Text, answers: List<Answer> }
+pub data Reader { key: Text, answers: List<Answer>, needs_close_match: Bool = false }
 
 // The claims use these, so that they don't depend on the numbers that the code compares.
 pub spec fn says_yes(answer: Answer) -> Bool { answer is :yes | :strong_yes }
@@ -83,8 +83,25 @@ fn score(a: [Answer], b: [Answer], rarities: [Int]) -> Int {
   sharpest * shared_rarity
 }
 
+// Whether two readers agree more than they differ, and one of them feels strongly about a
+// difference.
+fn are_close(a: [Answer], b: [Answer]) -> Bool {
+  var agreements = 0, differences = 0, sharpest = 0
+  for i, answer in a {
+    if agree(answer, b[i]) { agreements += 1 }
+    if sharpness(answer, b[i]) > 0 { differences += 1 }
+    sharpest = max(sharpest, sharpness(answer, b[i]))
+  }
+
+  agreements > differences and sharpest > 2
+}
+
+fn may_pair(a: Reader, b: Reader) -> Bool {
+  not (a.needs_close_match or b.needs_close_match) or are_close(a.answers, b.answers)
+}
+
 // Goes down the line from whoever has waited longest, and gives each reader the best partner who is
-// still free. A tie goes to the one who has waited longer.
+// still free, and is close if either needs that. A tie goes to the one who has waited longer.
 pub fn pair_up(line: [Reader], tallies: [Tally]) -> List<Pair> {
   require line.all(reader => reader.answers.size == tallies.size)
   claim every found in result { line.has(found.yes) and line.has(found.no) }
@@ -97,7 +114,7 @@ pub fn pair_up(line: [Reader], tallies: [Tally]) -> List<Pair> {
     for other in at + 1..line.size {
       if is_taken[other] { continue }
       other_score = score(reader.answers, line[other].answers, rarities)
-      if other_score > best_score {
+      if other_score > best_score and may_pair(reader, line[other]) {
         partner = other
         best_score = other_score
       }

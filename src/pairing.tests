@@ -42,6 +42,23 @@ test "unusual common ground beats what everyone believes" {
   expect pairs_of(sheets, [Tally {}, unpopular, popular]) == ["0 1 on 0"]
 }
 
+// Whether these two are paired if just one of them needs a close match.
+fn are_paired_as_close(first: Str, second: Str) -> Bool {
+  var line = line_of([first, second])
+  line[each(0, 1)].needs_close_match = true
+  not pair_up(line, List.filled(line[0].answers.size, Tally {})).is_empty()
+}
+
+test "a close match agrees more than it differs, and has a strong feeling on some difference" {
+  expect are_paired_as_close("YES! YES YES", "NO YES YES")
+  expect are_paired_as_close("YES YES YES NO NO", "NO NO! YES NO NO")
+  expect are_paired_as_close("YES! YES YES SKIP YES", "NO YES YES NO SKIP")
+  expect not are_paired_as_close("YES YES! YES!", "NO YES! YES!")
+  expect not are_paired_as_close("YES YES YES YES!", "NO YES YES SKIP")
+  expect not are_paired_as_close("YES! YES SKIP", "NO! YES SKIP")
+  expect not are_paired_as_close("YES! YES YES YES", "NO! NO YES YES")
+}
+
 test "nobody is paired twice, and no two who could be paired are left waiting" (
   sheets: List<[Answer; 3]>,
   votes: [(u32, u32); 3],
@@ -84,18 +101,37 @@ fn plain_score(a: Reader, b: Reader, tallies: [Tally]) -> Int {
   sharpest * rarity
 }
 
+fn is_plainly_close(a: Reader, b: Reader) -> Bool {
+  both = List
+    .filled_by(a.answers.size, i => [a.answers[i], b.answers[i]])
+    .filter(two => not two.has(:skip))
+  differences = both.filter(two => two.count(it => it is :yes | :strong_yes) == 1)
+  both.size - differences.size > differences.size
+    and differences.any(two => two.any(it => strength(it) == 2))
+}
+
 test "whoever has waited longest gets their best partner, and a tie goes to the longer wait" (
   sheets: List<[Answer; 4]>,
   votes: [(u8, u8); 4],
+  needs: List<Bool>,
 ) {
   var line = List.filled_by(sheets.size, i => Reader { key: "{i}", answers: copy sheets[i][..] })
+  if each(false, true) {
+    for i, edit reader in line { reader.needs_close_match = needs.get(i) != false }
+  }
+
   tallies = votes.map(((yes, no)) => Tally { yes, no })
   pairs = pair_up(line, tallies).map(it => Set.of([copy it.yes.key, copy it.no.key]))
 
   var expected = List<Set<Text>>()
   while not line.is_empty() {
     reader = line.remove(0)
-    scores = line.map(other => plain_score(reader, other, tallies))
+    scores = line.map(other => {
+      must_be_close = reader.needs_close_match or other.needs_close_match
+      if must_be_close and not is_plainly_close(reader, other) { return 0 }
+      plain_score(reader, other, tallies)
+    })
+
     if scores.max() is some(best) and best > 0 and scores.find(best) is some(at) {
       expected.push(Set.of([reader.key, line.remove(at).key]))
     }
