@@ -82,7 +82,7 @@ pub type Debate {
 
 pub Debate is store.Row
 
-pub fn Debate.new() -> Debate { Debate {} }
+pub fn Debate.new(first: Side = :yes) -> Debate { Debate { floor: first } }
 
 // Whether this move by this reader entitles a point to go from one stage to another.
 spec fn is_fair_step(number: Int, before: Point, after: Point, side: Side, move: Move) -> Bool {

@@ -12,6 +12,9 @@ const max_holds = 1_000
 
 const hold_time = 24h * 7
 
+// For this long after joining, a held reader is only paired with another if they're close.
+const close_match_time = 24h
+
 data Hold { place: Place, until: Moment }
 data HoldIndexes { due: store.Due }
 
@@ -71,20 +74,43 @@ pub fn State.start_debates(edit self, questions: Questions, now: Moment) {
     }
   }
 
+  @pair_off(@line.all().to_list(), questions, now, needs_close_match: _ => false)
+  @pair_off(@held_places(now), questions, now, place => now < place.since + close_match_time)
+}
+
+// Pairs these readers, who go by their keys, with one another.
+fn State.pair_off(
+  edit self,
+  places: [(Text, Place)],
+  questions: Questions,
+  now: Moment,
+  needs_close_match: fn(Place) -> Bool,
+) {
   tallies = questions.map(question => @tally(question))
-  places = @line.all().to_list().sorted_by(((_, place)) => place.ticket[..])
-  readers = places.map(((key, place)) => Reader { key, answers: place.answers_to(questions) })
+  readers = places.sorted_by(((_, place)) => place.ticket[..]).map(((key, place)) => Reader {
+    key,
+    answers: place.answers_to(questions),
+    needs_close_match: needs_close_match(place),
+  })
+
   for pair in pairing.pair_up(readers, tallies) {
     // No room is removed, so an id that's free now was free at the start.
     invariant every id: Int { (old @rooms).row(id) is none or @rooms.row(id) is not none }
 
     @rooms_opened += 1
     id = @rooms_opened
-    @rooms.insert(id, Room(Topic(pair, questions, tallies)))
+    first = first_speaker(@line.has(pair.yes.key), @line.has(pair.no.key))
+    @rooms.insert(id, Room(Topic(pair, questions, tallies), first))
     @postpone_erasure(id, now)
     @seat_reader(pair.yes.key, Seat { room: id, side: :yes })
     @seat_reader(pair.no.key, Seat { room: id, side: :no })
   }
+}
+
+// A reader who is there alone goes first, so that they can leave an opening point.
+table first_speaker(is_yes_here: Bool, is_no_here: Bool) -> Side {
+  false | true => :no
+  _     | _    => :yes
 }
 
 fn State.seat_reader(edit self, key: Str, seat: Seat) {
@@ -102,6 +128,13 @@ pub fn State.held_until(self, key: Str, now: Moment) -> Moment? {
 
 fn State.held_keys(self, now: Moment) -> List<Text> {
   @holds.all_by(it => it.due.index).after(now).keys()
+}
+
+fn State.held_places(self, now: Moment) -> List<(Text, Place)> {
+  @holds.all()
+    .to_list()
+    .filter(((_, hold)) => now < hold.until)
+    .map(((key, hold)) => (key, hold.place))
 }
 
 // Makes or renews a hold, and returns when it runs out.

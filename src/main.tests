@@ -370,6 +370,8 @@ const usual_questions: List<Text> = [
 ]
 
 const ann_answers = "YES! YES YES YES YES"
+const bo_answers = "NO YES YES YES YES"
+const cy_answers = "NO NO NO YES YES"
 const di_answers = "YES YES YES YES YES"
 
 // Begins on 2027-01-09, with those five questions.
@@ -494,7 +496,7 @@ test "however a held place ends, its sheet is gone from the files within a day" 
     expect count_files_containing(ticket) > 0
     match each("left", "paired", "ran out") {
       "left" => _ = send("ann", "LEAVE")
-      "paired" => _ = join("bo", "NO YES YES YES YES")
+      "paired" => _ = join("bo", bo_answers)
       else => {
         close("ann")
         move_clock(day * 7)
@@ -511,6 +513,151 @@ test "however a held place ends, its sheet is gone from the files within a day" 
     }
 
     expect count_files_containing(ticket) == 0
+  })
+}
+
+// ## Pairing readers who are away
+
+const paired_on_cars = "PAIRED Should cars be banned from the city centre?"
+
+test "a reader who is away is paired once a close match holds, who can leave an opening point" {
+  with_usual_questions(() => {
+    ann_code = join("ann", ann_answers)
+    expect news_in(send("ann", "LATER")) == ["HELD 2027-01-16"]
+    kill()
+    start([])
+    expect look_up(ann_code) == ["WAITING 5/5", "HELD 2027-01-16"]
+
+    _ = join("bo", bo_answers)
+    wait(30s)
+    expect receive("bo") == ""
+    _ = send("bo", "LATER")
+    wait(10s)
+    reply = receive("bo")
+    expect news_in(reply)
+      == [paired_on_cars, "SIDE No. You said no, and your partner said a strong yes."]
+        + usual_questions[1..].map(it => "COMMON {it} Both say yes, like 2 of 2 readers.")
+    expect last_line_with(reply, "AWAY").ends_with(" You can hang up too, and RESUME later.")
+    expect send("bo", "POINT Shops need drivers.").starts_with("POINT 1 You said: ")
+
+    kill()
+    start([])
+    replay = send("ann again", "RESUME {ann_code}")
+    expect news_in(replay)[0] == paired_on_cars
+    expect news_in(replay)[6..] == ["POINT 1 Your partner said: Shops need drivers."]
+    expect last_line_with(replay, "NEXT").starts_with("NEXT Type SAYBACK and point 1 ")
+    for line in ["LATER", "LEAVE"] { expect send("ann again", line).starts_with("ERR not_now ") }
+  })
+}
+
+// Returns the last line that has this tag.
+fn last_line_with(reply: Str, tag: Str) -> Text {
+  reply.lines().last_where(line => line.starts_with("{tag} ")) else panic("no {tag}: {reply}")
+}
+
+test "readers who are connected are paired first, even if one has a closer match who is away" {
+  with_usual_questions(() => {
+    ann_code = hold("ann", ann_answers)
+    _ = (join("bo", bo_answers), send("bo", "LATER"), join("di", di_answers))
+    wait(10s)
+    expect receive("bo").contains("\nSIDE No. You said no, and your partner said yes.\n")
+    expect receive("di").contains("\nNEXT Your turn. ")
+    expect look_up(ann_code)[0] == "WAITING 5/5"
+  })
+}
+
+test "a mild difference isn't a close match, and Yes goes first if both are away" {
+  with_usual_questions(() => {
+    (di_code, _, bo_code) =
+      (hold("di", di_answers), hold("ann", ann_answers), hold("bo", bo_answers))
+    wait(10s)
+    expect send("bo", "RESUME {bo_code}").contains(", and your partner said a strong yes.\n")
+    expect send("bo", "POINT Me first.").starts_with("ERR not_your_turn ")
+    expect look_up(di_code)[0] == "WAITING 5/5"
+  })
+}
+
+test "readers who aren't close are paired once both have been in line for 24 hours" {
+  with_usual_questions(() => {
+    ann_code = hold("ann", ann_answers)
+    move_clock(6h)
+    cy_code = hold("cy", cy_answers)
+    move_clock(23h)
+    wait(10s)
+    for code in [ann_code, cy_code] { expect look_up(code)[0] == "WAITING 5/5" }
+
+    kill()
+    start([])
+    _ = send("cy", "RESUME {cy_code}")
+    expect news_in(send("cy", "LATER")) == ["HELD 2027-01-17"]
+    close("cy")
+    move_clock(59m)
+    wait(30s)
+    expect look_up(ann_code)[0] == "WAITING 5/5"
+
+    wait(30s)
+    expect look_up(ann_code)
+      == [paired_on_cars, "SIDE Yes. You said a strong yes, and your partner said no."]
+        + usual_questions[3..].map(it => "COMMON {it} Both say yes, like 2 of 2 readers.")
+  })
+}
+
+test "held answers follow their questions when those are reordered, but not one that's reworded" {
+  with_usual_questions(() => {
+    code = hold("first", "YES! YES NO YES NO")
+    var questions = usual_questions.reversed()
+    questions[2] = "Should homework be abolished?"
+    restart_with_questions(questions.join("\n"))
+    expect look_up(code)[0] == "WAITING 4/5"
+
+    _ = hold("second", "NO YES NO YES NO")
+    wait(10s)
+    expect look_up(code) == [
+      paired_on_cars,
+      "SIDE Yes. You said a strong yes, and your partner said no.",
+      "COMMON Should zoos be closed? Both say no, like 2 of 2 readers.",
+      "COMMON Should we build new nuclear power stations? Both say yes, like 2 of 2 readers.",
+      "COMMON Should voting be compulsory? Both say yes, like 2 of 2 readers.",
+    ]
+  })
+}
+
+test "1,000 places may be held, and a renewal keeps its turn" {
+  set_time_limit(120s)
+  with_usual_questions(() => {
+    options: List<Text> = [
+      "--listen", "127.0.0.1:8090", "--questions", "questions.txt", "--joins-per-hour", "2000",
+      "--holds-per-day", "2000",
+    ]
+    start(options)
+    codes = List.filled_by(1_000, _ => hold("di", di_answers))
+    _ = join("next", di_answers)
+    reply = send("next", "LATER")
+    expect reply.starts_with("ERR holds_full ") and reply.contains("\nNEXT Stay on the line ")
+    _ = send("first", "RESUME {codes[0]}")
+    expect send("first", "LATER").starts_with("HELD ")
+
+    kill()
+    start(options)
+    _ = join("newcomer", "NO! YES YES YES YES")
+    expect send("newcomer", "LATER").starts_with("ERR holds_full ")
+    wait(10s)
+    _ = send("second", "RESUME {codes[1]}")
+    expect news_in(send("second", "LEAVE")) == ["LEFT"]
+    expect send("newcomer", "LATER").starts_with("HELD ")
+    wait(10s)
+    expect receive("newcomer").starts_with(paired_on_cars)
+    expect look_up(codes[0])[0] == paired_on_cars
+  })
+}
+
+test "a reader who awaits an approval is told that they can come back for it" {
+  with_server(() => {
+    _ = pair_ann_and_bo()
+    act_out(["ann END", "bo APPROVE 1"])
+    close("ann")
+    expect receive("bo")
+      .starts_with("AWAY Your partner has hung up. You can hang up too, and RESUME later.\n")
   })
 }
 

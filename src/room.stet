@@ -37,10 +37,11 @@ pub type Room {
 
 pub Room is store.Row
 
-pub fn Room.new(take topic: Topic) -> Room {
+pub fn Room.new(take topic: Topic, first: Side = :yes) -> Room {
   claim result.topic == topic and result.debate.points.is_empty() and result.draft is none
+  claim result.debate.floor == first
 
-  Room { topic }
+  Room { topic, debate: Debate(first) }
 }
 
 pub fn Room.is_approved_by(self, side: Side) -> Bool {

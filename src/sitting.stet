@@ -55,9 +55,9 @@ fn Sitting.tell_presence(edit self, state: State, room: Room) -> Text {
   if is_here == @was_partner_here { return "" }
   @was_partner_here = is_here
   if is_here { return "BACK Your partner is here again.\n" }
-  is_under_way = not room.debate.is_over and not room.is_closed()
-  hint = if is_under_way { " Wait for them to come back, or type END." } else { "" }
-  "AWAY Your partner has hung up.{hint}\n"
+  if room.is_closed() { return "AWAY Your partner has hung up.\n" }
+  hint = if room.debate.is_over { "" } else { " Wait for them to come back, or type END." }
+  "AWAY Your partner has hung up.{hint} You can hang up too, and RESUME later.\n"
 }
 
 // Returns the reply to TREE.

@@ -122,7 +122,7 @@ pub State is saved_state.Stored {
 fn rooms_follow_turns(before: State, after: State) -> Bool {
   after.rooms.all_changes(before.rooms, (id, was, now) => {
     room = now else return true
-    earlier = was else return room == Room(room.topic)
+    earlier = was else return room == Room(room.topic, room.debate.floor)
     key = (id, room.turns_taken)
     not before.turns.has(key)
       and after.turns.get(key) is some(turn)
@@ -146,7 +146,9 @@ fn turns_follow_rooms(before: State, after: State) -> Bool {
 fn seats_follow_rooms(before: State, after: State) -> Bool {
   after.seats.all_changes(before.seats, (key, was, now) => match (was, now) {
     (none, some(seat)) => {
-      before.line.has(key) and not before.rooms.has(seat.room) and after.rooms.has(seat.room)
+      (before.line.has(key) or before.holds.has(key))
+        and not before.rooms.has(seat.room)
+        and after.rooms.has(seat.room)
     }
     (some(seat), none) => not after.rooms.has(seat.room)
     else => false

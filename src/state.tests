@@ -280,9 +280,8 @@ fn advised_commands(state: State, seat: Seat) -> List<Text> {
     advice = line.strip_prefix("AWAY ") else line.strip_prefix("NEXT ") else continue
     words = advice.words().map(word => copy word.trim_chars(ascii_set(".,")))
     for at, word in words {
-      if not word.bytes.all(byte => byte is 'A'..='Z') or word == "START" or word == "QUIT" {
-        continue
-      }
+      is_about_calls = word == "START" or word == "RESUME" or word == "QUIT"
+      if not word.bytes.all(byte => byte is 'A'..='Z') or is_about_calls { continue }
 
       argument = words.get(at + 1)
       commands.push(if argument is some(it) and it[0].is_digit() { "{word} {it}" } else { word })
