@@ -661,6 +661,122 @@ test "a reader who awaits an approval is told that they can come back for it" {
   })
 }
 
+// ## Holds, races and failures
+
+test "whatever fails, a hold that was confirmed is kept" {
+  with_server(() => {
+    code = join("ann", "YES NO SKIP")
+    reply = simulate(() => send("ann", "LATER"))
+    power_loss()
+    start([])
+
+    replay = send_and_await("ann again", "RESUME {code}", "WAITING")
+    was_saved = replay.contains("\nWAITING 2/3\nHELD 2027-03-08\n")
+    expect was_saved or (replay.contains("\nERR bad_code ") and not reply.contains("HELD "))
+  })
+}
+
+test "whatever fails, a reader who was told that they left is never paired" {
+  with_server(() => {
+    code = join("ann", "YES! NO NO")
+    _ = (send("ann", "LATER"), send("phone", "RESUME {code}"))
+    seen = simulate(() => send("ann", "LEAVE") + receive("phone"))
+    power_loss()
+    start([])
+
+    _ = hold("bo", "NO NO NO")
+    wait(10s)
+    replay = resume("ann again", code)
+    was_saved = replay.contains("\nERR bad_code ")
+    expect was_saved or (replay.contains("\nPAIRED ") and not seen.contains("LEFT\n"))
+  })
+}
+
+test "whatever fails in a round, two held readers end up in one debate" {
+  with_server(() => {
+    codes = [hold("ann", "YES! NO NO"), hold("bo", "NO NO NO")]
+    simulate(() => wait(10s))
+    power_loss()
+    start([])
+    wait(10s)
+
+    expect resume("ann", codes[0]).contains("\nSIDE Yes. ")
+    expect resume("bo", codes[1]).contains("\nSIDE No. ")
+    expect stored_rows("rooms").size == 1 and stored_rows("holds").is_empty()
+  })
+}
+
+test "a LEAVE that races with a round either ends the place or is refused" {
+  with_server(() => {
+    bo_code = hold("bo", "NO NO NO")
+    _ = (join("ann", "YES! NO NO"), send("ann", "LATER"))
+
+    // The round comes before the LEAVE, while one of them is being saved, or afterward.
+    set_disk_fault(:slow(3s), optional: true)
+    wait(1s * each(0..16))
+    var reply = send("ann", "LEAVE")
+    wait(20s)
+    reply.add(receive("ann"))
+    set_disk_fault(:ok)
+
+    is_paired = look_up(bo_code)[0].starts_with("PAIRED ")
+    expect reply.contains("LEFT\n") == not is_paired
+    expect reply.contains("PAIRED ") == is_paired and reply.contains("ERR not_now ") == is_paired
+  })
+}
+
+test "a LATER and a LEAVE from two calls at once leave no hold" {
+  with_server(() => {
+    code = join("ann", "YES NO SKIP")
+    _ = send("phone", "RESUME {code}")
+    (first, second) =
+      simulate(only: [], () => tasks.all(() => send("ann", "LATER"), () => send("phone", "LEAVE")))
+
+    expect (first + receive("ann")).count("LEFT\n") == 1 and second.count("LEFT\n") == 1
+    expect is_lost(code) and stored_rows("holds").is_empty()
+  })
+}
+
+test "a reader with no hold who hangs up while the disk is failing isn't paired later" {
+  with_server(() => {
+    _ = pair_ann_and_bo()
+    code = join("cy", "YES YES YES")
+    set_disk_fault(each(:full, :slow(1m)))
+    _ = simulate(
+      only: [],
+      () => tasks.all(() => send("ann", "POINT Cars are loud."), () => close("cy")),
+    )
+
+    wait(30s)
+    set_disk_fault(:ok)
+    wait(2m)
+    _ = join("di", "NO YES YES")
+    wait(10s)
+    expect receive("di") == "" and is_lost(code)
+  })
+}
+
+test "whatever fails as a reader with no hold hangs up, they lose their place" {
+  with_server(() => {
+    _ = pair_ann_and_bo()
+    code = join("cy", "YES YES YES")
+    _ = simulate(() => tasks.all(() => send("ann", "POINT Cars are loud."), () => close("cy")))
+    wait(1m)
+    expect send_and_await("cy again", "RESUME {code}", "WAITING").contains("\nERR bad_code ")
+  })
+}
+
+test "while the disk is full, a held reader can come back, and a hold still runs out" {
+  with_server(() => {
+    code = hold("ann", "YES NO SKIP")
+    set_disk_fault(:full)
+    expect look_up(code) == ["WAITING 2/3", "HELD 2027-03-08"]
+    move_clock(day * 7)
+    wait(5s)
+    expect is_lost(code)
+  })
+}
+
 // ## The allowance of LATERs
 
 test "an address that has used up its LATERs is refused, and no place or hold is changed" {
