@@ -57,22 +57,44 @@ pub fn leave(key: Str) {
   })
 }
 
+// The visits that have ended, but that the store may not know of. It refuses every change for a
+// while after a disk error, and their readers mustn't count as present once it recovers.
+shared port HangUps = EndedVisits { add, remove, all }
+
+default HangUps = EndedVisits {}
+
+type EndedVisits { keys_by_id: Map<Text, Text> = Map() }
+
+fn EndedVisits.add(edit self, id: Str, key: Str) { @keys_by_id[id] = key }
+
+fn EndedVisits.remove(edit self, id: Str) { _ = @keys_by_id.swap_remove(id) }
+
+fn EndedVisits.all(self) -> Map<Text, Text> { @keys_by_id }
+
 fn hang_up(key: Str, id: Str) {
+  HangUps.add(id, key)
   database.change(rules.no_caller(), (state, _) => state.end_visit(key, id)) catch e {
-    Log.line("can't note that a reader hung up: {e}")
+    return Log.line("can't note that a reader hung up: {e}")
   }
+
+  HangUps.remove(id)
 }
 
 // Pairs readers in rounds. If each were paired on arrival, there would seldom be a choice of
 // partner.
 pub fn pair_in_rounds(questions: Questions, interval: Duration) {
   while tasks.sleep(interval) is :woke {
-    if database.state().line_size(Clock.now()) < 2 { continue }
-    database.change(
-      rules.no_caller(),
-      (state, tx) => state.start_debates(questions, tx.now),
-    ) catch e {
+    hang_ups = HangUps.all()
+    if hang_ups.is_empty() and database.state().line_size(Clock.now()) < 2 { continue }
+    database.change(rules.no_caller(), (state, tx) => {
+      for id, key in hang_ups { state.end_visit(key, id) }
+
+      state.start_debates(questions, tx.now)
+    }) catch e {
       Log.line("can't start this round's debates: {e}")
+      continue
     }
+
+    for id, _ in hang_ups { HangUps.remove(id) }
   }
 }

@@ -741,7 +741,7 @@ test "a reader with no hold who hangs up while the disk is failing isn't paired 
   with_server(() => {
     _ = pair_ann_and_bo()
     code = join("cy", "YES YES YES")
-    set_disk_fault(each(:full, :slow(1m)))
+    set_disk_fault(each(:full, :slow(1m), :error))
     _ = simulate(
       only: [],
       () => tasks.all(() => send("ann", "POINT Cars are loud."), () => close("cy")),
@@ -753,6 +753,20 @@ test "a reader with no hold who hangs up while the disk is failing isn't paired 
     _ = join("di", "NO YES YES")
     wait(10s)
     expect receive("di") == "" and is_lost(code)
+  })
+}
+
+test "a hang-up that the store refused is noted before anyone is paired, however soon that is" {
+  with_server(() => {
+    _ = pair_ann_and_bo()
+    _ = (join("cy", "YES YES YES"), join("di", "NO YES YES"))
+    set_disk_fault(:error)
+    expect send("ann", "POINT Cars are loud.").starts_with("BYE ")
+    close("cy")
+    wait(1s * each(1..=12))
+    set_disk_fault(:ok)
+    wait(1m)
+    expect receive("di") == "" and receive("bo").starts_with("AWAY ")
   })
 }
 
