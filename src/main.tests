@@ -8,6 +8,7 @@ import server/scenarios {
   power_loss, send_sigterm, set_disk_fault, start, stored_rows, wait, write_bytes,
   write_bytes_until, write_file,
 }
+import ./line_model { LineModel }
 import ./model { Model, Quota, Role }
 import ./protocol
 import ./terminals { any_text, fits_terminals }
@@ -23,9 +24,9 @@ fn with_server(scenario: fn()) {
   )
 }
 
-fn restart_with_option(name: Str, value: Int) {
-  start(["--listen", "127.0.0.1:8090", "--questions", "questions.txt", name, "{value}"])
-}
+const usual_options: List<Text> = ["--listen", "127.0.0.1:8090", "--questions", "questions.txt"]
+
+fn restart_with_option(name: Str, value: Int) { start(usual_options + [name, "{value}"]) }
 
 // Sends a line on the named connection, which stays open, and returns what arrives within a second.
 fn send(reader: Str, line: Str) -> Text { write_bytes(reader, "{line}\n", 1s).bytes().utf8_lossy() }
@@ -625,10 +626,7 @@ test "held answers follow their questions when those are reordered, but not one 
 test "1,000 places may be held, and a renewal keeps its turn" {
   set_time_limit(120s)
   with_usual_questions(() => {
-    options: List<Text> = [
-      "--listen", "127.0.0.1:8090", "--questions", "questions.txt", "--joins-per-hour", "2000",
-      "--holds-per-day", "2000",
-    ]
+    options = usual_options + ["--joins-per-hour", "2000", "--holds-per-day", "2000"]
     start(options)
     codes = List.filled_by(1_000, _ => hold("di", di_answers))
     _ = join("next", di_answers)
@@ -841,6 +839,138 @@ test "of three LATERs that one address sends at once, with two left, exactly two
     replies = simulate(only: [], () => tasks.map(readers, reader => send(reader, "LATER")))
     expect replies.count(reply => reply.starts_with("HELD ")) == 2
     expect replies.count(reply => reply.starts_with("ERR too_many_holds ")) == 1
+  })
+}
+
+// ## The line, against a plain model
+
+// `calls` has the reader on each open call. They're all in line, and any other call is closed.
+data Crowd { model: LineModel, codes: List<Text> = [], calls: Map<Text, Int> = Map() }
+
+// Returns four or five questions in any order, of which one may be reworded.
+fn any_questions(edit rng: random.Rng) -> List<Text> {
+  var questions = copy usual_questions
+  rng.shuffle(edit questions)
+  if rng.below(2) == 0 { questions[0] = questions[0].lower_ascii() }
+  if rng.below(2) == 0 { _ = questions.pop() }
+  questions
+}
+
+// Checks what a reader who isn't in line, or has just called, is told.
+fn Crowd.check_status(self, reader: Int, reply: Str) {
+  match @model.status(reader) {
+    some(lines) => expect news_in(reply) == lines
+    none => expect reply.contains("\nERR bad_code ")
+  }
+
+  expect reply.contains("\nNEXT Your turn. ") == @model.goes_first(reader)
+}
+
+fn Crowd.hang_up(edit self, call: Str) {
+  close(call)
+  @model.hang_up(@calls.swap_remove(call) else panic("it's open"))
+}
+
+fn Crowd.join_anyhow(edit self, edit rng: random.Rng, call: Str) {
+  choices: List<Text> = ["YES", "YES", "YES", "YES!", "NO", "NO!", "SKIP"]
+  words =
+    List.filled_by(@model.questions.size, i => copy choices[rng.below(if i < 2 { 6 } else { 7 })])
+  @calls[call] = @codes.size
+  @codes.push(join(call, words.join(" ")))
+  @model.join(words)
+}
+
+fn Crowd.come_back(edit self, reader: Int, call: Str) {
+  @check_status(reader, send(call, "RESUME {@codes[reader]}"))
+  if not @model.is_waiting(reader) { return close(call) }
+  @calls[call] = reader
+  @model.call(reader)
+}
+
+fn Crowd.later(edit self, call: Str) {
+  reply = send(call, "LATER")
+  match @model.later(@calls.get(call) else panic("it's open")) {
+    some(lines) => expect news_in(reply) == lines
+    none => expect reply.starts_with("ERR too_many_holds ")
+  }
+}
+
+fn Crowd.leave(edit self, call: Str) {
+  reader = @calls.get(call) else panic("it's open")
+  @model.leave(reader)
+  expect news_in(send(call, "LEAVE")) == ["LEFT"]
+  for other, caller in copy @calls {
+    if caller != reader { continue }
+    if other != call { expect news_in(receive(other)) == ["LEFT"] }
+    @hang_up(other)
+  }
+}
+
+fn Crowd.take_any_step(edit self, edit rng: random.Rng, new_call: Str) {
+  choice = rng.below(12)
+  if choice < 4 {
+    @join_anyhow(edit rng, new_call)
+    if choice < 3 { @later(new_call) }
+    if choice < 2 { @hang_up(new_call) }
+  } else if choice < 6 {
+    // These never add up to nearly a day or a week, so the model can ignore how long commands take.
+    hours = [5, 10, 20, 80][rng.below(4)]
+    move_clock(1h * hours)
+    @model.wait(hours)
+  } else if choice < 8 and not @codes.is_empty() {
+    @come_back(rng.below(@codes.size), new_call)
+  } else if rng.choice(@calls.keys()) is some(call) {
+    match choice {
+      8 => @leave(call)
+      9 => @later(call)
+      else => @hang_up(call)
+    }
+  }
+}
+
+fn Crowd.check_round(edit self) {
+  @model.run_round()
+  for call, reader in copy @calls {
+    reply = receive(call)
+    if @model.is_waiting(reader) {
+      expect reply == ""
+    } else {
+      @check_status(reader, reply)
+      @hang_up(call)
+    }
+  }
+}
+
+test "whatever readers in line do, they're told and paired as the model says" (seed: u64) {
+  set_time_limit(120s)
+  with_usual_questions(() => {
+    var rng = random.new(seed)
+    holds_per_day = 2 + rng.below(8)
+    var crowd = Crowd { model: LineModel(Clock.now(), holds_per_day, usual_questions) }
+    for life in 0..4 {
+      questions = if rng.below(2) == 0 {
+        any_questions(edit rng)
+      } else {
+        copy crowd.model.questions
+      }
+
+      power_loss()
+      for call in crowd.calls.keys() { crowd.hang_up(call) }
+
+      write_file("questions.txt", questions.join("\n"))
+      start(usual_options + ["--round-seconds", "30", "--holds-per-day", "{holds_per_day}"])
+      crowd.model.restart(questions)
+
+      began = Clock.monotonic()
+      for round in 1..=4 {
+        for step in 0..6 { crowd.take_any_step(edit rng, "call {life}.{round}.{step}") }
+
+        wait(began + 30s * round + 1s - Clock.monotonic())
+        crowd.check_round()
+      }
+    }
+
+    for reader in 0..crowd.codes.size { crowd.come_back(reader, "last call {reader}") }
   })
 }
 
