@@ -8,9 +8,9 @@ import subprocess
 import time
 
 PROGRAM, PORT = os.environ["PROGRAM"], int(os.environ["PORT"])
-QUESTIONS, POINTS, CROWD, TEXT_SIZE = 20, 100, 2000, 1000
+QUESTIONS, POINTS, CROWD, HOLDS, TEXT_SIZE = 20, 100, 2000, 1000, 1000
 COMMAND = [PROGRAM, "--listen", f"127.0.0.1:{PORT}", "--questions", "questions.txt",
-           "--round-seconds", "1", "--joins-per-hour", "10000"]
+           "--joins-per-hour", "10000"]
 
 
 def longest_text(label):
@@ -54,9 +54,20 @@ class Reader:
         self.socket.close()
 
 
-def start():
+def write_questions(numbers):
+    with open("questions.txt", "w") as file:
+        file.write("\n".join(longest_text(number) for number in numbers))
+
+
+def restart(round_seconds=1):
+    server.kill()
+    server.wait()
+    start(round_seconds)
+
+
+def start(round_seconds=1):
     global server
-    server = subprocess.Popen(COMMAND, stdout=subprocess.PIPE)
+    server = subprocess.Popen(COMMAND + ["--round-seconds", str(round_seconds)], stdout=subprocess.PIPE)
     assert server.stdout.readline().startswith(b"listening"), "the relay didn't start"
 
 
@@ -87,9 +98,7 @@ def largest_debate_survives_a_kill():
     assert draft[-1] == "| 100 points: 0 conceded, 100 disputed, 0 never understood.\n"
     author.ask("APPROVE 1", "APPROVED")
 
-    server.kill()
-    server.wait()
-    start()
+    restart()
     listener = Reader()
     replay = listener.ask(f"RESUME {codes[1]}", "DRAFT 1 ")
     assert sum(line.startswith("SUMMARY") for line in replay) == 3 * POINTS
@@ -147,6 +156,45 @@ def crowd_is_paired_by_the_rule():
         reader.hang_up()
 
 
+def full_line_outlasts_kills_and_new_questions():
+    """Half of the holds differ from the rest, sharply on question 0 and mildly on question 1."""
+    restart(round_seconds=3600)
+    codes = []
+    for number in range(HOLDS):
+        reader = Reader(f"127.0.1.{1 + number // 20}")
+        differences = ["YES!", "YES"] if number < HOLDS // 2 else ["NO", "NO"]
+        codes.append(reader.join(differences + ["YES"] * (QUESTIONS - 2)))
+        reader.ask("LATER", "HELD ")
+        if number % 20 == 19:
+            assert reader.refusal("LATER") == "too_many_holds"
+        reader.hang_up()
+
+    # Without question 0 no two are close, which is the slowest line to search.
+    write_questions(range(1, QUESTIONS + 1))
+    restart()
+    live = [Reader() for _ in range(CROWD - HOLDS + 1)]
+    for reader in live[1:]:
+        reader.join(["YES"] * QUESTIONS)
+    assert live[1].refusal("LATER") == "holds_full"
+    time.sleep(2)
+    assert live[0].refusal("\r\n".join(["START"] + ["YES"] * QUESTIONS)) == "line_full"
+    assert live[0].ask(f"RESUME {codes[0]}", "WAITING")[-1] == "WAITING 19/20\n"
+
+    # With it back, one round pairs them all.
+    write_questions(reversed(range(QUESTIONS)))
+    restart()
+    for reader in live:
+        reader.hang_up()
+    for number, code in enumerate(codes):
+        reader = Reader()
+        assert reader.ask(f"RESUME {code}", "PAIRED")[-1].startswith("PAIRED 0 ")
+        lines = reader.until("NEXT")
+        assert lines[0].startswith("SIDE Yes" if number < HOLDS // 2 else "SIDE No")
+        assert [int(line.split()[1]) for line in lines if line.startswith("COMMON")] \
+            == list(range(QUESTIONS - 1, 1, -1))
+        reader.hang_up()
+
+
 def web_page_runs_no_command():
     browser = Reader()
     browser.send("POST / HTTP/1.1", "Host: relay", "", "START")
@@ -169,8 +217,7 @@ def bad_allowances_are_refused():
 
 _, most_files = resource.getrlimit(resource.RLIMIT_NOFILE)
 resource.setrlimit(resource.RLIMIT_NOFILE, (min(most_files, 8192), most_files))
-with open("questions.txt", "w") as file:
-    file.write("\n".join(longest_text(number) for number in range(QUESTIONS)))
+write_questions(range(QUESTIONS))
 
 bad_questions_are_refused()
 bad_allowances_are_refused()
@@ -178,7 +225,8 @@ start()
 try:
     # The crowd goes first, since new calls wait some milliseconds each after a very large debate.
     for check in [crowd_is_paired_by_the_rule, largest_debate_survives_a_kill,
-                  each_address_has_its_own_texts, web_page_runs_no_command]:
+                  each_address_has_its_own_texts, web_page_runs_no_command,
+                  full_line_outlasts_kills_and_new_questions]:
         began = time.monotonic()
         check()
         print(f"{check.__name__}: {time.monotonic() - began:.1f} s")
