@@ -17,7 +17,12 @@ const first_prompt = "NEXT Type START, or RESUME and your code, or RECORDS to re
 type Progress = arrived | answering(List<Answer>) | waiting(key: Text) | seated(Sitting)
 
 // What the newspaper has chosen. `joins` is how often one address may join the line.
-pub data Setup { questions: List<Speech>, joins: rate.Rate, texts_per_day: Int, holds_per_day: Int }
+pub data Setup {
+  questions: Frozen<List<Speech>>,
+  joins: rate.Rate,
+  texts_per_day: Int,
+  holds_per_day: Int,
+}
 
 pub type Call {
   setup: read Setup,

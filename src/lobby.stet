@@ -22,7 +22,7 @@ pub unique type Visit { pub readonly key: Text, id: Text } cleanup hang_up(key, 
 
 fn Visit.new(key: Str) -> Visit { Visit { key, id: codec.hex(Random.bytes(16)) } }
 
-pub fn join(key: Str, questions: [Speech], answers: [Answer]) -> Visit {
+pub fn join(key: Str, questions: Frozen<List<Speech>>, answers: [Answer]) -> Visit {
   visit = Visit(key)
   database.change(rules.no_caller(), (state, tx) => {
     state.join_line(key, Place { ticket: tx.new_id(), since: tx.now, questions, answers })

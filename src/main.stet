@@ -45,7 +45,7 @@ fn read_questions(file: Path) -> Questions {
 fn serve(options: Options, questions: Questions) {
   address = options.listen
   setup = Setup {
-    questions,
+    questions: Frozen.of(questions),
     joins: rate.Rate { name: "joins", n: options.joins_per_hour, per: 1h },
     texts_per_day: options.texts_per_day,
     holds_per_day: options.holds_per_day,

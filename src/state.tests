@@ -14,7 +14,7 @@ fn State.arrive(
   answers: [Answer],
   now: Moment = Moment.epoch(),
 ) {
-  @join_line(name, Place { ticket: name, since: now, questions, answers })
+  @join_line(name, Place { ticket: name, since: now, questions: Frozen.of(questions), answers })
   @begin_visit(name, name, now)
 }
 
