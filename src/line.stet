@@ -22,6 +22,18 @@ HoldIndexes is store.Indexes<Text, Hold> {
   fn add_keys(edit self, _key: Text, hold: Hold) { @due.add(hold.until) }
 }
 
+spec fn State.is_held(self, key: Text, now: Moment) -> Bool {
+  @holds.row(key) is some(hold) and now < hold.until
+}
+
+spec fn State.has_no_place(self, key: Text) -> Bool {
+  @line.row(key) is none and @holds.row(key) is none
+}
+
+spec fn State.keeps_place(self, before: State, key: Text) -> Bool {
+  @line.row(key) == before.line.row(key) and @holds.row(key) == before.holds.row(key)
+}
+
 fn State.tally(self, question: Str) -> Tally { @tallies.get(question) else Tally {} }
 
 pub fn State.line_size(self, now: Moment) -> Int {
@@ -52,15 +64,40 @@ fn State.end_place(edit self, key: Str) {
   @holds.remove(key)
 }
 
+// ## Rounds
+
+spec fn State.is_newly_seated(self, before: State, key: Text) -> Bool {
+  before.seats.row(key) is none and @seats.row(key) is not none
+}
+
+spec fn State.suits(self, seat: Seat, place: Place) -> Bool {
+  @rooms.row(seat.room) is some(room)
+    and room.topic.is_true_of(seat.side, place.questions, place.answers)
+}
+
 pub fn State.start_debates(edit self, questions: Questions, now: Moment) {
   // **Each new seat goes to a reader from the line, on the side that they answered, in a room whose
-  // common ground they share.**
+  // common ground they share.** That's by the questions that they were asked, and not today's.
   claim every key: Text {
     if @seats.row(key) is some(seat) and (old @seats).row(key) != seat {
-      (old @line).row(key) is some(place)
-        and @rooms.row(seat.room) is some(room)
-        and room.topic.is_true_of(seat.side, place.questions, place.answers)
+      ((old @line).row(key) is some(place) and @suits(seat, place))
+        or ((old @holds).row(key) is some(hold) and @suits(seat, hold.place))
     }
+  }
+
+  // **Two readers only share a new room if both are connected, or both have a hold.**
+  claim every a: Text, b: Text {
+    if @is_newly_seated(old self, a)
+        and @is_newly_seated(old self, b)
+        and @seats.row(a)?.room == @seats.row(b)?.room {
+      ((old @line).row(a) is not none and (old @line).row(b) is not none)
+        or ((old self).is_held(a, now) and (old self).is_held(b, now))
+    }
+  }
+
+  // **A round ends the places of those that it seats, and no others.**
+  claim every key: Text {
+    if @is_newly_seated(old self, key) { @has_no_place(key) } else { @keeps_place(old self, key) }
   }
 
   // Nobody loses a seat, or is given one in a room that was already open.
@@ -86,6 +123,9 @@ fn State.pair_off(
   now: Moment,
   needs_close_match: fn(Place) -> Bool,
 ) {
+  claim @only_seats_readers(old self)
+  claim @seats_suit(old self, places)
+
   tallies = questions.map(question => @tally(question))
   readers = places.sorted_by(((_, place)) => place.ticket[..]).map(((key, place)) => Reader {
     key,
@@ -93,17 +133,56 @@ fn State.pair_off(
     needs_close_match: needs_close_match(place),
   })
 
+  prove every reader in readers {
+    any entry in places {
+      entry.0 == reader.key and entry.1.gave_all(questions, reader.answers)
+    }
+  }
+
   for pair in pairing.pair_up(readers, tallies) {
-    // No room is removed, so an id that's free now was free at the start.
-    invariant every id: Int { (old @rooms).row(id) is none or @rooms.row(id) is not none }
+    invariant @only_seats_readers(old self)
+    invariant @seats_suit(old self, places)
 
     @rooms_opened += 1
     id = @rooms_opened
+    topic = Topic(pair, questions, tallies)
+    prove any entry in places {
+      entry.0 == pair.yes.key and topic.is_true_of(:yes, entry.1.questions, entry.1.answers)
+    }
+
+    prove any entry in places {
+      entry.0 == pair.no.key and topic.is_true_of(:no, entry.1.questions, entry.1.answers)
+    }
+
     first = first_speaker(@line.has(pair.yes.key), @line.has(pair.no.key))
-    @rooms.insert(id, Room(Topic(pair, questions, tallies), first))
+    @rooms.insert(id, Room(topic, first))
     @postpone_erasure(id, now)
     @seat_reader(pair.yes.key, Seat { room: id, side: :yes })
     @seat_reader(pair.no.key, Seat { room: id, side: :no })
+  }
+}
+
+// Whether some readers have traded their places for seats in new rooms, and every other place, seat
+// and room is as it was.
+spec fn State.only_seats_readers(self, before: State) -> Bool {
+  (every id: Int {
+    before.rooms.row(id) is none or @rooms.row(id) == before.rooms.row(id)
+  })
+    and every key: Text {
+      if before.seats.row(key) is none and @seats.row(key) is some(seat) {
+        @has_no_place(key) and before.rooms.row(seat.room) is none
+      } else {
+        @keeps_place(before, key) and @seats.row(key) == before.seats.row(key)
+      }
+    }
+}
+
+// Whether each new seat suits its reader's place among these.
+spec fn State.seats_suit(self, before: State, places: [(Text, Place)]) -> Bool {
+  every key: Text {
+    if before.seats.row(key) is none and @seats.row(key) is some(seat) {
+      any entry in places { entry.0 == key and @suits(seat, entry.1) }
+    }
   }
 }
 
@@ -131,6 +210,10 @@ fn State.held_keys(self, now: Moment) -> List<Text> {
 }
 
 fn State.held_places(self, now: Moment) -> List<(Text, Place)> {
+  claim every entry in result {
+    @is_held(entry.0, now) and @holds.row(entry.0)?.place == entry.1
+  }
+
   @holds.all()
     .to_list()
     .filter(((_, hold)) => now < hold.until)
@@ -190,6 +273,14 @@ pub fn State.begin_visit(edit self, key: Str, id: Str, now: Moment) {
 pub fn State.end_visit(edit self, key: Str, id: Str) {
   @visits.remove((key, id))
   if not @is_here(key) { @line.remove(key) }
+}
+
+pub fn State.end_visits(edit self, keys_by_id: Map<Text, Text>) {
+  claim every key: Text {
+    @line.row(key) is none or @line.row(key) == (old @line).row(key)
+  }
+
+  for id, key in keys_by_id { @end_visit(key, id) }
 }
 
 pub fn State.is_partner_here(self, seat: Seat) -> Bool {

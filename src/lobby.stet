@@ -87,8 +87,7 @@ pub fn pair_in_rounds(questions: Questions, interval: Duration) {
     hang_ups = HangUps.all()
     if hang_ups.is_empty() and database.state().line_size(Clock.now()) < 2 { continue }
     database.change(rules.no_caller(), (state, tx) => {
-      for id, key in hang_ups { state.end_visit(key, id) }
-
+      state.end_visits(hang_ups)
       state.start_debates(questions, tx.now)
     }) catch e {
       Log.line("can't start this round's debates: {e}")

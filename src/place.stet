@@ -14,11 +14,27 @@ pub data Place {
 
 // Returns the reader's answer to each of these, or SKIP if they were never asked those very words.
 pub fn Place.answers_to(self, questions: [Speech]) -> List<Answer> {
-  questions.map(question => if @questions.find(question) is some(at) {
-    @answers[at]
-  } else {
-    :skip
-  })
+  claim @gave_all(questions, result)
+  claim every at, question in questions {
+    if @questions.has(question) { @gave(question, result[at]) } else { result[at] is :skip }
+  }
+
+  questions.map(question => @answer_to(question))
+}
+
+fn Place.answer_to(self, question: Speech) -> Answer {
+  at = @questions.find(question) else return :skip
+  @answers[at]
+}
+
+spec fn Place.gave(self, question: Speech, answer: Answer) -> Bool {
+  any at in 0..@questions.size { @questions[at] == question and @answers[at] == answer }
+}
+
+// Whether the reader gave each of these answers to its question, apart from the SKIPs.
+pub spec fn Place.gave_all(self, questions: [Speech], answers: [Answer]) -> Bool {
+  answers.size == questions.size
+    and every at, answer in answers { answer is :skip or @gave(questions[at], answer) }
 }
 
 test "an answer follows its question's exact text" {
