@@ -55,6 +55,10 @@ pub fn State.join_line(edit self, key: Str, place: Place) {
 }
 
 pub fn State.leave_line(edit self, key: Str) {
+  claim succeeds == ((old @line).row(key) is not none)
+  claim if succeeds { @has_no_place(key) }
+  claim every other: Text { other == key or @keeps_place(old self, other) }
+
   if not @line.has(key) { fail Refusal.not_now }
   @end_place(key)
 }
@@ -222,6 +226,28 @@ fn State.held_places(self, now: Moment) -> List<(Text, Place)> {
 
 // Makes or renews a hold, and returns when it runs out.
 pub fn State.hold_place(edit self, key: Str, sender: Sender, now: Moment) -> Moment {
+  // **The hold is on the reader's own place, as it is, for 7 days from now.**
+  claim if succeeds {
+    result == now + 168h
+      and @holds.row(key) is some(hold)
+      and hold.until == result
+      and @line.row(key) == hold.place
+  }
+
+  claim identical(@line, old @line) and @holds.differs_only_at(old @holds, key)
+
+  // It costs its sender one LATER, and a refusal costs nothing and changes nothing.
+  claim if succeeds {
+    @hold_allowances.has_one_more_than(old @hold_allowances, sender.address, now)
+  } else {
+    identical(self, old self)
+  }
+
+  // Only its sender's allowance can stop a renewal.
+  claim if (old self).is_held(key, now) and (old @line).row(key) is not none {
+    fails == ((old @hold_allowances).spent(sender.address, now) >= sender.per_day)
+  }
+
   place = @line.get(key) else fail Refusal.not_now
   is_renewal = @held_until(key, now) is not none
   if not is_renewal and @held_keys(now).size >= max_holds { fail Refusal.holds_full }
@@ -265,22 +291,53 @@ pub fn State.knows(self, key: Str, now: Moment) -> Bool {
 }
 
 pub fn State.begin_visit(edit self, key: Str, id: Str, now: Moment) {
+  // **A held place comes back as it was saved, and one that was left or lost never does.**
+  claim if (old self).is_held(key, now) {
+    succeeds and @line.row(key) == (old @holds).row(key)?.place
+  } else {
+    succeeds == ((old @line).row(key) is not none or @seats.row(key) is not none)
+  }
+
+  claim if fails { identical(self, old self) }
+  claim identical(@holds, old @holds) and @line.differs_only_at(old @line, key)
+
   if not @knows(key, now) { fail Refusal.bad_code }
   if @holds.get(key) is some(hold) { @line.put(key, hold.place) }
   @visits.insert((key, id), ())
 }
 
 pub fn State.end_visit(edit self, key: Str, id: Str) {
+  // **A reader's place stays among the connected until their last call ends.**
+  claim @line.row(key) == if @is_here(key) { (old @line).row(key) } else { none }
+  claim @line.differs_only_at(old @line, key) and @visits.differs_only_at(old @visits, (key, id))
+  claim every other: Text {
+    other == key or @visits.count_in(:under(other)) == (old @visits).count_in(:under(other))
+  }
+
   @visits.remove((key, id))
   if not @is_here(key) { @line.remove(key) }
 }
 
 pub fn State.end_visits(edit self, keys_by_id: Map<Text, Text>) {
-  claim every key: Text {
-    @line.row(key) is none or @line.row(key) == (old @line).row(key)
-  }
+  claim @only_ends_visits(old self)
 
-  for id, key in keys_by_id { @end_visit(key, id) }
+  for id, key in keys_by_id {
+    invariant @only_ends_visits(old self)
+
+    @end_visit(key, id)
+  }
+}
+
+// Whether no place is new or changed, and nobody whose last visit has ended is still in `line`.
+spec fn State.only_ends_visits(self, before: State) -> Bool {
+  (every key: Text {
+    @line.row(key) is none or @line.row(key) == before.line.row(key)
+  })
+    and every key: Text, id: Text {
+      @visits.row((key, id)) == before.visits.row((key, id))
+        or @visits.count_in(:under(key)) > 0
+        or @line.row(key) is none
+    }
 }
 
 pub fn State.is_partner_here(self, seat: Seat) -> Bool {

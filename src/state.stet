@@ -101,6 +101,12 @@ pub State is saved_state.Stored {
       tx.keeps_rule("a seat lasts as long as its room", seats_follow_rooms(before, after))
     proved require kept_seats
 
+    kept_holds = tx.keeps_rule("a hold lasts its time", holds_last(before, after, tx.now))
+    proved require kept_holds
+
+    kept_line = tx.keeps_rule("only callers count as connected", line_follows_visits(before, after))
+    proved require kept_line
+
     is_postponed = after.erasures.all_changes(before.erasures, (id, _, due) => {
       due == tx.now + 24h * retention_days or not after.rooms.has(id)
     })
@@ -141,18 +147,43 @@ fn turns_follow_rooms(before: State, after: State) -> Bool {
   })
 }
 
-// A seat is only given as its room opens, to a reader from the line, so nobody can join a debate
-// that's under way. It's never moved, and only goes when the room does.
+// A seat is only given as its room opens, in place of a place in line, so nobody can join a debate
+// that's under way or be paired twice. It's never moved, and only goes when the room does.
 fn seats_follow_rooms(before: State, after: State) -> Bool {
   after.seats.all_changes(before.seats, (key, was, now) => match (was, now) {
     (none, some(seat)) => {
       (before.line.has(key) or before.holds.has(key))
+        and not (after.line.has(key) or after.holds.has(key))
         and not before.rooms.has(seat.room)
         and after.rooms.has(seat.room)
     }
     (some(seat), none) => not after.rooms.has(seat.room)
     else => false
   })
+}
+
+// A hold is for 7 days, on the place of a reader who is connected. It only ends early if they get a
+// seat, or give up their place in a change that isn't a hang-up.
+fn holds_last(before: State, after: State, now: Moment) -> Bool {
+  after.holds.all_changes(before.holds, (key, was, is_now) => match (was, is_now) {
+    (_, some(hold)) => hold.until == now + 168h and before.line.get(key) == hold.place
+    (some(hold), none) => {
+      has_left = before.line.has(key)
+        and not after.line.has(key)
+        and after.is_here(key) == before.is_here(key)
+
+      hold.until <= now or after.seats.has(key) or has_left
+    }
+    else => false
+  })
+}
+
+// A round takes everyone in `line` to be connected, so a place is only there during a visit.
+fn line_follows_visits(before: State, after: State) -> Bool {
+  after.line.all_changes(before.line, (key, _, place) => place is none or after.is_here(key))
+    and after.visits.all_changes(before.visits, ((key, _), _, _) => {
+      after.is_here(key) or not after.line.has(key)
+    })
 }
 
 // ## Debates

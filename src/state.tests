@@ -198,6 +198,41 @@ test "a seat can't be moved, lost or given in a debate that's under way" {
   expect not is_allowed(start, state => state.seat_reader("cy", bo))
 }
 
+test "a hold can't be cut short, stretched, or lost by hanging up" {
+  (start, end) = (Moment.epoch(), Moment.epoch() + 24h * 7)
+  held = state_with_holds(2)
+  expect is_allowed(held, state => state.leave_line("0"))
+  expect is_allowed(held, state => state.expire_hold("1", end), now: end)
+  expect is_allowed(held, state => { _ = state.hold_place("0", home, start + 1h) }, now: start + 1h)
+
+  expect not is_allowed(held, state => state.holds.remove(each("0", "1")), now: end - 1ms)
+  expect not is_allowed(held, state => { _ = state.hold_place("0", home, start + each(-1h, 1h)) })
+  expect not is_allowed(held, state => {
+    state.end_visit("0", "0")
+    state.holds.remove("0")
+  })
+}
+
+test "a reader can't count as connected without a call" {
+  held = state_with_holds(2)
+  place = held.place("0") else panic("the first is connected")
+  expect is_allowed(held, state => state.end_visit("0", "0"))
+  expect not is_allowed(held, state => state.visits.remove(("0", "0")))
+  expect not is_allowed(held, state => state.line.put("1", place))
+}
+
+test "a reader who is seated can't keep their hold" {
+  var held = state_with_holds(1)
+  questions: List<Speech> = ["Ban cars?", "Close zoos?"]
+  held.arrive("bo", questions, [:no, :no])
+  hold = held.holds.get("0") else panic("it's held")
+  expect is_allowed(held, state => state.start_debates(questions, Moment.epoch()))
+  expect not is_allowed(held, state => {
+    state.start_debates(questions, Moment.epoch())
+    state.holds.put("0", hold)
+  })
+}
+
 test "a debate can't be erased early, or have its erasure brought forward" {
   due = Moment.epoch() + 24h * 90
   expect is_allowed(state_in_debate(), state => state.erase(1), now: due)
