@@ -55,6 +55,14 @@ pub fn pair(a: Reader, b: Reader) -> Pair? {
 
   var question: Size = 0, sharpest = 0, common_ground = List<Size>()
   for i in 0..a.answers.size {
+    invariant if sharpest == 0 {
+      every done in 0..i { not are_opposite(a.answers[done], b.answers[done]) }
+    }
+
+    invariant if common_ground.is_empty() {
+      every done in 0..i { not are_alike(a.answers[done], b.answers[done]) }
+    }
+
     if agree(a.answers[i], b.answers[i]) { common_ground.push(i) }
     if sharpness(a.answers[i], b.answers[i]) > sharpest {
       question = i
