@@ -108,7 +108,7 @@ fn Call.answer(edit self, answer: Answer) -> Text {
   key = lobby.key_of(code)
   @visit = lobby.join(key, @setup.questions, answers)
   @progress = :waiting(key)
-  "CODE {code} Keep this secret. If you hang up after LATER, or once you're paired, RESUME needs it.\n"
+  "CODE {code} Keep this secret. Once you type LATER or are paired, you can hang up and RESUME with it.\n"
 }
 
 // Returns nothing for a reader who isn't in line.
