@@ -10,9 +10,12 @@ import ./topic { Side }
 
 pub const max_points = 100
 pub const max_attempts = 3
+const max_rewordings = 3
 
 // How many summaries of a point there have been.
 pub type Attempts = Int where 0 <= it <= max_attempts
+
+pub type Rewordings = Int where 0 <= it <= max_rewordings
 
 pub type Stage =
   | unheard                      // It's waiting for a summary.
@@ -28,6 +31,7 @@ pub data Point {
   rebuts: Int?,
   stage: Stage = :unheard,
   attempts: Attempts = 0,
+  rewordings: Rewordings = 0,
 }
 
 pub fn Point.accepted_summary(self) -> Speech? {
@@ -59,6 +63,7 @@ pub type Move =
   | concede(number: Int)
   | pass
   | end
+  | reword(number: Int, text: Speech)
 
 pub type Debate {
   pub readonly points: List<Point> = [],
@@ -100,6 +105,14 @@ spec fn is_fair_step(number: Int, before: Point, after: Point, side: Side, move:
   }
 }
 
+// Whether this move is the author's rewording of this point, and changed only its words.
+spec fn is_rewording(number: Int, before: Point, after: Point, side: Side, move: Move) -> Bool {
+  side == before.author
+    and move == :reword(number, after.text)
+    and (after.stage, after.attempts) == (before.stage, before.attempts)
+    and after.rewordings == before.rewordings + 1
+}
+
 // Whether this reader has had their summary of this point accepted, and hasn't conceded it.
 spec fn has_earned(points: [Point], side: Side, number: Int) -> Bool {
   1 <= number <= points.size
@@ -114,13 +127,21 @@ pub fn Debate.play(edit self, side: Side, move: Move) fails Refusal {
   claim never panics
   claim if fails { self == old self }
 
-  // **Nobody's words are changed.** Only the listener can offer a summary or concede, and only the
-  // author can accept a summary, which is then kept as it was offered.
+  // **Only its author changes a point's words.** Only the listener can offer a summary or concede,
+  // and only the author can accept a summary, which is then kept as it was offered.
   claim before.size <= @points.size <= before.size + 1
   claim every index, was in before {
     now = @points[index]
-    (now.author, now.text, now.rebuts) == (was.author, was.text, was.rebuts)
-      and (now == was or is_fair_step(index + 1, was, now, side, move))
+    has_same_words = (now.text, now.rewordings) == (was.text, was.rewordings)
+    (now.author, now.rebuts) == (was.author, was.rebuts)
+      and (now == was
+        or (has_same_words and is_fair_step(index + 1, was, now, side, move))
+        or is_rewording(index + 1, was, now, side, move))
+  }
+
+  // **Words that were conceded never change.**
+  claim every index, was in before {
+    if was.stage is :conceded(_) { @points[index].text == was.text }
   }
 
   // A new point is what its author sent, and comes only from whoever has the floor.
@@ -170,9 +191,25 @@ pub fn Debate.play(edit self, side: Side, move: Move) fails Refusal {
       }
   }
 
+  // **A rewording puts its words in the point that it names,** whoever has the floor and even after
+  // the end, and leaves the debate where it was.
+  claim if move is :reword(number, text) {
+    spec may_reword = 1 <= number <= before.size
+      and before[number - 1].author == side
+      and before[number - 1].rewordings < 3
+      and (before[number - 1].stage is not :conceded(_) or before[number - 1].text == text)
+
+    succeeds == may_reword
+      and (@floor, @was_passed, @is_over) == (old @floor, old @was_passed, old @is_over)
+      and if succeeds {
+        @points[number - 1].text == text
+          and @points[number - 1].rewordings == before[number - 1].rewordings + 1
+      }
+  }
+
   // A reader can still concede afterward, since whatever they haven't conceded is shown as
-  // disputed.
-  if @is_over and move is not :concede(_) { fail Refusal.debate_over }
+  // disputed, and can reword what they wouldn't want published.
+  if @is_over and move is not :concede(_) | :reword(_, _) { fail Refusal.debate_over }
 
   match move {
     :point(text) => @add_point(side, text, rebuts: none)
@@ -186,6 +223,7 @@ pub fn Debate.play(edit self, side: Side, move: Move) fails Refusal {
     }
     :pass => @pass(side)
     :end => @is_over = true
+    :reword(number, text) => @reword(side, number, text)
   }
 }
 
@@ -254,6 +292,18 @@ fn Debate.turn_down(edit self, side: Side) fails Refusal {
   _ = @summary_for(side)
   edit latest = @points[@points.size - 1]
   latest.stage = if latest.attempts < max_attempts { :unheard } else { :never_understood }
+}
+
+fn Debate.reword(edit self, side: Side, number: Int, text: Speech) fails Refusal {
+  if not (1 <= number <= @points.size) { fail Refusal.no_such_point }
+  edit point = @points[number - 1]
+  if point.author != side { fail Refusal.not_your_point }
+  if point.rewordings >= max_rewordings { fail Refusal.too_many_rewordings }
+
+  // The record would say that the partner conceded the new words, which they never did.
+  if point.stage is :conceded(_) and text != point.text { fail Refusal.words_conceded }
+  point.text = text
+  point.rewordings += 1
 }
 
 // Two passes in a row end the debate.

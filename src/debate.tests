@@ -70,6 +70,7 @@ test "a point can be conceded after it's rebutted, but not the other way round" 
 test "a number has to be a point's" {
   var debate = understood()
   expect debate.play(:no, :concede(each(Int.min_value(), 0, 2))) fails :no_such_point
+  expect debate.play(:yes, :reword(each(Int.min_value(), 0, 2), "Hi.")) fails :no_such_point
 }
 
 test "only two passes in a row end the debate" {
@@ -85,7 +86,7 @@ test "only two passes in a row end the debate" {
   expect debate.is_over
 }
 
-test "either reader can end it, and then all that's left is to concede" {
+test "either reader can end it, and then a point can be conceded but not rebutted" {
   var debate = understood()
   debate.play(each(Side.all), :end)
   expect debate.play(:no, :rebut(1, "Buses are louder.")) fails :debate_over
@@ -108,4 +109,48 @@ test "a debate has room for 100 points" {
   }
 
   expect debate.play(debate.floor, :point("One more.")) fails :debate_full
+}
+
+// ## Rewording
+
+test "at any stage before a concession, only the author can reword, and only the words change" {
+  var debate = opened()
+  moves: List<(Side, Move)> = [
+    (:no, :say_back("You hate drivers.")),
+    (:yes, :clarify("Only the noise.")),
+    (:no, :say_back("You dislike the noise.")),
+    (:yes, :accept(1, 2)),
+    (:no, :pass),
+    (:yes, :pass),
+  ]
+  for (side, move) in moves[..each(0..=6)] { debate.play(side, move) }
+
+  var expected = copy debate
+  expected.points[0].text = "Cars are noisy."
+  expected.points[0].rewordings = 1
+  expect debate.play(:no, :reword(1, "I was wrong.")) fails :not_your_point
+  debate.play(:yes, :reword(1, "Cars are noisy."))
+  expect debate == expected
+}
+
+test "each point has three rewordings of its own, even if they change nothing" {
+  var debate = understood()
+  debate.play(:no, :rebut(1, "Buses are louder."))
+  for (side, number) in [(Side.yes, 1), (Side.no, 2)] {
+    for _ in 0..3 { debate.play(side, :reword(number, "Take {number}.")) }
+
+    expect debate.play(side, :reword(number, "Again.")) fails :too_many_rewordings
+  }
+
+  expect debate.points.map(point => copy point.text) == ["Take 1.", "Take 2."]
+  expect debate.points[1].rebuts == 1
+}
+
+test "words that were conceded can't be swapped for others" {
+  var debate = understood()
+  debate.play(:no, :concede(1))
+  if each(false, true) { debate.play(:yes, :end) }
+  expect debate.play(:yes, :reword(1, "Drivers are selfish.")) fails :words_conceded
+  debate.play(:yes, :reword(1, "Cars are loud."))
+  expect debate.points[0].stage is :conceded(_)
 }

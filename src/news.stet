@@ -43,6 +43,7 @@ fn report_move(turn: Turn, who: Str, move: Move) -> Text {
     :concede(number) => "CONCEDED {number} {who} conceded it.\n"
     :pass => "PASSED {who} passed.\n"
     :end => "ENDED {who} ended the debate.\n"
+    :reword(number, text) => wrap("REWORDED {number} {who} reworded it: {text}")
   }
 }
 

@@ -10,7 +10,7 @@ pub type Action = move(Move) | approve(draft: Int) | decline
 pub fn Action.is_text(self) -> Bool {
   :move(move) = self else return false
   match move {
-    :point(_) | :rebut(_, _) | :say_back(_) | :clarify(_) => true
+    :point(_) | :rebut(_, _) | :say_back(_) | :clarify(_) | :reword(_, _) => true
     :accept(_, _) | :concede(_) | :pass | :end => false
   }
 }
@@ -150,7 +150,8 @@ pub fn Room.after(self, side: Side, action: Action) -> (Room, Turn)? {
   (next, turn)
 }
 
-// A late concession changes the record, so it starts a new draft that nobody has approved.
+// A late concession or rewording changes the record, so it starts a new draft that nobody has
+// approved.
 fn Room.play(edit self, side: Side, move: Move) fails Refusal {
   @debate.play(side, move)
   if @debate.is_over {

@@ -27,6 +27,15 @@ test "a draft from an earlier release is shown and published as it was drawn" {
   expect room.current_record() == old_text and room.agreed_record() == old_text
 }
 
+test "a rewording replaces such a draft, and either reader's approval" {
+  var room = room_with_old_draft()
+  approver = each(Side.all)
+  _ = room.act(approver, :approve(1))
+  _ = room.act(:yes, :move(:reword(1, "Cars are noisy.")))
+  expect room.current_record().contains("said  > Cars are noisy.\n")
+  expect room.draft?.number == 2 and not room.is_approved_by(approver)
+}
+
 test "a concession replaces such a draft, and its approval" {
   var room = room_with_old_draft()
   _ = room.act(:yes, :approve(1))

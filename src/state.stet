@@ -195,7 +195,8 @@ pub fn State.room(self, seat: Seat) -> Room? { @rooms.get(seat.room) }
 pub fn State.has_room(self, seat: Seat) -> Bool { @rooms.has(seat.room) }
 
 pub fn State.act(edit self, seat: Seat, action: Action, sender: Sender, now: Moment) {
-  spec is_text = action is :move(:point(_) | :rebut(_, _) | :say_back(_) | :clarify(_))
+  spec is_text =
+    action is :move(:point(_) | :rebut(_, _) | :say_back(_) | :clarify(_) | :reword(_, _))
   spec spent = (old @allowances).spent(sender.address, now)
 
   // **A reader acts only in their own room, as their own side.** What the room allows is saved,
