@@ -1304,6 +1304,193 @@ test "records are listed from the newest, 20 at a time" {
   })
 }
 
+// ## Rewording
+
+test "a point that's reworded before it's said back is debated in its new words" {
+  with_server(() => {
+    _ = pair_ann_and_bo()
+    act_out(["ann POINT Cars are safe for children."])
+    expect send("ann", "REWORD 1 Cars are not safe for children.") == """
+      REWORDED 1 You reworded it: Cars are not safe for children.
+      NEXT Wait for your partner to say point 1 back.
+
+      """
+    expect receive("bo") == """
+      REWORDED 1 Your partner reworded it: Cars are not safe for children.
+      NEXT Type SAYBACK and point 1 in your own words, as its author would put it.
+
+      """
+    expect send("bo", "SAYBACK Traffic endangers them.").starts_with("SUMMARY 1a ")
+    act_out(["ann ACCEPT 1a"])
+    expect points_in(send("bo", "TREE")) == [
+      "#1 Yes makes a point: DISPUTED",
+      "said  > Cars are not safe for children.",
+      "heard > Traffic endangers them.",
+    ]
+  })
+}
+
+test "a rewording gives no more tries, and doesn't interrupt two passes" {
+  with_server(() => {
+    _ = pair_ann_and_bo()
+    act_out(["ann POINT Cars are loud.", "bo SAYBACK Nonsense.", "ann CLARIFY Try again."])
+    act_out(["ann REWORD 1 Cars are noisy."])
+    expect send("bo", "SAYBACK Rubbish.").starts_with("SUMMARY 1b ")
+    act_out(["ann CLARIFY Try again.", "bo SAYBACK Drivel."])
+    expect send("ann", "CLARIFY No.").contains("\nMISSED 1 ")
+
+    act_out(["ann PASS", "ann REWORD 1 Cars keep me awake."])
+    reply = send("bo", "PASS")
+    expect reply.starts_with("PASSED You passed.\nDRAFT 1 ")
+    expect points_in(reply)
+      == ["#1 Yes makes a point: NEVER UNDERSTOOD", "said  > Cars keep me awake."]
+  })
+}
+
+test "a reworded rebuttal is published in its place, without its old words, and is then final" {
+  with_server(() => {
+    _ = pair_ann_and_bo()
+    act_out(first_point_understood)
+    act_out([
+      "bo REBUT 1 Mrs Hale at 12 Elm Row can't walk to a bus stop.",
+      "bo REWORD 2 My neighbour can't walk to a bus stop.",
+      "ann SAYBACK Some people need a car.",
+      "bo ACCEPT 2a",
+    ])
+    act_out(["ann END", "ann APPROVE 1", "bo APPROVE 1"])
+    expect send("bo", "REWORD 2 Too late.").starts_with("ERR closed ")
+
+    published = send("editor", "READ 1")
+    expect not published.contains("Hale") and published.contains("""
+      | │  heard > You dislike the noise.
+      | │
+      | │  #2 No rebuts #1: DISPUTED
+      | │  │  said  > My neighbour can't walk to a bus stop.
+      """)
+  })
+}
+
+test "a rewording after the end makes a new draft, and that's what is published" {
+  with_server(() => {
+    _ = pair_ann_and_bo()
+    act_out(["ann POINT Cars are loud.", "bo END"])
+    (for_ann, for_bo) = (send("ann", "REWORD 1 Cars are noisy."), receive("bo"))
+    expect for_ann.starts_with("REWORDED 1 You reworded it: Cars are noisy.\nDRAFT 2 ")
+    expect for_bo.starts_with("REWORDED 1 Your partner reworded it: Cars are noisy.\nDRAFT 2 ")
+    expect points_in(for_ann)[1..] == ["said  > Cars are noisy."]
+    expect send("bo", "APPROVE 1").starts_with("ERR old_draft ")
+
+    act_out(["ann APPROVE 2", "bo APPROVE 2"])
+    published = quoted_lines(send("editor", "READ 1"))
+    expect published == quoted_lines(for_ann) and published == quoted_lines(for_bo)
+  })
+}
+
+test "a rewording that's refused costs nothing, and the partner is told nothing" {
+  with_server(() => {
+    restart_with_option("--texts-per-day", 4)
+    _ = (pair_ann_and_bo(), receive("stranger"))
+    act_out(["ann POINT Cars are loud."])
+    for (caller, line, reason) in [
+      ("bo", "REWORD 1 I was wrong.", "not_your_point"),
+      ("ann", "REWORD 2 Hello.", "no_such_point"),
+      ("ann", "REWORD one Hello.", "bad_number"),
+      ("ann", "REWORD 1", "bad_text"),
+      ("stranger", "REWORD 1 Hello.", "not_now"),
+    ] {
+      expect send(caller, line).starts_with("ERR {reason} ")
+      expect receive("ann") == "" and receive("bo") == ""
+    }
+
+    expect send("ann", "REWORD 1 {"x".repeat(1_001)}").starts_with("ERR bad_text ")
+    for number in 1..=3 { act_out(["ann REWORD 1 Take {number}."]) }
+
+    expect send("ann", "REWORD 1 Take 4.").starts_with("ERR too_many_rewordings ")
+    expect receive("bo") == ""
+    expect points_in(send("bo", "TREE"))[1..] == ["said  > Take 3."]
+  })
+}
+
+test "after a kill, a rewording is replayed in its place, and still counts as one of the three" {
+  with_server(() => {
+    (ann_code, bo_code) = pair_ann_and_bo()
+    close("bo")
+    text = "word ".repeat(199) + "ends."
+    act_out(["ann POINT Cars are loud.", "ann REWORD 1 {text}"])
+    kill()
+    start([])
+
+    replay = resume("bo again", bo_code)
+    expect news_in(replay)[3] == "POINT 1 Your partner said: Cars are loud."
+    item = news_in(replay)[4..].join("\n")
+    expect fits_terminals(item, 78)
+    expect item.replace("\n> ", " ") == "REWORDED 1 Your partner reworded it: {text}"
+    expect last_line_with(replay, "NEXT").starts_with("NEXT Type SAYBACK and point 1 ")
+    expect points_in(send("bo again", "TREE"))[1..].join(" ").replace("> ", "") == "said  {text}"
+
+    _ = resume("ann again", ann_code)
+    for _ in 0..2 {
+      expect send("ann again", "REWORD 1 Shorter.").starts_with("REWORDED 1 ")
+    }
+
+    expect send("ann again", "REWORD 1 Shorter.").starts_with("ERR too_many_rewordings ")
+  })
+}
+
+test "a rewording counts as a text" {
+  with_server(() => {
+    restart_with_option("--texts-per-day", 2)
+    _ = pair_ann_and_bo()
+    act_out(["ann POINT Cars are loud.", "ann REWORD 1 Cars are noisy."])
+    expect send("ann", "REWORD 1 Cars keep me awake.").starts_with("ERR too_many_texts ")
+    expect receive("bo") == ""
+    expect points_in(send("ann", "TREE"))[1..] == ["said  > Cars are noisy."]
+    act_out(["ann END", "ann APPROVE 1", "bo APPROVE 1"])
+  })
+}
+
+test "the record never shows a concession under words that came after it" {
+  with_server(() => {
+    _ = pair_ann_and_bo()
+    act_out(first_point_understood + ["bo CONCEDE 1"])
+    if each(false, true) { act_out(["bo END"]) }
+    expect send("ann", "REWORD 1 Drivers are selfish.").starts_with("ERR words_conceded ")
+    expect receive("bo") == ""
+    expect points_in(send("bo", "TREE"))[..2]
+      == ["#1 Yes makes a point: CONCEDED", "said  > Cars are loud."]
+  })
+}
+
+test "a rewording that races with the last approval is either refused or stops the publication" {
+  with_server(() => {
+    _ = pair_ann_and_bo()
+    act_out(["ann POINT Cars are loud.", "ann END", "ann APPROVE 1"])
+    (reply, _) = simulate(
+      only: [],
+      () => tasks.all(() => send("ann", "REWORD 1 Cars are noisy."), () => send("bo", "APPROVE 1")),
+    )
+
+    is_published = send("editor", "READ 1").contains("said  > Cars are loud.\n")
+    expect reply.contains("ERR closed ") == is_published
+    expect reply.contains("REWORDED 1 ") == not is_published
+  })
+}
+
+test "whatever fails, a rewording that either reader saw is kept, along with its draft" {
+  with_server(() => {
+    (_, bo_code) = pair_ann_and_bo()
+    act_out(["ann POINT Cars are loud.", "ann END", "ann APPROVE 1"])
+    seen = simulate(() => send("ann", "REWORD 1 Cars are noisy.") + receive("bo"))
+
+    replay = resume("bo again", bo_code)
+    was_saved = replay.contains("\nREWORDED 1 ")
+    expect was_saved or not seen.contains("REWORDED 1 ")
+    expect points_in(replay)[1..]
+      == ["said  > Cars are {if was_saved { "noisy" } else { "loud" }}."]
+    expect send("bo again", "APPROVE 1").contains("\nPUBLISHED 1 ") == not was_saved
+  })
+}
+
 // ## The daily allowance
 
 // Makes a point that takes three summaries and two clarifications, which is six texts.
@@ -1859,7 +2046,7 @@ test "a blank line is ignored, and HELP lists only real commands" {
     expect send("ann", "").starts_with("HELLO ")
     help =
       send("ann", "help").lines().filter_map(line => line.strip_prefix("HELP ").map(it => copy it))
-    expect help.size == 18
+    expect help.size == 19
     for line in help { _ = protocol.parse(line.cut_text("  ").0) }
   })
 }

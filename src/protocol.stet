@@ -29,6 +29,7 @@ pub const help = """
   HELP CLARIFY text      Turn the summary down, and say what it missed.
   HELP REBUT 1 text      On your turn, answer any point that you have said back fairly.
   HELP CONCEDE 1         Grant such a point, at any time. Otherwise it's shown as disputed.
+  HELP REWORD 1 text     Replace the words of your own point, up to three times.
   HELP PASS              Give up your turn. Two passes in a row end the debate.
   HELP END               End the debate now.
   HELP TREE              See the record so far.
@@ -62,6 +63,10 @@ pub fn parse(line: [u8]) -> Command fails Refusal {
     "ACCEPT" => play(parse_acceptance(argument))
     "CLARIFY" => play(:clarify(parse_speech(argument)))
     "CONCEDE" => play(:concede(parse_number(argument)))
+    "REWORD" => {
+      (number, text) = argument.cut(' ')
+      play(:reword(parse_number(number), parse_speech(text else "")))
+    }
     "PASS" => alone(play(:pass), argument)
     "END" => alone(play(:end), argument)
     "APPROVE" => :act(:approve(parse_number(argument)))
@@ -109,10 +114,11 @@ expect parse("no!") == :answer(:strong_no)
 expect parse("resume  12ab") == :resume("12ab")
 expect parse(each("", "START now", "yes!!", "no way")) fails :unknown
 expect parse("Rebut 12  Not so.") == play(:rebut(12, "Not so."))
+expect parse("reword 12  Not so.") == play(:reword(12, "Not so."))
 expect parse("ACCEPT 3B") == play(:accept(3, 2))
 expect parse(each("end of story", "leave it", "later on")) fails :unknown
-expect parse(each("POINT", "REBUT 1", "SAYBACK a\rPOINT b")) fails :bad_text
-expect parse(each("REBUT no", "CONCEDE -1")) fails :bad_number
+expect parse(each("POINT", "REBUT 1", "REWORD 1", "SAYBACK a\rPOINT b")) fails :bad_text
+expect parse(each("REBUT no", "REWORD", "CONCEDE -1")) fails :bad_number
 expect parse("CONCEDE 99999999999999999999") fails :bad_number
 expect parse(each("ACCEPT", "ACCEPT 3", "ACCEPT 3d")) fails :bad_label
 expect parse("ACCEPT 99999999999999999999a") fails :bad_label
