@@ -1670,7 +1670,7 @@ const outsiders = ["yes-1", "no-1", "yes-3", "no-3", "waiting", "stranger"]
 
 const probes = [
   "TREE", "RECORDS", "READ 1", "READ 2", "CONCEDE 1", "REBUT 1 No.", "SAYBACK Hello.", "ACCEPT 1a",
-  "CLARIFY No.", "POINT Hello.", "PASS", "END", "APPROVE 2", "APPROVE 1", "DECLINE",
+  "CLARIFY No.", "REWORD 1 No.", "POINT Hello.", "PASS", "END", "APPROVE 2", "APPROVE 1", "DECLINE",
 ]
 
 // Debate 2 follows this script, and then everyone else tries every command. Returns all that they
@@ -1698,6 +1698,7 @@ fn sent_to_outsiders(script: [Str]) -> List<Text> {
 test "nobody else can tell what a pair has said or decided, or whether it has spoken at all" {
   script = [
     "yes-2 POINT A secret.",
+    "yes-2 REWORD 1 A deep secret.",
     "no-2 SAYBACK A confidence.",
     "yes-2 ACCEPT 1a",
     "no-2 END",
@@ -1705,7 +1706,7 @@ test "nobody else can tell what a pair has said or decided, or whether it has sp
     "yes-2 APPROVE 2",
     "no-2 DECLINE",
   ]
-  expect sent_to_outsiders(script[..each(1..=7)]) == sent_to_outsiders([])
+  expect sent_to_outsiders(script[..each(1..=8)]) == sent_to_outsiders([])
 }
 
 // ## Against a plain model

@@ -15,6 +15,7 @@ pub type Order =
   | accept(Text)
   | clarify(Text)
   | concede(Int)
+  | reword(Int, Text)
   | pass
   | end
   | approve(Int)
@@ -28,6 +29,7 @@ pub fn Order.line(self) -> Text {
     :accept(label) => "ACCEPT {label}"
     :clarify(text) => "CLARIFY {text}"
     :concede(number) => "CONCEDE {number}"
+    :reword(number, text) => "REWORD {number} {text}"
     :pass => "PASS"
     :end => "END"
     :approve(number) => "APPROVE {number}"
@@ -51,7 +53,7 @@ pub fn Quota.wait(edit self, time: Duration) {
 }
 
 fn Order.is_text(self) -> Bool {
-  self is :point(_) | :rebut(_, _) | :say_back(_) | :clarify(_)
+  self is :point(_) | :rebut(_, _) | :say_back(_) | :clarify(_) | :reword(_, _)
 }
 
 data Remark {
@@ -60,6 +62,7 @@ data Remark {
   parent: Int,
   heard: Text? = none,
   is_conceded: Bool = false,
+  rewordings_left: Int = 3,
 }
 
 // A point that's waiting to be understood.
@@ -89,7 +92,8 @@ pub fn Model.obey(edit self, role: Role, order: Order) -> Bool {
   if not @allows(role, order) { return false }
   for line in @apply(role, order).lines() { @history.push((role, line)) }
 
-  if order is :end or (order is :pass and @passes == 2) or (order is :concede(_) and @draft > 0) {
+  is_late_change = order is :concede(_) | :reword(_, _) and @draft > 0
+  if order is :end or (order is :pass and @passes == 2) or is_late_change {
     @draft += 1
     @approvers = Set()
   }
@@ -109,6 +113,12 @@ pub fn Model.allows(self, role: Role, order: Order) -> Bool {
     :accept(label) => may_judge and label == @label()
     :clarify(_) => may_judge
     :concede(number) => @may_answer(role, number)
+    :reword(number, text) => {
+      @remarks.get(number - 1) is some(it)
+        and it.author == role
+        and it.rewordings_left > 0
+        and (text == it.said or not it.is_conceded)
+    }
     :end => is_live
     :approve(number) => not is_live and number == @draft and not @approvers.has(role)
     :decline => true
@@ -152,6 +162,11 @@ fn Model.apply(edit self, role: Role, order: Order) -> Text {
     :concede(number) => {
       @remarks[number - 1].is_conceded = true
       "CONCEDED {number} WHO conceded it."
+    }
+    :reword(number, text) => {
+      @remarks[number - 1].said = text
+      @remarks[number - 1].rewordings_left -= 1
+      "REWORDED {number} WHO reworded it: {text}"
     }
     :pass => {
       @passes += 1
@@ -211,6 +226,7 @@ pub fn Model.choose_order(self, edit rng: random.Rng, text: Str) -> (Role, Order
   if @pending?.offer is not none { orders.push(:accept(@label())) }
   if @remarks.size > 0 { orders.push(:rebut(@remarks.size, text)) }
   if rng.below(3) == 0 or @draft > 0 { orders.append([:concede(number), :pass]) }
+  if rng.below(2) == 0 { orders.push(:reword(number, text)) }
   if rng.below(30) == 0 { orders.push(:end) }
   if rng.below(if @draft > 0 { 8 } else { 150 }) == 0 { orders.push(:decline) }
 

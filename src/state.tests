@@ -248,6 +248,7 @@ const actions_to_try: List<Action> = [
   :move(:accept(2, 1)),
   :move(:concede(1)),
   :move(:concede(2)),
+  :move(:reword(1, "Cars are noisy.")),
   :move(:end),
   :approve(1),
   :approve(2),
@@ -255,13 +256,13 @@ const actions_to_try: List<Action> = [
   :decline,
 ]
 
-// Tries every sequence of this many steps. `signed` is the text that each reader saw as they last
-// approved, if they haven't declined since.
-fn explore(state: State, signed: [Text?; 2], steps_left: Int) {
+// Tries every sequence of this many steps. `signed` is the number and text of the draft that each
+// reader saw as they last approved, if they haven't declined since.
+fn explore(state: State, signed: [(Int, Text)?; 2], steps_left: Int) {
   decreases steps_left
 
   published = state.publications.all().values().map(publication => copy publication.text)
-  if signed[0] is some(text) and signed[1] == text {
+  if signed[0] is some((_, text)) and signed[1] == signed[0] {
     expect published == [text]
   } else {
     expect published == []
@@ -272,14 +273,17 @@ fn explore(state: State, signed: [Text?; 2], steps_left: Int) {
     for action in actions_to_try {
       var next = copy state, next_signed = copy signed
       next.act(seat, action, home, Moment.epoch()) catch _ { continue }
-      if action is :approve(_) { next_signed[reader] = state.room(seat)?.draft?.text }
+      if action is :approve(_) {
+        next_signed[reader] = state.room(seat)?.draft.map(draft => (draft.number, copy draft.text))
+      }
+
       if action is :decline { next_signed[reader] = none }
       explore(next, next_signed, steps_left - 1)
     }
   }
 }
 
-test "whatever a pair does, a record is published exactly when both have signed the same text" {
+test "whatever a pair does, a record is published exactly when both have signed the same draft" {
   explore(state_in_debate(), [none, none], steps_left: 9)
 }
 
@@ -289,7 +293,7 @@ test "whatever a pair does, a record is published exactly when both have signed 
 fn try_every_command(state: State, seat: Seat) -> List<(Text, Refusal?)> {
   var lines: List<Text> = ["POINT Hi.", "SAYBACK Hi.", "CLARIFY Hi.", "PASS", "END", "DECLINE"]
   for n in 1..=(state.room(seat)?.debate.points.size else 0) + 1 {
-    lines.append(["REBUT {n} Hi.", "CONCEDE {n}", "APPROVE {n}"])
+    lines.append(["REBUT {n} Hi.", "REWORD {n} Hi.", "CONCEDE {n}", "APPROVE {n}"])
     lines.append(["ACCEPT {n}a", "ACCEPT {n}b", "ACCEPT {n}c"])
   }
 
@@ -343,10 +347,12 @@ test "wherever a debate has got to, a reader is only told to do what's allowed" 
   for _ in 0..20 {
     for seat in [ann, bo] { check_advice(state, seat) }
 
-    // Few moves end the debate, so that it gets somewhere.
+    // Few moves end the debate or reword a point, so that it gets somewhere.
     may_end = rng.below(5) == 0
     seat = [ann, bo][rng.below(2)]
-    lines = allowed_commands(state, seat).filter(it => may_end or (it != "END" and it != "DECLINE"))
+    var lines = allowed_commands(state, seat)
+    if not may_end { lines.retain(it => it != "END" and it != "DECLINE") }
+    if rng.below(4) > 0 { lines.retain(it => not it.starts_with("REWORD ")) }
     if rng.choice(lines) is some(line) { state.act(seat, action_of(line), home, Moment.epoch()) }
   }
 }
