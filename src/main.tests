@@ -1461,6 +1461,34 @@ test "the record never shows a concession under words that came after it" {
   })
 }
 
+test "a concession that's sent while new words are being saved doesn't land on them" {
+  with_server(() => {
+    _ = pair_ann_and_bo()
+    act_out(first_point_understood)
+    set_disk_fault(:slow(5s))
+    expect send("ann", "REWORD 1 Drivers are selfish.") == ""
+    expect send("bo", "CONCEDE 1") == ""
+    wait(20s)
+    set_disk_fault(:ok)
+
+    expect news_in(receive("bo")).map(line => copy line.words().list()[..2].join(" "))
+      == ["ERR just_reworded", "REWORDED 1"]
+    expect news_in(receive("ann")) == ["REWORDED 1 You reworded it: Drivers are selfish."]
+    expect send("bo", "CONCEDE 1").starts_with("CONCEDED 1 ")
+  })
+}
+
+test "a rewording that's being saved doesn't stop the concession of another point" {
+  with_server(() => {
+    _ = pair_ann_and_bo()
+    act_out(first_point_understood + ["bo PASS", "ann POINT Children could play."])
+    set_disk_fault(:slow(5s))
+    expect send("ann", "REWORD 2 Children would play.") == "" and send("bo", "CONCEDE 1") == ""
+    wait(20s)
+    expect receive("bo").contains("\nCONCEDED 1 ")
+  })
+}
+
 test "a rewording that races with the last approval is either refused or stops the publication" {
   with_server(() => {
     _ = pair_ann_and_bo()

@@ -20,6 +20,7 @@ pub table Refusal     | explanation: Str {
   not_your_point      | "Only its author can reword a point."
   too_many_rewordings | "That point has been reworded three times."
   words_conceded      | "Your partner conceded that point as it's worded, so it can't change."
+  just_reworded       | "That point has just been reworded. Read it, and CONCEDE again if you wish."
   never_understood    | "That point was never understood, so it can't be rebutted or conceded."
   already_conceded    | "You have conceded that point."
   old_summary         | "That isn't the summary that's waiting for you."
