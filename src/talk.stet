@@ -10,8 +10,8 @@ import ./state { database }
 
 const max_line_size = 4_096
 
-// Enough to build the replay of the largest debate, which is about 1 MB.
-const large_reply_memory = 4 << 20
+// Enough to build the replay of the largest debate, which is about 1.7 MB.
+const large_reply_memory = 5 << 20
 
 // Only silence ends a call. A line may take any time, since some terminals send each key as typed.
 pub const options: listener.Options = listener.Options {

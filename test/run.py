@@ -8,7 +8,7 @@ import subprocess
 import time
 
 PROGRAM, PORT = os.environ["PROGRAM"], int(os.environ["PORT"])
-QUESTIONS, POINTS, CROWD, HOLDS, TEXT_SIZE = 20, 100, 2000, 1000, 1000
+QUESTIONS, POINTS, REWORDINGS, CROWD, HOLDS, TEXT_SIZE = 20, 100, 3, 2000, 1000, 1000
 COMMAND = [PROGRAM, "--listen", f"127.0.0.1:{PORT}", "--questions", "questions.txt",
            "--joins-per-hour", "10000"]
 
@@ -93,20 +93,29 @@ def debate(points, address="127.0.0.1"):
 
 def largest_debate_survives_a_kill():
     author, listener, codes = debate(POINTS)
-    author.ask("END", "DRAFT 1 ")
+    for take in range(REWORDINGS):
+        if take == REWORDINGS - 1:
+            author.ask("END", "DRAFT 1 ")
+        for number in range(1, POINTS + 1):
+            reader, partner = (author, listener) if number % 2 else (listener, author)
+            reader.ask(f"REWORD {number} {longest_text(f't{take}')}", f"REWORDED {number} You ")
+            partner.until(f"REWORDED {number} Your ")
     draft = author.record()
+    assert sum("said  > t2 " in line for line in draft) == POINTS
     assert draft[-1] == "| 100 points: 0 conceded, 100 disputed, 0 never understood.\n"
-    author.ask("APPROVE 1", "APPROVED")
+    author.ask(f"APPROVE {POINTS + 1}", "APPROVED")
 
     restart()
     listener = Reader()
-    replay = listener.ask(f"RESUME {codes[1]}", "DRAFT 1 ")
+    replay = listener.ask(f"RESUME {codes[1]}", f"DRAFT {POINTS + 1} ")
     assert sum(line.startswith("SUMMARY") for line in replay) == 3 * POINTS
-    news = [line for line in replay if line.startswith(("POINT", "SUMMARY", "CLARIFIED", "> "))]
+    tags = ("POINT", "SUMMARY", "CLARIFIED", "REWORDED", "> ")
+    news = [line for line in replay if line.startswith(tags)]
     assert max(len(line.rstrip("\n")) for line in news) <= 78
-    assert "".join(news).count("word") == 6 * POINTS * longest_text(1).count("word")
+    words = (6 + REWORDINGS) * POINTS * longest_text(1).count("word")
+    assert "".join(news).count(" word") == words
     assert listener.record() == draft
-    listener.ask("APPROVE 1", "PUBLISHED 1 ")
+    listener.ask(f"APPROVE {POINTS + 1}", "PUBLISHED 1 ")
     editor = Reader()
     editor.ask("READ 1", "RECORD 1 ")
     assert editor.record() == draft
