@@ -147,7 +147,8 @@ pub fn Debate.play(edit self, side: Side, move: Move) fails Refusal {
   // A new point is what its author sent, and comes only from whoever has the floor.
   claim if @points.size > before.size {
     added = @points[before.size]
-    added.author == side and side == old @floor and added.stage is :unheard and match move {
+    is_fresh = added.stage is :unheard and added.rewordings == 0
+    added.author == side and side == old @floor and is_fresh and match move {
       :point(text) => added.text == text and added.rebuts is none
       :rebut(number, text) => added.text == text and added.rebuts == number
       else => false
