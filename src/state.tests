@@ -292,7 +292,8 @@ test "whatever a pair does, a record is published exactly when both have signed 
 // Each command that a reader could send about this room, and why it would be refused.
 fn try_every_command(state: State, seat: Seat) -> List<(Text, Refusal?)> {
   var lines: List<Text> = ["POINT Hi.", "SAYBACK Hi.", "CLARIFY Hi.", "PASS", "END", "DECLINE"]
-  for n in 1..=(state.room(seat)?.debate.points.size else 0) + 1 {
+  room = state.room(seat) else panic("the room is there")
+  for n in 1..=max(room.debate.points.size, room.draft?.number else 0) + 1 {
     lines.append(["REBUT {n} Hi.", "REWORD {n} Hi.", "CONCEDE {n}", "APPROVE {n}"])
     lines.append(["ACCEPT {n}a", "ACCEPT {n}b", "ACCEPT {n}c"])
   }
