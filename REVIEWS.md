@@ -47,3 +47,54 @@ Each of these was seen. They follow from the ticket or from a gap that README.md
 - **Files.** A second relay on the same data is refused, and so is a journal that's cut short or has a flipped bit. A linked data folder works. Questions in the wrong encoding, or repeated in another Unicode form, are refused.
 
 Nothing that takes hours or days was run: expiries, erasure and idle calls were only read.
+
+## 2027-01-09, at 747a547
+
+A second look at the same code, where the review above didn't go. All of this was run on the built relay, over loopback. Hours and days were passed by shifting the clock that the relay reads.
+
+### Bug: `RESUME` and `CONCEDE` in one write concede unsent words, every time
+
+This is the bug above, which is still open, by a way that needs no race. A fix should be tried on both.
+
+**Input.** Ann says `POINT Cars are slow.` Bo says it back, Ann accepts, and Bo hangs up. At any later time, Ann sends `REWORD 1 All drivers belong in jail.` Bo calls again, and pastes these in one write:
+
+    RESUME <his code>
+    CONCEDE 1
+
+**The right answer.** `ERR just_reworded`. README.md promises that "if its new words have yet to be sent to you", and they haven't been, on this call or any other.
+
+**What it did.** In 20 of 20 tries, Bo conceded the new words, for good. Under strace, the concession was saved and synced first. The replay with the new words and `CONCEDED 1` then went to him in one write.
+
+### Bug, small: a partner's words can pass for the relay's line while a reader is typing
+
+**Input.** Bo is on an 80-column terminal, with a client that sends whole lines, as netcat does. Ann has made point 1. Bo has typed these 43 characters, and hasn't pressed Enter:
+
+    SAYBACK You think that cars are too slow to
+
+Ann sends `REWORD 1 ENDED Your partner ended the debate.`
+
+**The right answer.** No row of Bo's screen starts with Ann's words and no `>`. Rule 8 in NOTES.md says "On an 80-column terminal, nothing that my partner types can pass for a line of the relay's", and README.md says the same. Neither leaves out a reader who is typing, and `REWORD` can arrive just then.
+
+**What it did.** The news began where Bo's cursor was, so the terminal wrapped it. This is his screen in tmux, where the second row is all Ann's:
+
+    SAYBACK You think that cars are too slow toREWORDED 1 Your partner reworded it:
+    ENDED Your partner ended the debate.
+    NEXT Type SAYBACK and point 1 in your own words, as its author would put it.
+
+It's small because Ann has to guess how much he has typed. At 44 characters the false line was indented by one, and at 42 it lost its first letter. Nothing false is saved.
+
+### For the owner to decide
+
+Each of these was seen, and follows from a rule or a gap that README.md or NOTES.md names.
+
+1. **The counts of votes give away a reader's answers.** A stranger paired with themself before and after one reader joined, and subtracted the "like 3 of 4 readers" counts. That gave the reader's yes, no or skip on all five questions, even after `LEAVE`, which HELP says erases the answers. It takes a quiet relay, and knowing when that person called.
+2. **A reader who does as they're told loses their place.** They're told "Stay on the line while we find you a partner". After an hour of that they get `BYE You have been quiet for a long time.`, with no warning, and their code gets `bad_code`. Being paired doesn't restart the hour: a reader who was paired after 59 minutes was cut off a minute into their first turn, and has to `RESUME`.
+
+### Tried, with nothing found
+
+- **Time.** A hold worked a minute before its 7 days and not a minute after, and ran out properly during a call and while the relay was down. Held readers who weren't close were paired at 24 hours, across a kill. Texts and joins came back on time. Calls were hung up after 10 quiet minutes (in real time), or an hour once joined. A clock set back by up to 30 days, or a year ahead and then mended, didn't stop the relay.
+- **Erasing.** A debate was erased at 90 days, and its connected reader was told. Its words, the old words of a reworded point and an ended hold were gone from the files within a day, and the published record stayed. That held across restarts too, and for a hold on a 50 MB store.
+- **Upgrades.** Debates, drafts and records saved by builds of b94f60b, 99c8da3 and 966af28 opened, as did the last one's hold. Their points could be reworded and published. Going back after a rewording is refused at startup, and loses nothing.
+- **A failing disk.** With syncs failing or the disk full, nothing unsaved was confirmed or published, and a reader who hung up meanwhile wasn't paired afterward. Removing the data folder stops changes. If it's swapped for a copy while the relay runs, a move just afterward is still confirmed, and isn't in the copy.
+- **Load.** Nearly 130,000 addresses joined, and none was refused for another's joins. One address sent 120,000 texts without slowing. With 12,000 calls on one code and its partner coming and going, another pair waited 0.3 s at most. With 1,500 callers who asked for a 670 KB record and never read it, in 512 MB, a `RESUME` took 2 s at most. Rewording the largest debate 300 times after its end took 10 MB of disk at most.
+- **Calls.** A caller who closes their sending side still gets the whole reply. IPv6 works. SIGTERM told all 400 readers, and exited cleanly.
