@@ -1519,6 +1519,85 @@ test "whatever fails, a rewording that either reader saw is kept, along with its
   })
 }
 
+// ## Naming a wording
+
+const slow_cars_understood = [
+  "ann POINT Cars are slow.",
+  "bo SAYBACK You find cars slow.",
+  "ann ACCEPT 1a",
+]
+
+// Checks that a concession was refused for its wording, and that the reader is given this command.
+fn check_old_wording(reply: Str, latest: Str) {
+  refusal = last_line_with(reply, "ERR")
+  expect refusal.starts_with("ERR old_wording ") and refusal.ends_with(" {latest}")
+}
+
+test "a concession has to name the latest wording, which its reader is offered" {
+  with_server(() => {
+    _ = pair_ann_and_bo()
+    act_out(slow_cars_understood[..2])
+    _ = send("ann", "ACCEPT 1a")
+    expect receive("bo").contains("\nNEXT Your turn. Type CONCEDE 1, or REBUT 1 ")
+    _ = send("ann", "REWORD 1 All drivers belong in jail.")
+    offer = receive("bo")
+    check_old_wording(send("bo", "CONCEDE 1"), "CONCEDE 1v2")
+    expect offer.contains("\nNEXT Your turn. Type CONCEDE 1v2, or REBUT 1 ")
+    expect receive("ann") == "" and send("bo", "TREE").contains(": DISPUTED\n")
+
+    act_out(["ann REWORD 1 Cars are slow in town."])
+    for label in ["1v2", "1v4"] {
+      check_old_wording(send("bo", "CONCEDE {label}"), "CONCEDE 1v3")
+    }
+
+    expect send("bo", "CONCEDE 1v").starts_with("ERR bad_number ")
+    expect send("ann", "CONCEDE 1").starts_with("ERR own_point ")
+    expect send("bo", "CONCEDE 1v3").starts_with("CONCEDED 1 You conceded it.\n")
+    expect news_in(receive("ann")) == ["CONCEDED 1 Your partner conceded it."]
+    expect send("ann", "REWORD 1 Cars are evil.").starts_with("ERR words_conceded ")
+    expect send("bo", "CONCEDE 1").starts_with("ERR already_conceded ")
+  })
+}
+
+test "a concession that's pasted after RESUME doesn't land on words that came meanwhile" {
+  with_server(() => {
+    (_, bo_code) = pair_ann_and_bo()
+    act_out(slow_cars_understood)
+    close("bo")
+    _ = send("ann", "REWORD 1 All drivers belong in jail.")
+    kill()
+    start([])
+
+    reply = send("bo again", "RESUME {bo_code}\nCONCEDE 1")
+    expect reply.contains("\nREWORDED 1 ") and not reply.contains("CONCEDED")
+    check_old_wording(reply, "CONCEDE 1v2")
+    expect send("bo again", "CONCEDE 1v2").starts_with("CONCEDED 1 ")
+  })
+}
+
+test "of three pasted concessions and a rewording of the last, one of those two is refused" {
+  with_server(() => {
+    _ = pair_ann_and_bo()
+    for number in 1..=3 {
+      act_out(["ann POINT Cars are slow.", "bo SAYBACK Slow.", "ann ACCEPT {number}a", "bo PASS"])
+    }
+
+    // The rewording comes while one of the concessions is being saved, or afterward.
+    set_disk_fault(:slow(3s))
+    var for_bo = send("bo", "CONCEDE 1\nCONCEDE 2v1\nCONCEDE 3")
+    wait(1s * each(0..10))
+    var for_ann = send("ann", "REWORD 3 All drivers belong in jail.")
+    wait(30s)
+    for_bo.add(receive("bo"))
+    for_ann.add(receive("ann"))
+
+    is_conceded = for_bo.contains("CONCEDED 3 ")
+    expect for_ann.contains("ERR words_conceded ") == is_conceded
+    expect for_bo.contains("ERR old_wording ") == not is_conceded
+    expect for_bo.contains("CONCEDED 1 ") and for_bo.contains("CONCEDED 2 ")
+  })
+}
+
 // ## The daily allowance
 
 // Makes a point that takes three summaries and two clarifications, which is six texts.
