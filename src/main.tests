@@ -1598,6 +1598,56 @@ test "of three pasted concessions and a rewording of the last, one of those two 
   })
 }
 
+// Returns the CONCEDE that the last NEXT line offers.
+fn concession_offered(reply: Str) -> Text {
+  offer = last_line_with(reply, "NEXT").cut_text("Type ").1 else panic("no offer: {reply}")
+  offer.cut(',').0
+}
+
+test "however late a reader sends the CONCEDE they were offered, it's for the words they had read" (
+  seed: u64,
+) {
+  set_time_limit(120s)
+  with_server(() => {
+    var rng = random.new(seed)
+    (ann_code, bo_code) = pair_ann_and_bo()
+    for number in 1..=4 {
+      var words = "Take 0."
+      act_out(["ann POINT {words}", "bo SAYBACK I see."])
+      _ = send("ann", "ACCEPT {number}a")
+      var command = concession_offered(receive("bo")), words_read = copy words, first_lines = ""
+      for step in 1..=rng.below(4) {
+        words = "Take {step}."
+        expect send("ann", "REWORD {number} {words}").contains("REWORDED {number} You ")
+        match rng.below(4) {
+          0 => {
+            command = concession_offered(send("bo", "{replace(edit first_lines, "")}HELP"))
+            words_read = words
+          }
+          1 => {
+            if rng.below(2) == 0 {
+              power_loss()
+              start([])
+              close("ann")
+              _ = resume("ann", ann_code)
+            }
+
+            close("bo")
+            first_lines = "RESUME {bo_code}\n"
+          }
+          else => {}
+        }
+      }
+
+      is_taken = send("bo", first_lines + command).contains("CONCEDED {number} ")
+      expect is_taken == (words == words_read)
+      [heading, said, _] = points_in(send("bo", "TREE")).last_items(3) else panic("it's the last")
+      expect heading.ends_with(": CONCEDED") == is_taken and said == "said  > {words}"
+      act_out(["bo PASS"])
+    }
+  })
+}
+
 // ## The daily allowance
 
 // Makes a point that takes three summaries and two clarifications, which is six texts.
