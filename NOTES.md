@@ -1,8 +1,7 @@
 # Notes
 
 ## Open questions
-- **Should a conceded point be open to rewording?** The ticket for `REWORD` lets any point be reworded, and keeps its outcome. But the record would then say that the partner conceded words that they never saw, against rule 3. So for now that's refused, and an author who regrets a conceded point can only `DECLINE`. The relay could instead take the rewording and undo the concession, or have the record say that the words came later.
-- **Should `CONCEDE` name a wording, as `ACCEPT` names a summary?** It's refused if the relay has yet to send that call the point's latest words. But if `REWORDED` is already on its way, the relay can't tell, and the concession stands for the new words. Its reader sees both, and can still `DECLINE`.
+None.
 
 ## Rules that must always hold
 1. My partner gave the opposite answer to mine on the question that we debate, and we agree on at least one other.
@@ -18,6 +17,7 @@
 11. However the questions change, I'm paired and described only by answers that I gave to those very words.
 12. Only I can reword my point.
 13. Once I'm told `REWORDED`, the record has my new words for that point, and not the old ones.
+14. I concede only the very words that my `CONCEDE` names.
 
 ## Other rules
 - Readers are paired every 10 seconds. A round first pairs those who are connected, held or not. It then pairs the held readers who remain, connected or not, but only if they're close or have both been in line for 24 hours.
@@ -41,7 +41,9 @@
 - An `ACCEPT` gets `bad_label` unless it's followed by a number and then a, b or c.
 - A point can have several rebuttals, and can be conceded after them. A conceded point can't be rebutted, and a concession can't be taken back.
 - A point can be reworded three times, at any stage, until the record is published or declined. It keeps its number, its rebuttals, its tries, its outcome and any summary, even one that repeats the old words. The turn doesn't change, and two passes with a rewording between them are still in a row.
-- New words for a conceded point get `words_conceded`, unless it has had its three rewordings. A `CONCEDE` that would otherwise be taken gets `just_reworded` if its call hasn't been sent a rewording of that point yet. The rewording follows, and the reader can concede again.
+- New words for a conceded point get `words_conceded`, unless it has had its three rewordings.
+- A rewording doesn't undo an acceptance, so the point can still be rebutted. Otherwise an author could dodge every rebuttal.
+- A `CONCEDE` that would otherwise be taken gets `old_wording` if it names any wording but the latest, even one with the same words or one that doesn't exist, such as `1v0`. A label that isn't a number, or two with a `v` or `V` between them, gets `bad_number`.
 - A rewording counts even if the words are the same. After the end, each makes a new draft, which both must approve.
 - The old words of a reworded point stay in the pair's own replay until the debate is erased.
 - A code is for one place in line and the debate that it leads to, and works from several calls at once. A reader is told when their partner isn't there, and that they can hang up and `RESUME` later, unless the debate is closed. Nobody loses a turn for being slow.

@@ -65,9 +65,6 @@ pub fn Call.run(edit self, command: Command) -> Text {
       sender = Sender { address: @address_key, per_day: @setup.texts_per_day }
       database.change(rules.no_caller(), (state, tx) => {
         state.act(sitting.seat, action, sender, tx.now)
-
-        // Failing undoes the action. This comes last so that any other refusal is given first.
-        if sitting.concedes_unseen_words(state, action) { fail Refusal.just_reworded }
       })
 
       ""

@@ -47,6 +47,9 @@ pub fn Point.accepted_summary(self) -> Speech? {
   }
 }
 
+// The number of its latest words. The first are wording 1.
+pub fn Point.wording(self) -> Int { @rewordings + 1 }
+
 pub fn Point.is_open(self) -> Bool { @stage is :unheard | :said_back(_) }
 
 // Whether this reader has said the point back fairly, and has yet to concede it.
@@ -60,10 +63,13 @@ pub type Move =
   | say_back(summary: Speech)
   | accept(number: Int, attempt: Int)  // It names a summary, so it can't land on a later one.
   | clarify(text: Speech)
-  | concede(number: Int)
+  | concede_wording(number: Int, wording: Int)
   | pass
   | end
   | reword(number: Int, text: Speech)
+  | legacy_concede(number: Int)  // Earlier releases saved this. It's reported, but never played.
+
+pub Move is store.Row { legacy_concede as "concede" }
 
 pub type Debate {
   pub readonly points: List<Point> = [],
@@ -99,7 +105,7 @@ spec fn is_fair_step(number: Int, before: Point, after: Point, side: Side, move:
     }
     (:said_back(_), :unheard | :never_understood) => is_author and move is :clarify(_)
     (:understood(accepted), :conceded(kept)) => {
-      not is_author and kept == accepted and move == :concede(number)
+      not is_author and kept == accepted and move == :concede_wording(number, before.rewordings + 1)
     }
     else => false
   }
@@ -144,6 +150,12 @@ pub fn Debate.play(edit self, side: Side, move: Move) fails Refusal {
     if was.stage is :conceded(_) { @points[index].text == was.text }
   }
 
+  // **A wording's number always means the same words,** so a reader concedes the ones they name.
+  claim every index, was in before {
+    now = @points[index]
+    now.rewordings > was.rewordings or (now.rewordings, now.text) == (was.rewordings, was.text)
+  }
+
   // A new point is what its author sent, and comes only from whoever has the floor.
   claim if @points.size > before.size {
     added = @points[before.size]
@@ -169,9 +181,9 @@ pub fn Debate.play(edit self, side: Side, move: Move) fails Refusal {
       and succeeds == (@points.size > before.size)
   }
 
-  // So does a concession, even after the end, and it lands on the point that it names.
-  claim if move is :concede(number) {
-    succeeds == has_earned(before, side, number)
+  // So does a concession of a point's latest wording, even after the end.
+  claim if move is :concede_wording(number, wording) {
+    succeeds == (has_earned(before, side, number) and wording == before[number - 1].rewordings + 1)
       and if succeeds { @points[number - 1].stage is :conceded(_) }
   }
 
@@ -210,7 +222,7 @@ pub fn Debate.play(edit self, side: Side, move: Move) fails Refusal {
 
   // A reader can still concede afterward, since whatever they haven't conceded is shown as
   // disputed, and can reword what they wouldn't want published.
-  if @is_over and move is not :concede(_) | :reword(_, _) { fail Refusal.debate_over }
+  if @is_over and move is not :concede_wording(_, _) | :reword(_, _) { fail Refusal.debate_over }
 
   match move {
     :point(text) => @add_point(side, text, rebuts: none)
@@ -218,13 +230,11 @@ pub fn Debate.play(edit self, side: Side, move: Move) fails Refusal {
     :say_back(summary) => @say_back(side, summary)
     :accept(number, attempt) => @accept(side, number, attempt)
     :clarify(_) => @turn_down(side)
-    :concede(number) => {
-      summary = @summary_earned_by(side, number)
-      @points[number - 1].stage = :conceded(summary)
-    }
+    :concede_wording(number, wording) => @concede(side, number, wording)
     :pass => @pass(side)
     :end => @is_over = true
     :reword(number, text) => @reword(side, number, text)
+    :legacy_concede(_) => fail Refusal.unknown
   }
 }
 
@@ -293,6 +303,13 @@ fn Debate.turn_down(edit self, side: Side) fails Refusal {
   _ = @summary_for(side)
   edit latest = @points[@points.size - 1]
   latest.stage = if latest.attempts < max_attempts { :unheard } else { :never_understood }
+}
+
+fn Debate.concede(edit self, side: Side, number: Int, wording: Int) fails Refusal {
+  summary = @summary_earned_by(side, number)
+  edit point = @points[number - 1]
+  if wording != point.wording() { fail Refusal.old_wording(number, point.wording()) }
+  point.stage = :conceded(summary)
 }
 
 fn Debate.reword(edit self, side: Side, number: Int, text: Speech) fails Refusal {

@@ -1472,9 +1472,9 @@ test "a concession that's sent while new words are being saved doesn't land on t
     set_disk_fault(:ok)
 
     expect news_in(receive("bo")).map(line => copy line.words().list()[..2].join(" "))
-      == ["ERR just_reworded", "REWORDED 1"]
+      == ["ERR old_wording", "REWORDED 1"]
     expect news_in(receive("ann")) == ["REWORDED 1 You reworded it: Drivers are selfish."]
-    expect send("bo", "CONCEDE 1").starts_with("CONCEDED 1 ")
+    expect send("bo", "CONCEDE 1v2").starts_with("CONCEDED 1 ")
   })
 }
 
@@ -1859,7 +1859,7 @@ test "nobody else can tell what a pair has said or decided, or whether it has sp
     "no-2 SAYBACK A confidence.",
     "yes-2 ACCEPT 1a",
     "no-2 END",
-    "no-2 CONCEDE 1",
+    "no-2 CONCEDE 1v2",
     "yes-2 APPROVE 2",
     "no-2 DECLINE",
   ]
@@ -2204,7 +2204,7 @@ test "a blank line is ignored, and HELP lists only real commands" {
     expect send("ann", "").starts_with("HELLO ")
     help =
       send("ann", "help").lines().filter_map(line => line.strip_prefix("HELP ").map(it => copy it))
-    expect help.size == 19
+    expect help.size == 20
     for line in help { _ = protocol.parse(line.cut_text("  ").0) }
   })
 }

@@ -14,7 +14,7 @@ pub type Order =
   | say_back(Text)
   | accept(Text)
   | clarify(Text)
-  | concede(Int)
+  | concede(Int, wording: Int?)
   | reword(Int, Text)
   | pass
   | end
@@ -28,7 +28,8 @@ pub fn Order.line(self) -> Text {
     :say_back(text) => "SAYBACK {text}"
     :accept(label) => "ACCEPT {label}"
     :clarify(text) => "CLARIFY {text}"
-    :concede(number) => "CONCEDE {number}"
+    :concede(number, none) => "CONCEDE {number}"
+    :concede(number, some(wording)) => "CONCEDE {number}v{wording}"
     :reword(number, text) => "REWORD {number} {text}"
     :pass => "PASS"
     :end => "END"
@@ -92,7 +93,7 @@ pub fn Model.obey(edit self, role: Role, order: Order) -> Bool {
   if not @allows(role, order) { return false }
   for line in @apply(role, order).lines() { @history.push((role, line)) }
 
-  is_late_change = order is :concede(_) | :reword(_, _) and @draft > 0
+  is_late_change = order is :concede(_, _) | :reword(_, _) and @draft > 0
   if order is :end or (order is :pass and @passes == 2) or is_late_change {
     @draft += 1
     @approvers = Set()
@@ -112,7 +113,9 @@ pub fn Model.allows(self, role: Role, order: Order) -> Bool {
     :say_back(_) => is_live and role != @speaker and @pending is some(it) and it.offer is none
     :accept(label) => may_judge and label == @label()
     :clarify(_) => may_judge
-    :concede(number) => @may_answer(role, number)
+    :concede(number, wording) => {
+      @may_answer(role, number) and (wording else 1) == 4 - @remarks[number - 1].rewordings_left
+    }
     :reword(number, text) => {
       @remarks.get(number - 1) is some(it)
         and it.author == role
@@ -159,7 +162,7 @@ fn Model.apply(edit self, role: Role, order: Order) -> Text {
       if tries < 3 { return line }
       "{line}\nMISSED {latest} After 3 tries, it goes down as never understood."
     }
-    :concede(number) => {
+    :concede(number, _) => {
       @remarks[number - 1].is_conceded = true
       "CONCEDED {number} WHO conceded it."
     }
@@ -225,7 +228,10 @@ pub fn Model.choose_order(self, edit rng: random.Rng, text: Str) -> (Role, Order
   orders.append([:accept("{max(@remarks.size, 1)}a"), :approve(@draft), :approve(1)])
   if @pending?.offer is not none { orders.push(:accept(@label())) }
   if @remarks.size > 0 { orders.push(:rebut(@remarks.size, text)) }
-  if rng.below(3) == 0 or @draft > 0 { orders.append([:concede(number), :pass]) }
+  if rng.below(3) == 0 or @draft > 0 {
+    orders.append([:concede(number, none), :concede(number, 1 + rng.below(4)), :pass])
+  }
+
   if rng.below(2) == 0 { orders.push(:reword(number, text)) }
   if rng.below(30) == 0 { orders.push(:end) }
   if rng.below(if @draft > 0 { 8 } else { 150 }) == 0 { orders.push(:decline) }

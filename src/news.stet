@@ -1,7 +1,7 @@
 // Words what has happened in a debate, for one of its two readers.
 import ./debate { Debate, Move, max_attempts, max_points }
 import ./margin
-import ./protocol { summary_label }
+import ./protocol { concede_command, summary_label }
 import ./room { Draft, Room, Turn }
 import ./topic { Side, Topic }
 
@@ -40,7 +40,8 @@ fn report_move(turn: Turn, who: Str, move: Move) -> Text {
       if turn.attempt < max_attempts { return item }
       item + "MISSED {turn.point} After {max_attempts} tries, it goes down as never understood.\n"
     }
-    :concede(number) => "CONCEDED {number} {who} conceded it.\n"
+    :concede_wording(number, _) | :legacy_concede(number) =>
+      "CONCEDED {number} {who} conceded it.\n"
     :pass => "PASSED {who} passed.\n"
     :end => "ENDED {who} ended the debate.\n"
     :reword(number, text) => wrap("REWORDED {number} {who} reworded it: {text}")
@@ -87,7 +88,10 @@ fn advise_in_debate(debate: Debate, side: Side) -> Text {
   if debate.floor != side { return "It's your partner's turn." }
   var choices = List<Text>()
   can_answer = debate.points.last() is some(latest) and latest.can_be_answered_by(side)
-  if can_answer { choices.push("CONCEDE {number}") }
+  if can_answer {
+    choices.push(concede_command(number, debate.points[number - 1].wording()))
+  }
+
   if number < max_points {
     if can_answer { choices.push("REBUT {number} and your reply") }
     choices.push("POINT and a new point")

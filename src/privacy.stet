@@ -22,19 +22,14 @@ fn outcome(reply: fn() -> Text fails Refusal) -> Outcome {
   :replied(reply() catch refusal { return :refused(refusal) })
 }
 
-pub fn news_is_private(
-  edit state: State,
-  viewer: Sitting,
-  action: Action,
-  tampering: Tampering,
-) -> Bool fails nothing {
+pub fn news_is_private(edit state: State, viewer: Sitting, tampering: Tampering) -> Bool
+    fails nothing {
   claim result
 
   (seat, told) = (viewer.seat, viewer.turns_told)
   if tampering.id == seat.room { return true }
   var first = copy viewer, second = copy viewer
-  before =
-    (first.has_news(state), first.concedes_unseen_words(state, action), first.catch_up(state))
+  before = (first.has_news(state), first.catch_up(state))
   old_turns = state.turns_after(seat, told)
   state.tamper(tampering)
   new_turns = state.turns_after(seat, told)
@@ -44,8 +39,7 @@ pub fn news_is_private(
   prove old_turns.get(size) == state.turns.row((seat.room, told + size + 1))
   prove old_turns == new_turns
 
-  after =
-    (second.has_news(state), second.concedes_unseen_words(state, action), second.catch_up(state))
+  after = (second.has_news(state), second.catch_up(state))
   old_turns == new_turns and before == after and first == second
 }
 

@@ -29,6 +29,7 @@ pub const help = """
   HELP CLARIFY text      Turn the summary down, and say what it missed.
   HELP REBUT 1 text      On your turn, answer any point that you have said back fairly.
   HELP CONCEDE 1         Grant such a point, at any time. Otherwise it's shown as disputed.
+  HELP CONCEDE 1v2       Grant its second wording, if it was reworded. Always name the latest.
   HELP REWORD 1 text     Replace the words of your own point, up to three times.
   HELP PASS              Give up your turn. Two passes in a row end the debate.
   HELP END               End the debate now.
@@ -62,7 +63,7 @@ pub fn parse(line: [u8]) -> Command fails Refusal {
     "SAYBACK" => play(:say_back(parse_speech(argument)))
     "ACCEPT" => play(parse_acceptance(argument))
     "CLARIFY" => play(:clarify(parse_speech(argument)))
-    "CONCEDE" => play(:concede(parse_number(argument)))
+    "CONCEDE" => play(parse_concession(argument))
     "REWORD" => {
       (number, text) = argument.cut(' ')
       play(:reword(parse_number(number), parse_speech(text else "")))
@@ -109,6 +110,17 @@ fn parse_acceptance(argument: Str) -> Move fails Refusal {
   fail Refusal.bad_label
 }
 
+// Returns what to type to concede this wording. "3v2" is point 3 after its first rewording.
+pub fn concede_command(point: Int, wording: Int) -> Text {
+  if wording == 1 { "CONCEDE {point}" } else { "CONCEDE {point}v{wording}" }
+}
+
+fn parse_concession(argument: Str) -> Move fails Refusal {
+  label = argument.lower_ascii()
+  (number, wording) = label.cut('v')
+  :concede_wording(parse_number(number), parse_number(wording else "1"))
+}
+
 expect parse(" start ") == :start
 expect parse("no!") == :answer(:strong_no)
 expect parse("resume  12ab") == :resume("12ab")
@@ -116,9 +128,11 @@ expect parse(each("", "START now", "yes!!", "no way")) fails :unknown
 expect parse("Rebut 12  Not so.") == play(:rebut(12, "Not so."))
 expect parse("reword 12  Not so.") == play(:reword(12, "Not so."))
 expect parse("ACCEPT 3B") == play(:accept(3, 2))
+expect parse(each("CONCEDE 3", "concede 3v1")) == play(:concede_wording(3, 1))
+expect parse("CONCEDE 12V4") == play(:concede_wording(12, 4))
 expect parse(each("end of story", "leave it", "later on")) fails :unknown
 expect parse(each("POINT", "REBUT 1", "REWORD 1", "SAYBACK a\rPOINT b")) fails :bad_text
 expect parse(each("REBUT no", "REWORD", "CONCEDE -1")) fails :bad_number
-expect parse("CONCEDE 99999999999999999999") fails :bad_number
+expect parse("CONCEDE {each("", "1v")}99999999999999999999") fails :bad_number
 expect parse(each("ACCEPT", "ACCEPT 3", "ACCEPT 3d")) fails :bad_label
 expect parse("ACCEPT 99999999999999999999a") fails :bad_label

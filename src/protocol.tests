@@ -21,3 +21,13 @@ test "whatever follows ACCEPT is either a number and a letter, or is refused as 
 
   expect refusal_of("ACCEPT {argument}") == if is_label { none } else { "bad_label" }
 }
+
+test "whatever follows CONCEDE is a number, or two with a v between them, or else a bad number" {
+  pieces = ["", "0", "12", "v", "V", "a", "-", "+", " ", "é"]
+  argument = pieces[each(0..10)] + pieces[each(0..10)] + pieces[each(0..10)] + each("", "v2")
+  parts = argument.trim().replace("V", "v").split('v').map(part => copy part)
+  is_label = parts.size <= 2
+    and parts.all(part => not part.is_empty() and part.bytes.all(byte => byte.is_digit()))
+
+  expect refusal_of("CONCEDE {argument}") == if is_label { none } else { "bad_number" }
+}

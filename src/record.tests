@@ -25,7 +25,7 @@ test "the tree puts each rebuttal under its point, and leaves out summaries that
   var debate = Debate.new()
   debate.exchange(:point("Cars are loud."), "You dislike the noise.")
   debate.exchange(:rebut(1, "Buses are louder."), "The noise would get worse.")
-  debate.play(:yes, :concede(2))
+  debate.play(:yes, :concede_wording(2, 1))
   debate.exchange(:point("Children could play."), "It would be safer.")
   debate.play(:no, :rebut(1, "Engines are going."))
   debate.play(:yes, :say_back("You are dreaming."))
@@ -208,7 +208,7 @@ test "a tree reads back with each point's words, summary, outcome and place" (se
     made.push(debate.make_any_point(edit rng, made))
     at = rng.below(made.size)
     if rng.below(3) == 0 and made[at].outcome() == "DISPUTED" {
-      debate.play(if made[at].author == "Yes" { :no } else { :yes }, :concede(at + 1))
+      debate.play(if made[at].author == "Yes" { :no } else { :yes }, :concede_wording(at + 1, 1))
       made[at].is_conceded = true
     }
   }

@@ -1,7 +1,7 @@
 // Keeps one call up to date with its debate.
 import ./news
 import ./refusal { Refusal }
-import ./room { Action, Room }
+import ./room { Room }
 import ./state { Seat, State }
 
 // A seat, and what this call has been told of its room so far.
@@ -19,14 +19,6 @@ pub fn Sitting.has_news(self, state: State) -> Bool {
   not state.has_room(@seat)
     or state.has_turn(@seat, @turns_told + 1)
     or state.is_partner_here(@seat) != @was_partner_here
-}
-
-// Whether this action concedes a point whose latest words this call has yet to be sent.
-pub fn Sitting.concedes_unseen_words(self, state: State, action: Action) -> Bool {
-  :move(:concede(number)) = action else return false
-  state.turns_after(@seat, @turns_told).any(turn => {
-    turn.action is :move(:reword(reworded, _)) and reworded == number
-  })
 }
 
 // Returns all that the reader hasn't been told yet, and then what they can do next. Returns none if

@@ -108,6 +108,14 @@ test "a text counts against the address that sent it, whichever seat it was for"
   state.act(bo, :move(:clarify("No.")), first, next_day)
 }
 
+test "a concession that an earlier release saved is replayed, but no new one skips its wording" {
+  var state = state_in_debate(), sitting = Sitting(ann)
+  action = Action.move(:legacy_concede(1))
+  expect state.act(bo, action, home, Moment.epoch()) fails :unknown
+  state.turns.insert((1, 4), Turn { side: :no, action, point: 1, attempt: 1 })
+  expect sitting.catch_up(state)?.contains("\nCONCEDED 1 Your partner conceded it.\n") == true
+}
+
 // ## The rules, broken on purpose
 
 fn state_approved_by(seats: [Seat]) -> State {
@@ -167,7 +175,7 @@ fn State.force_action(edit self, seat: Seat, action: Action) {
 }
 
 test "a room can't change without a turn, or by another turn than the one that readers are told" {
-  concede = Action.move(:concede(1))
+  concede = Action.move(:concede_wording(1, 1))
   expect is_allowed(state_in_debate(), state => state.act(bo, concede, home, Moment.epoch()))
   expect not is_allowed(state_in_debate(), state => state.force_action(bo, concede))
   expect not is_allowed(state_in_debate(), state => {
@@ -183,7 +191,7 @@ test "a room can't open with words already in it" {
 }
 
 test "a turn can't be made up, edited or lost" {
-  forged = Turn { side: :no, action: :move(:concede(1)), point: 1, attempt: 1 }
+  forged = Turn { side: :no, action: :move(:concede_wording(1, 1)), point: 1, attempt: 1 }
   expect not is_allowed(state_in_debate(), state => state.turns.put((1, each(3, 4)), forged))
   expect not is_allowed(state_in_debate(), state => state.turns.remove((1, 3)))
 }
@@ -246,8 +254,9 @@ const actions_to_try: List<Action> = [
   :move(:rebut(1, "Buses are louder.")),
   :move(:say_back("It would get worse.")),
   :move(:accept(2, 1)),
-  :move(:concede(1)),
-  :move(:concede(2)),
+  :move(:concede_wording(1, 1)),
+  :move(:concede_wording(1, 2)),
+  :move(:concede_wording(2, 1)),
   :move(:reword(1, "Cars are noisy.")),
   :move(:end),
   :approve(1),
@@ -295,6 +304,7 @@ fn try_every_command(state: State, seat: Seat) -> List<(Text, Refusal?)> {
   room = state.room(seat) else panic("the room is there")
   for n in 1..=max(room.debate.points.size, room.draft?.number else 0) + 1 {
     lines.append(["REBUT {n} Hi.", "REWORD {n} Hi.", "CONCEDE {n}", "APPROVE {n}"])
+    lines.append(["CONCEDE {n}v2", "CONCEDE {n}v3", "CONCEDE {n}v4"])
     lines.append(["ACCEPT {n}a", "ACCEPT {n}b", "ACCEPT {n}c"])
   }
 

@@ -51,7 +51,7 @@ pub fn handle_connection(edit connection: listener.Connection, setup: Setup) {
       match e {
         listener.EndReason(reason) => fail reason
         Refusal(refusal) => {
-          complaint = "ERR {refusal.name} {refusal.explanation}\n"
+          complaint = complain(refusal)
 
           // A first line that isn't a command may be another protocol's, whose later lines mustn't
           // run.
@@ -70,6 +70,12 @@ pub fn handle_connection(edit connection: listener.Connection, setup: Setup) {
 
     connection.send(reply + call.catch_up(database.state()))
   }
+}
+
+fn complain(refusal: Refusal) -> Text {
+  line = "ERR {refusal.name} {refusal.explanation}"
+  :old_wording(point, latest) = refusal else return "{line}\n"
+  "{line} {protocol.concede_command(point, latest)}\n"
 }
 
 // Returns none if there's news for the reader first.
