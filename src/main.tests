@@ -1648,6 +1648,38 @@ test "however late a reader sends the CONCEDE they were offered, it's for the wo
   })
 }
 
+// ## What the record owns up to
+
+test "the record says that a point was reworded, whether that came before its rebuttal or after" {
+  with_server(() => {
+    _ = pair_ann_and_bo()
+    act_out(["ann POINT Cars hurt children.", "bo SAYBACK You find cars unsafe.", "ann ACCEPT 1a"])
+    rewording = ["ann REWORD 1 Children deserve to be safe."]
+    is_early = each(false, true)
+    if is_early { act_out(rewording) }
+    act_out(["bo REBUT 1 That is not true.", "ann SAYBACK You deny it.", "bo ACCEPT 2a"])
+    expect send("ann", "TREE").contains("reworded") == is_early
+    if not is_early { act_out(rewording) }
+
+    draft = send("ann", "END")
+    act_out(["ann APPROVE 1", "bo APPROVE 1"])
+    for reply in [draft, send("editor", "READ 1")] {
+      expect quoted_lines(reply).join("\n").ends_with("""
+        | #1 Yes makes a point (reworded): DISPUTED
+        | │  said  > Children deserve to be safe.
+        | │  heard > You find cars unsafe.
+        | │
+        | │  #2 No rebuts #1: DISPUTED
+        | │  │  said  > That is not true.
+        | │  │  heard > You deny it.
+        |
+        | 2 points: 0 conceded, 2 disputed, 0 never understood.
+        | A reworded point's summary and rebuttals may answer its earlier words.
+        """)
+    }
+  })
+}
+
 // ## The daily allowance
 
 // Makes a point that takes three summaries and two clarifications, which is six texts.
