@@ -211,7 +211,8 @@ pub fn Model.tree(self, parent: Int = 0) -> List<Text> {
       (_, false) => "DISPUTED"
     }
 
-    lines.push("#{index + 1} {author} {role}: {outcome}")
+    mark = if it.rewordings_left < 3 { " (reworded)" } else { "" }
+    lines.push("#{index + 1} {author} {role}{mark}: {outcome}")
     lines.push("said  > {it.said}")
     if it.heard is some(heard) { lines.push("heard > {heard}") }
     lines.append(@tree(index + 1))

@@ -5,6 +5,7 @@ import ./pairing { Reader }
 import ./speech { Speech }
 import ./survey { Tally }
 import ./terminals { any_text, fits_terminals }
+import ./topic { Side }
 
 fn sample_topic() -> Topic {
   ann = Reader { key: "ann", answers: [:strong_yes, :no] }
@@ -163,7 +164,14 @@ fn some_words(edit rng: random.Rng, first: Str) -> Speech {
 }
 
 // `path` is the numbers of the points that lead to this one, ending with its own.
-data Made { path: List<Int>, author: Text, said: Text, heard: Text?, is_conceded: Bool = false }
+data Made {
+  path: List<Int>,
+  author: Text,
+  said: Text,
+  heard: Text?,
+  is_conceded: Bool = false,
+  rewordings: Int = 0,
+}
 
 // Makes a point that may rebut an earlier one and may never be understood, and notes what was said.
 fn Debate.make_any_point(edit self, edit rng: random.Rng, made: [Made]) -> Made {
@@ -191,6 +199,16 @@ fn Debate.make_any_point(edit self, edit rng: random.Rng, made: [Made]) -> Made 
   Made { path: ancestors + [number], author: title, said, heard }
 }
 
+// Rewords one of these points, unless it has had its three, and perhaps to the same words.
+fn Debate.reword_any_point(edit self, edit rng: random.Rng, edit made: [Made]) {
+  at = rng.below(made.size)
+  edit it = made[at]
+  if it.rewordings == 3 { return }
+  if not it.is_conceded and rng.below(2) == 0 { it.said = some_words(edit rng, "Again-{at + 1}") }
+  @play(if it.author == "Yes" { :yes } else { :no }, :reword(at + 1, it.said))
+  it.rewordings += 1
+}
+
 fn Made.outcome(self) -> Str {
   if @heard is none { "NEVER UNDERSTOOD" } else if @is_conceded { "CONCEDED" } else { "DISPUTED" }
 }
@@ -198,19 +216,23 @@ fn Made.outcome(self) -> Str {
 fn Made.entry(self) -> Entry {
   depth = @path.size - 1
   role: Text = if depth == 0 { "makes a point" } else { "rebuts #{@path[depth - 1]}" }
-  heading = "#{@path[depth]} {@author} {role}: {@outcome()}"
+  mark = if @rewordings > 0 { " (reworded)" } else { "" }
+  heading = "#{@path[depth]} {@author} {role}{mark}: {@outcome()}"
   Entry { depth: min(depth, 8), heading, said: @said, heard: @heard }
 }
 
-test "a tree reads back with each point's words, summary, outcome and place" (seed: u64) {
+test "a tree reads back with each point's words, summary, outcome, place and mark" (seed: u64) {
   var rng = random.new(seed), debate = Debate.new(), made = List<Made>()
   for _ in 0..2 + rng.below(40) {
     made.push(debate.make_any_point(edit rng, made))
     at = rng.below(made.size)
     if rng.below(3) == 0 and made[at].outcome() == "DISPUTED" {
-      debate.play(if made[at].author == "Yes" { :no } else { :yes }, :concede_wording(at + 1, 1))
+      listener: Side = if made[at].author == "Yes" { :no } else { :yes }
+      debate.play(listener, :concede_wording(at + 1, made[at].rewordings + 1))
       made[at].is_conceded = true
     }
+
+    if rng.below(6) == 0 { debate.reword_any_point(edit rng, edit made) }
   }
 
   page = draw(sample_topic(), debate)
@@ -220,7 +242,12 @@ test "a tree reads back with each point's words, summary, outcome and place" (se
     "{made.count(it => it.outcome() == outcome)} {outcome.lower_ascii()}"
   })
 
-  expect page.ends_with("\n\n{made.size} points: {totals.join(", ")}.\n")
+  var ending = "\n\n{made.size} points: {totals.join(", ")}.\n"
+  if made.any(it => it.rewordings > 0) {
+    ending.add("A reworded point's summary and rebuttals may answer its earlier words.\n")
+  }
+
+  expect page.ends_with(ending)
 }
 
 // ## Any text at all
