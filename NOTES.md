@@ -18,6 +18,7 @@ None.
 12. Only I can reword my point.
 13. Once I'm told `REWORDED`, the record has my new words for that point, and not the old ones.
 14. I concede only the very words that my `CONCEDE` names.
+15. Every new draft marks each point that was reworded.
 
 ## Other rules
 - Readers are paired every 10 seconds. A round first pairs those who are connected, held or not. It then pairs the held readers who remain, connected or not, but only if they're close or have both been in line for 24 hours.
@@ -45,6 +46,7 @@ None.
 - A rewording doesn't undo an acceptance, so the point can still be rebutted. Otherwise an author could dodge every rebuttal.
 - A `CONCEDE` that would otherwise be taken gets `old_wording` if it names any wording but the latest, even one with the same words or one that doesn't exist, such as `1v0`. A label that isn't a number, or two with a `v` or `V` between them, gets `bad_number`.
 - A rewording counts even if the words are the same. After the end, each makes a new draft, which both must approve.
+- A draft or a record that an earlier release saved keeps its text, even if it lacks a mark or a line that this one would draw. Such a draft can still be published.
 - The old words of a reworded point stay in the pair's own replay until the debate is erased.
 - A code is for one place in line and the debate that it leads to, and works from several calls at once. A reader is told when their partner isn't there, and that they can hang up and `RESUME` later, unless the debate is closed. Nobody loses a turn for being slow.
 - A call can't `START` or `RESUME` while it's in line, even with its own code, or until its debate is published or declined.

@@ -50,6 +50,8 @@ pub fn Point.accepted_summary(self) -> Speech? {
 // The number of its latest words. The first are wording 1.
 pub fn Point.wording(self) -> Int { @rewordings + 1 }
 
+pub fn Point.was_reworded(self) -> Bool { @rewordings > 0 }
+
 pub fn Point.is_open(self) -> Bool { @stage is :unheard | :said_back(_) }
 
 // Whether this reader has said the point back fairly, and has yet to concede it.

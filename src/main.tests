@@ -1323,7 +1323,7 @@ test "a point that's reworded before it's said back is debated in its new words"
     expect send("bo", "SAYBACK Traffic endangers them.").starts_with("SUMMARY 1a ")
     act_out(["ann ACCEPT 1a"])
     expect points_in(send("bo", "TREE")) == [
-      "#1 Yes makes a point: DISPUTED",
+      "#1 Yes makes a point (reworded): DISPUTED",
       "said  > Cars are not safe for children.",
       "heard > Traffic endangers them.",
     ]
@@ -1343,7 +1343,7 @@ test "a rewording gives no more tries, and doesn't interrupt two passes" {
     reply = send("bo", "PASS")
     expect reply.starts_with("PASSED You passed.\nDRAFT 1 ")
     expect points_in(reply)
-      == ["#1 Yes makes a point: NEVER UNDERSTOOD", "said  > Cars keep me awake."]
+      == ["#1 Yes makes a point (reworded): NEVER UNDERSTOOD", "said  > Cars keep me awake."]
   })
 }
 
@@ -1364,7 +1364,7 @@ test "a reworded rebuttal is published in its place, without its old words, and 
     expect not published.contains("Hale") and published.contains("""
       | │  heard > You dislike the noise.
       | │
-      | │  #2 No rebuts #1: DISPUTED
+      | │  #2 No rebuts #1 (reworded): DISPUTED
       | │  │  said  > My neighbour can't walk to a bus stop.
       """)
   })

@@ -45,7 +45,12 @@ pub fn draw(topic: Topic, debate: Debate) -> Text {
     "{debate.points.count(point => outcome_of(point) == outcome)} {outcome.label}"
   })
 
-  page + "\n{debate.points.size.with_noun("point", "points")}: {totals.join(", ")}.\n"
+  page.add("\n{debate.points.size.with_noun("point", "points")}: {totals.join(", ")}.\n")
+  if debate.points.any(point => point.was_reworded()) {
+    page.add("A reworded point's summary and rebuttals may answer its earlier words.\n")
+  }
+
+  page
 }
 
 // Adds the point with this number, and below it all that rebuts it.
@@ -55,9 +60,9 @@ fn add_branch(edit page: Text, points: [Point], number: Int, depth: Int) {
   point = points[number - 1]
   indent = "│  ".repeat(min(depth, max_indent))
   role: Text = if point.rebuts is some(parent) { "rebuts #{parent}" } else { "makes a point" }
-  page.add(
-    "{indent}#{number} {point.author.title} {role}: {outcome_of(point).label.upper_ascii()}\n"
-  )
+  mark = if point.was_reworded() { " (reworded)" } else { "" }
+  outcome = outcome_of(point).label.upper_ascii()
+  page.add("{indent}#{number} {point.author.title} {role}{mark}: {outcome}\n")
 
   // Every line of a reader's words is marked with ">", so none can pass for one of the relay's.
   more = "{indent}│        > "

@@ -102,7 +102,9 @@ def largest_debate_survives_a_kill():
             partner.until(f"REWORDED {number} Your ")
     draft = author.record()
     assert sum("said  > t2 " in line for line in draft) == POINTS
-    assert draft[-1] == "| 100 points: 0 conceded, 100 disputed, 0 never understood.\n"
+    assert sum(line.endswith(" (reworded): DISPUTED\n") for line in draft) == POINTS
+    assert draft[-2:] == ["| 100 points: 0 conceded, 100 disputed, 0 never understood.\n",
+                          "| A reworded point's summary and rebuttals may answer its earlier words.\n"]
     author.ask(f"APPROVE {POINTS + 1}", "APPROVED")
 
     restart()
