@@ -1680,6 +1680,26 @@ test "the record says that a point was reworded, whether that came before its re
   })
 }
 
+test "the record says that a point was still open at the end, unless it had had its three tries" {
+  with_server(() => {
+    _ = pair_ann_and_bo()
+    act_out(["ann POINT Cars are slow."])
+    replies = each(0..=6)
+    for at in 0..replies {
+      act_out([["bo SAYBACK Nonsense.", "ann CLARIFY No."][at % 2]])
+    }
+
+    expect not send("ann", "TREE").contains("ended")
+    note = if replies < 6 { "| │  The debate ended with this point still open.\n" } else { "" }
+    expect quoted_lines(send(each("ann", "bo"), "END")).join("\n").ends_with("""
+      | #1 Yes makes a point: NEVER UNDERSTOOD
+      | │  said  > Cars are slow.
+      {note}|
+      | 1 point: 0 conceded, 0 disputed, 1 never understood.
+      """)
+  })
+}
+
 // ## The daily allowance
 
 // Makes a point that takes three summaries and two clarifications, which is six texts.
