@@ -1931,7 +1931,7 @@ data Expected {
 // Returns the lines of a record that are about its points, without their indents.
 fn points_in(reply: Str) -> List<Text> {
   lines = quoted_lines(reply).map(line => copy line[1..].replace("│", "").trim())
-  lines.filter(line => line.starts_with("#") or line.contains("> "))
+  lines.filter(line => line.starts_with("#") or line.contains("> ") or line.ends_with(" open."))
 }
 
 // Returns what this reader should be told of all that has happened since the debate was as

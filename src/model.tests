@@ -215,6 +215,10 @@ pub fn Model.tree(self, parent: Int = 0) -> List<Text> {
     lines.push("#{index + 1} {author} {role}{mark}: {outcome}")
     lines.push("said  > {it.said}")
     if it.heard is some(heard) { lines.push("heard > {heard}") }
+    if @draft > 0 and @pending is not none and index == @remarks.size - 1 {
+      lines.push("The debate ended with this point still open.")
+    }
+
     lines.append(@tree(index + 1))
   }
 

@@ -121,7 +121,13 @@ test "every point is drawn once, whatever it rebuts" (targets: List<u8>) {
 // ## Reading a tree back
 
 // A point as someone who reads the page would take it in.
-data Entry { depth: Int, heading: Text, said: Text = "", heard: Text? = none }
+data Entry {
+  depth: Int,
+  heading: Text,
+  said: Text = "",
+  heard: Text? = none,
+  was_open: Bool = false,
+}
 
 fn read_entries(page: Str) -> List<Entry> {
   var entries = List<Entry>()
@@ -140,7 +146,13 @@ fn read_entries(page: Str) -> List<Entry> {
     }
 
     edit entry = entries[entries.size - 1]
-    expect depth == entry.depth + 1
+    expect depth == entry.depth + 1 and not entry.was_open
+    if rest == "The debate ended with this point still open." {
+      expect entry.said != ""
+      entry.was_open = true
+      continue
+    }
+
     match (rest[..8], entry.heard) {
       ("said  > ", none) => entry.said.add(rest[8..])
       ("      > ", none) => entry.said.add(" {rest[8..]}")
@@ -171,10 +183,12 @@ data Made {
   heard: Text?,
   is_conceded: Bool = false,
   rewordings: Int = 0,
+  is_open: Bool = false,
 }
 
 // Makes a point that may rebut an earlier one and may never be understood, and notes what was said.
-fn Debate.make_any_point(edit self, edit rng: random.Rng, made: [Made]) -> Made {
+// It's left open if it needs more than this many summaries and verdicts.
+fn Debate.make_any_point(edit self, edit rng: random.Rng, made: [Made], replies: Int) -> Made {
   (author, number) = (@floor, made.size + 1)
   title: Text = if author is :yes { "Yes" } else { "No" }
   targets = made.filter(it => it.author != title and it.heard is not none and not it.is_conceded)
@@ -185,8 +199,10 @@ fn Debate.make_any_point(edit self, edit rng: random.Rng, made: [Made]) -> Made 
 
   var heard: Text? = none
   for attempt in 1..=3 {
+    if replies < 2 * attempt - 1 { break }
     summary = some_words(edit rng, "Summary-{number}-{attempt}")
     @play(author.other(), :say_back(summary))
+    if replies < 2 * attempt { break }
     if rng.below(2) == 0 {
       @play(author, :accept(number, attempt))
       heard = summary
@@ -196,7 +212,13 @@ fn Debate.make_any_point(edit self, edit rng: random.Rng, made: [Made]) -> Made 
     @play(author, :clarify("Not quite."))
   }
 
-  Made { path: ancestors + [number], author: title, said, heard }
+  Made {
+    path: ancestors + [number],
+    author: title,
+    said,
+    heard,
+    is_open: heard is none and replies < 6,
+  }
 }
 
 // Rewords one of these points, unless it has had its three, and perhaps to the same words.
@@ -213,18 +235,25 @@ fn Made.outcome(self) -> Str {
   if @heard is none { "NEVER UNDERSTOOD" } else if @is_conceded { "CONCEDED" } else { "DISPUTED" }
 }
 
-fn Made.entry(self) -> Entry {
+fn Made.entry(self, is_over: Bool) -> Entry {
   depth = @path.size - 1
   role: Text = if depth == 0 { "makes a point" } else { "rebuts #{@path[depth - 1]}" }
   mark = if @rewordings > 0 { " (reworded)" } else { "" }
   heading = "#{@path[depth]} {@author} {role}{mark}: {@outcome()}"
-  Entry { depth: min(depth, 8), heading, said: @said, heard: @heard }
+  Entry {
+    depth: min(depth, 8),
+    heading,
+    said: @said,
+    heard: @heard,
+    was_open: @is_open and is_over,
+  }
 }
 
-test "a tree reads back with each point's words, summary, outcome, place and mark" (seed: u64) {
+test "a tree reads back with each point's words, summary, outcome, place and marks" (seed: u64) {
   var rng = random.new(seed), debate = Debate.new(), made = List<Made>()
-  for _ in 0..2 + rng.below(40) {
-    made.push(debate.make_any_point(edit rng, made))
+  for points_left in reverse 0..2 + rng.below(40) {
+    replies = if points_left == 0 { rng.below(7) } else { 6 }
+    made.push(debate.make_any_point(edit rng, made, replies))
     at = rng.below(made.size)
     if rng.below(3) == 0 and made[at].outcome() == "DISPUTED" {
       listener: Side = if made[at].author == "Yes" { :no } else { :yes }
@@ -235,8 +264,10 @@ test "a tree reads back with each point's words, summary, outcome, place and mar
     if rng.below(6) == 0 { debate.reword_any_point(edit rng, edit made) }
   }
 
+  is_over = each(false, true)
+  if is_over { debate.play(Side.all[rng.below(2)], :end) }
   page = draw(sample_topic(), debate)
-  expect read_entries(page) == made.sorted_by(it => it.path[..]).map(it => it.entry())
+  expect read_entries(page) == made.sorted_by(it => it.path[..]).map(it => it.entry(is_over))
 
   totals = ["CONCEDED", "DISPUTED", "NEVER UNDERSTOOD"].map(outcome => {
     "{made.count(it => it.outcome() == outcome)} {outcome.lower_ascii()}"
