@@ -38,7 +38,7 @@ None.
 - News that's over 78 columns is wrapped at 76 by the same rules, with `> ` before each later line. A run of spaces in it becomes one, and nothing shows whether a break was a space or a split word. Only news with a reader's words is wrapped.
 - Clarifications, and summaries that weren't accepted, reach the partner but stay out of the record.
 - A point that was understood, and then neither conceded nor rebutted, is shown as disputed.
-- A point that has no accepted summary yet is shown as never understood, even if the debate ended before anyone tried.
+- A point that has no accepted summary yet is shown and counted as never understood. If it was waiting for a summary or a verdict at `END`, a line under its words says so. A `DECLINE` closes a debate without adding that line to `TREE`.
 - An `ACCEPT` gets `bad_label` unless it's followed by a number and then a, b or c.
 - A point can have several rebuttals, and can be conceded after them. A conceded point can't be rebutted, and a concession can't be taken back.
 - A point can be reworded three times, at any stage, until the record is published or declined. It keeps its number, its rebuttals, its tries, its outcome and any summary, even one that repeats the old words. The turn doesn't change, and two passes with a rewording between them are still in a row.

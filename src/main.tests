@@ -1377,7 +1377,7 @@ test "a rewording after the end makes a new draft, and that's what is published"
     (for_ann, for_bo) = (send("ann", "REWORD 1 Cars are noisy."), receive("bo"))
     expect for_ann.starts_with("REWORDED 1 You reworded it: Cars are noisy.\nDRAFT 2 ")
     expect for_bo.starts_with("REWORDED 1 Your partner reworded it: Cars are noisy.\nDRAFT 2 ")
-    expect points_in(for_ann)[1..] == ["said  > Cars are noisy."]
+    expect points_in(for_ann)[1..] == ["said  > Cars are noisy.", still_open]
     expect send("bo", "APPROVE 1").starts_with("ERR old_draft ")
 
     act_out(["ann APPROVE 2", "bo APPROVE 2"])
@@ -1514,7 +1514,7 @@ test "whatever fails, a rewording that either reader saw is kept, along with its
     was_saved = replay.contains("\nREWORDED 1 ")
     expect was_saved or not seen.contains("REWORDED 1 ")
     expect points_in(replay)[1..]
-      == ["said  > Cars are {if was_saved { "noisy" } else { "loud" }}."]
+      == ["said  > Cars are {if was_saved { "noisy" } else { "loud" }}.", still_open]
     expect send("bo again", "APPROVE 1").contains("\nPUBLISHED 1 ") == not was_saved
   })
 }
@@ -1928,10 +1928,12 @@ data Expected {
   quota: Quota = Quota { texts_per_day: 1_000 },
 }
 
+const still_open = "The debate ended with this point still open."
+
 // Returns the lines of a record that are about its points, without their indents.
 fn points_in(reply: Str) -> List<Text> {
   lines = quoted_lines(reply).map(line => copy line[1..].replace("│", "").trim())
-  lines.filter(line => line.starts_with("#") or line.contains("> ") or line.ends_with(" open."))
+  lines.filter(line => line.starts_with("#") or line.contains("> ") or line == still_open)
 }
 
 // Returns what this reader should be told of all that has happened since the debate was as

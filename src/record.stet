@@ -38,7 +38,7 @@ pub fn draw(topic: Topic, debate: Debate) -> Text {
   for index, point in debate.points {
     if point.rebuts is not none { continue }
     page.add("\n")
-    add_branch(edit page, debate.points, index + 1, depth: 0)
+    add_branch(edit page, debate, index + 1, depth: 0)
   }
 
   totals = Outcome.all.map(outcome => {
@@ -54,10 +54,10 @@ pub fn draw(topic: Topic, debate: Debate) -> Text {
 }
 
 // Adds the point with this number, and below it all that rebuts it.
-fn add_branch(edit page: Text, points: [Point], number: Int, depth: Int) {
-  decreases points.size - number
+fn add_branch(edit page: Text, debate: Debate, number: Int, depth: Int) {
+  decreases debate.points.size - number
 
-  point = points[number - 1]
+  point = debate.points[number - 1]
   indent = "│  ".repeat(min(depth, max_indent))
   role: Text = if point.rebuts is some(parent) { "rebuts #{parent}" } else { "makes a point" }
   mark = if point.was_reworded() { " (reworded)" } else { "" }
@@ -71,12 +71,16 @@ fn add_branch(edit page: Text, points: [Point], number: Int, depth: Int) {
     add_wrapped(edit page, "{indent}│  heard > ", more, summary)
   }
 
-  for index in number..points.size {
-    if points[index].rebuts == number {
+  if debate.is_over and point.is_open() {
+    page.add("{indent}│  The debate ended with this point still open.\n")
+  }
+
+  for index in number..debate.points.size {
+    if debate.points[index].rebuts == number {
       page.add("{indent}│\n")
 
       // allow(deep-input): a debate has at most 100 points
-      add_branch(edit page, points, index + 1, depth + 1)
+      add_branch(edit page, debate, index + 1, depth + 1)
     }
   }
 }
