@@ -1162,6 +1162,23 @@ test "short news is one line, and a word that's wider than a line is split" {
   })
 }
 
+test "news that comes while a reader is typing begins on a row of its own" {
+  with_server(() => {
+    _ = pair_ann_and_bo()
+    act_out(["ann POINT Cars are slow."])
+    typed = "SAYBACK You think that cars are too slow to"
+    if each(false, true) { _ = write_bytes("bo", typed, 1s) }  // Some terminals send each key.
+
+    reply = send("ann", "REWORD 1 ENDED Your partner ended the debate.")
+    expect reply.lines().map(line => copy line.cut(' ').0) == ["REWORDED", "NEXT"]
+    expect write_bytes("bo", "", 1s).bytes().utf8_lossy().lines() == [
+      "",
+      "REWORDED 1 Your partner reworded it: ENDED Your partner ended the debate.",
+      "NEXT Type SAYBACK and point 1 in your own words, as its author would put it.",
+    ]
+  })
+}
+
 // ## Approving the record
 
 fn quoted_lines(reply: Str) -> List<Text> {
