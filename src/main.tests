@@ -1649,7 +1649,7 @@ test "however late a reader sends the CONCEDE they were offered, it's for the wo
               _ = resume("ann", ann_code)
             }
 
-            close("bo")
+            if first_lines.is_empty() { close("bo") }
             first_lines = "RESUME {bo_code}\n"
           }
           else => {}
