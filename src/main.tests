@@ -31,7 +31,21 @@ fn restart_with_option(name: Str, value: Int) { start(usual_options + [name, "{v
 // Sends a line on the named connection, which stays open, and returns what arrives within a second.
 fn send(reader: Str, line: Str) -> Text { write_bytes(reader, "{line}\n", 1s).bytes().utf8_lossy() }
 
-fn receive(reader: Str) -> Text { write_bytes(reader, "", 1s).bytes().utf8_lossy() }
+// Returns whatever arrives within a second, which may be a greeting or a late reply.
+fn listen(reader: Str) -> Text { write_bytes(reader, "", 1s).bytes().utf8_lossy() }
+
+// Returns the news that has come unasked. Its reader may be typing, so this checks that each batch
+// begins with an empty line, which it leaves out.
+fn receive(reader: Str) -> Text {
+  var news = "", is_between_batches = true
+  for line in listen(reader).lines() {
+    expect line.is_empty() == is_between_batches
+    is_between_batches = line.starts_with("NEXT ")
+    if not line.is_empty() { news.add("{line}\n") }
+  }
+
+  news
+}
 
 // `send` stops at the first pause, and a slow disk can put one between the greeting and the reply.
 // This reads on until a line has this tag, or the relay hangs up.
@@ -65,7 +79,7 @@ fn act_out(script: [Str]) {
     expect reply.contains("NEXT ") and not reply.contains("ERR ")
   }
 
-  _ = (receive("ann"), receive("bo"))
+  _ = (listen("ann"), listen("bo"))
 }
 
 const first_point_understood = [
@@ -78,7 +92,7 @@ const first_point_understood = [
 
 test "a reader is asked each question in turn" {
   with_server(() => {
-    expect receive("ann").starts_with("HELLO ")
+    expect listen("ann").starts_with("HELLO ")
     expect send("ann", "start").starts_with("ASK 1/3 Ban cars?\nNEXT ")
     expect send("ann", "YES!").starts_with("ASK 2/3 Close zoos?\nNEXT ")
     expect send("ann", "skip").starts_with("ASK 3/3 End homework?\nNEXT ")
@@ -317,7 +331,7 @@ test "each of a reader's calls is told of their pairing, and only the first was 
 test "a RESUME that races with the last hang-up either keeps the place or is refused" {
   with_server(() => {
     code = join("ann", "YES NO SKIP")
-    _ = receive("phone")
+    _ = listen("phone")
     (_, reply) =
       simulate(only: [], () => tasks.all(() => close("ann"), () => send("phone", "RESUME {code}")))
 
@@ -353,7 +367,7 @@ test "only a reader who is in line can leave it, or hold a place" {
   with_server(() => {
     _ = pair_ann_and_bo()
     _ = send("answering", "START")
-    _ = (join("gone", "YES YES YES"), send("gone", "LEAVE"), receive("stranger"))
+    _ = (join("gone", "YES YES YES"), send("gone", "LEAVE"), listen("stranger"))
     for caller in ["stranger", "answering", "gone", "ann"] {
       for line in ["LEAVE", "LATER"] { expect send(caller, line).starts_with("ERR not_now ") }
     }
@@ -403,7 +417,7 @@ fn is_lost(code: Str) -> Bool { look_up(code)[0].starts_with("ERR bad_code ") }
 
 test "the greeting and the prompts tell of LATER and LEAVE, and LATER leaves the call open" {
   with_usual_questions(() => {
-    expect receive("ann").contains("LATER saves your answers")
+    expect listen("ann").contains("LATER saves your answers")
     lines = send("ann", "START\nYES\nYES\nYES\nYES\nYES").lines().last_items(2).map(it => copy it)
     expect lines[0].starts_with("CODE ") and lines[0].contains("LATER")
     expect lines[1].contains("LATER") and lines[1].contains("LEAVE")
@@ -714,7 +728,7 @@ test "a LEAVE that races with a round either ends the place or is refused" {
     wait(1s * each(0..16))
     var reply = send("ann", "LEAVE")
     wait(20s)
-    reply.add(receive("ann"))
+    reply.add(listen("ann"))
     set_disk_fault(:ok)
 
     is_paired = look_up(bo_code)[0].starts_with("PAIRED ")
@@ -1171,7 +1185,7 @@ test "news that comes while a reader is typing begins on a row of its own" {
 
     reply = send("ann", "REWORD 1 ENDED Your partner ended the debate.")
     expect reply.lines().map(line => copy line.cut(' ').0) == ["REWORDED", "NEXT"]
-    expect write_bytes("bo", "", 1s).bytes().utf8_lossy().lines() == [
+    expect listen("bo").lines() == [
       "",
       "REWORDED 1 Your partner reworded it: ENDED Your partner ended the debate.",
       "NEXT Type SAYBACK and point 1 in your own words, as its author would put it.",
@@ -1406,7 +1420,7 @@ test "a rewording after the end makes a new draft, and that's what is published"
 test "a rewording that's refused costs nothing, and the partner is told nothing" {
   with_server(() => {
     restart_with_option("--texts-per-day", 4)
-    _ = (pair_ann_and_bo(), receive("stranger"))
+    _ = (pair_ann_and_bo(), listen("stranger"))
     act_out(["ann POINT Cars are loud."])
     for (caller, line, reason) in [
       ("bo", "REWORD 1 I was wrong.", "not_your_point"),
@@ -1488,9 +1502,9 @@ test "a concession that's sent while new words are being saved doesn't land on t
     wait(20s)
     set_disk_fault(:ok)
 
-    expect news_in(receive("bo")).map(line => copy line.words().list()[..2].join(" "))
+    expect news_in(listen("bo")).map(line => copy line.words().list()[..2].join(" "))
       == ["ERR old_wording", "REWORDED 1"]
-    expect news_in(receive("ann")) == ["REWORDED 1 You reworded it: Drivers are selfish."]
+    expect news_in(listen("ann")) == ["REWORDED 1 You reworded it: Drivers are selfish."]
     expect send("bo", "CONCEDE 1v2").starts_with("CONCEDED 1 ")
   })
 }
@@ -1502,7 +1516,7 @@ test "a rewording that's being saved doesn't stop the concession of another poin
     set_disk_fault(:slow(5s))
     expect send("ann", "REWORD 2 Children would play.") == "" and send("bo", "CONCEDE 1") == ""
     wait(20s)
-    expect receive("bo").contains("\nCONCEDED 1 ")
+    expect listen("bo").contains("\nCONCEDED 1 ")
   })
 }
 
@@ -1605,8 +1619,8 @@ test "of three pasted concessions and a rewording of the last, one of those two 
     wait(1s * each(0..10))
     var for_ann = send("ann", "REWORD 3 All drivers belong in jail.")
     wait(30s)
-    for_bo.add(receive("bo"))
-    for_ann.add(receive("ann"))
+    for_bo.add(listen("bo"))
+    for_ann.add(listen("ann"))
 
     is_conceded = for_bo.contains("CONCEDED 3 ")
     expect for_ann.contains("ERR words_conceded ") == is_conceded
@@ -1796,7 +1810,8 @@ test "calling again doesn't bring an allowance back, but 24 hours do, and no try
     wait(1m)
     _ = resume("ann again", ann_code)
     act_out(["bo SAYBACK You dislike the noise."])
-    expect send("ann again", "CLARIFY And the smell.").starts_with("SUMMARY 1b ")
+    expect receive("ann again").starts_with("SUMMARY 1b ")
+    expect send("ann again", "CLARIFY And the smell.").starts_with("CLARIFIED 1 ")
     expect send("bo", "SAYBACK The noise and the smell.").contains("SUMMARY 1c You ")
     expect send("ann again", "CLARIFY And the danger.").contains("ERR too_many_texts ")
   })
@@ -1844,7 +1859,7 @@ fn open_three_debates() -> Map<Text, Text> {
 
 // Returns the lines that tell of the debate, without the greeting, the prompts or who is present.
 fn news_in(reply: Str) -> List<Text> {
-  tags_left_out = ["HELLO", "NEXT", "AWAY", "BACK"]
+  tags_left_out = ["", "HELLO", "NEXT", "AWAY", "BACK"]
   reply.lines().filter(line => not tags_left_out.has(line.cut(' ').0)).map(line => copy line)
 }
 
@@ -2101,7 +2116,9 @@ test "whatever readers write, live or replayed, none of it is lost or can pass f
       (sender, order) = before.choose_order(edit rng, unicode.trim(any_text(edit rng)))
       if not debate.obey(sender, order) { continue }
       partner = sender.partner()
-      check_screen(news_in(send(sender.name, order.line())), news_since(before, debate, sender))
+      reply = send(sender.name, order.line())
+      expect not reply.lines().has("")
+      check_screen(news_in(reply), news_since(before, debate, sender))
       check_screen(news_in(receive(partner.name)), news_since(before, debate, partner))
     }
 
@@ -2188,7 +2205,7 @@ test "a turn that races with the erasure either keeps the whole debate or is ref
     wait(1s * each(0..16))
     var reply = send("bo", "CONCEDE 1")
     wait(20s)
-    reply.add(receive("bo"))
+    reply.add(listen("bo"))
     set_disk_fault(:ok)
 
     replay = send("bo again", "RESUME {bo_code}")
@@ -2233,7 +2250,7 @@ test "a mistake is forgiven, unless it's the first line" {
 
 test "a caller who is cut off after a refusal is told to call again, and what to type first" {
   with_server(() => {
-    _ = receive("caller")
+    _ = listen("caller")
     reply = write_bytes("caller", "{each("hello", "READ", "RESUME 12ab")}\nSTART\n", 1s)
     lines = reply.bytes().utf8_lossy().lines().map(line => copy line)
     expect reply.is_closed() and lines.map(line => copy line.cut(' ').0) == ["ERR", "BYE"]
@@ -2257,9 +2274,10 @@ test "whatever a caller types, the reply ends by saying what to do next, or else
     _ = pair_ann_and_bo()
     for _ in 0..40 {
       caller = ["ann", "stranger"][rng.below(2)]
-      _ = receive(caller)
+      _ = listen(caller)
       reply = write_bytes(caller, "{any_line(edit rng)}\n", 1s)
       last = copy (reply.bytes().utf8_lossy().lines().last() else panic("there's a reply"))
+      expect not reply.bytes().utf8_lossy().lines().has("")
       expect last.starts_with(if reply.is_closed() { "BYE " } else { "NEXT " })
       if reply.is_closed() and reply.contains("ERR ") {
         expect last.contains("call again") and last.contains("START")
