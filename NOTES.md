@@ -11,7 +11,7 @@ None.
 5. Until then, nobody but the two of us can read our debate or speak in it.
 6. Whatever the relay has confirmed is still there after I hang up, or after it crashes.
 7. No other address can spend my allowance of texts, and running out never stops us from ending and publishing our debate.
-8. On an 80-column terminal, nothing that my partner types can pass for a line of the relay's, and none of their words is lost.
+8. On an 80-column terminal, nothing that my partner types can pass for a line of the relay's, and none of their words is lost. That doesn't cover typing while a reply is arriving.
 9. My held place ends only when I'm paired, leave or let the hold run out. I'm never paired twice, or after being told `LEFT`.
 10. Without a hold, I'm never paired with someone who's away, or while I am.
 11. However the questions change, I'm paired and described only by answers that I gave to those very words.
@@ -19,6 +19,7 @@ None.
 13. Once I'm told `REWORDED`, the record has my new words for that point, and not the old ones.
 14. I concede only the very words that my `CONCEDE` names.
 15. Every new draft marks each point that was reworded.
+16. Unasked news never begins on the row where I'm typing.
 
 ## Other rules
 - Readers are paired every 10 seconds. A round first pairs those who are connected, held or not. It then pairs the held readers who remain, connected or not, but only if they're close or have both been in line for 24 hours.
@@ -36,6 +37,7 @@ None.
 - The record shows the pair's common ground, but none of their other answers, and no names.
 - The record wraps text at 76 columns, and marks every line of a reader's words with `>`. A word that's too wide for a line is split, even if it's a link. Emoji and combining marks count as the most room that a terminal may give them, so their lines can be shorter.
 - News that's over 78 columns is wrapped at 76 by the same rules, with `> ` before each later line. A run of spaces in it becomes one, and nothing shows whether a break was a space or a split word. Only news with a reader's words is wrapped.
+- The `BYE` for a quiet call or a shutdown comes unasked, so it begins with an empty line too. The greeting doesn't, and nor does the `BYE` of a relay that's full.
 - Clarifications, and summaries that weren't accepted, reach the partner but stay out of the record.
 - A point that was understood, and then neither conceded nor rebutted, is shown as disputed.
 - A point that has no accepted summary yet is shown and counted as never understood. If it was waiting for a summary or a verdict at `END`, a line under its words says so. A `DECLINE` closes a debate without adding that line to `TREE`.

@@ -31,6 +31,10 @@ const greeting = """
 const call_again =
   "BYE Please call again, and first type START, or RESUME and your code, or HELP.\n"
 
+// What the reader didn't ask for begins with this. If they're typing, it would otherwise begin in
+// the middle of a row, and their terminal could wrap a partner's words to look like the relay's.
+const new_row = "\n"
+
 pub fn handle_connection(edit connection: listener.Connection, setup: Setup) {
   var call = Call(setup, "{connection.source()}"), has_sent_command = false
   connection.send(greeting + call.catch_up(database.state()))
@@ -45,7 +49,7 @@ pub fn handle_connection(edit connection: listener.Connection, setup: Setup) {
 
         call.run(command)
       } else {
-        ""
+        new_row
       }
     } catch e {
       match e {
@@ -100,8 +104,9 @@ fn read_command(edit connection: listener.Connection, call: Call) -> Command? {
 pub fn send_goodbye(socket: net.Conn, reason: listener.EndReason) {
   match reason {
     :full => _ = Net.write(socket, "BYE The relay is full. Please call again later.\n")
-    :draining => _ = Net.write(socket, "BYE The relay is shutting down. Please call again.\n")
-    :idle => _ = Net.write(socket, "BYE You have been quiet for a long time.\n")
+    :draining =>
+      _ = Net.write(socket, "{new_row}BYE The relay is shutting down. Please call again.\n")
+    :idle => _ = Net.write(socket, "{new_row}BYE You have been quiet for a long time.\n")
     :too_long | :stopped(_) | :closed | :aborted => {}
   }
 }
