@@ -2354,3 +2354,50 @@ test "a shutdown says goodbye, and doesn't wait for an idle reader" {
     expect receive("ann").starts_with("BYE ")
   })
 }
+
+// ## Quiet readers
+
+const warning = "QUIET Press Enter within 10 minutes, or the relay will hang up."
+const quiet_goodbye = "BYE You have been quiet for a long time."
+
+// Checks that a reader is told nothing until just before this time, and then just this.
+fn check_told_at(time: MonotonicTime, reader: Str, line: Str) {
+  wait(time - 30s - Clock.monotonic(), jumps: 5)
+  expect receive(reader) == ""
+  wait(1m)
+  news = receive(reader)
+  expect news_in(news) == [line] and news.contains("\nNEXT ") == (line == warning)
+}
+
+test "a reader who stays on the line is warned before each hang-up, and Enter keeps their place" {
+  with_server(() => {
+    code = join("bo", "NO NO YES")
+    began = Clock.monotonic()
+    check_told_at(began + 50m, "bo", warning)
+    wait(began + 55m - Clock.monotonic())
+    expect send("bo", "") == ""
+    wait(15m, jumps: 5)
+    expect look_up(code) == ["WAITING 3/3"]
+    check_told_at(began + 105m, "bo", warning)
+    check_told_at(began + 115m, "bo", quiet_goodbye)
+    expect is_lost(code)
+  })
+}
+
+test "a reader's hour starts again when they're paired, and when their partner moves" {
+  with_server(() => {
+    bo_code = join("bo", "NO NO YES")
+    began = Clock.monotonic()
+    check_told_at(began + 50m, "bo", warning)
+    wait(began + 59m - Clock.monotonic())
+    _ = join("ann", "YES NO SKIP")
+    wait(began + 100m - Clock.monotonic(), jumps: 10)
+    expect receive("bo").starts_with("PAIRED ")
+    act_out(["ann POINT Cars are slow."])
+    wait(20m, jumps: 5)
+    expect send("ann", "") == "" and receive("bo") == ""
+    check_told_at(began + 150m, "bo", warning)
+    check_told_at(began + 160m, "bo", quiet_goodbye)
+    expect resume("bo again", bo_code).contains("\nPOINT 1 ")
+  })
+}
