@@ -2401,3 +2401,66 @@ test "a reader's hour starts again when they're paired, and when their partner m
     expect resume("bo again", bo_code).contains("\nPOINT 1 ")
   })
 }
+
+// Ann is the reader who is watched, and Bo becomes her partner. `minutes` is how much of her hour
+// has gone, and `moves` has those that he has yet to make.
+data Vigil {
+  minutes: Int = 0,
+  bo_code: Text? = none,
+  moves: List<Text> = ["POINT Hi.", "REWORD 1 Hello.", "END", "APPROVE 1", "DECLINE"],
+}
+
+fn Vigil.take_any_step(edit self, edit rng: random.Rng) {
+  choice = rng.below(6)
+  if choice < 2 {
+    keys: List<Text> = ["\n", "HELP\n", "x", "x".repeat(5_000)]
+    _ = write_bytes("ann", keys[rng.below(keys.size)], 1s)
+    @minutes = 0
+  } else if @bo_code is some(code) {
+    // Coming, going and being refused aren't moves.
+    _ = (resume("bo", code), send("bo", "CONCEDE 1"))
+    if choice < 4 and not @moves.is_empty() {
+      expect not send("bo", @moves.remove(0)).contains("ERR ")
+      @minutes = 0
+    }
+
+    close("bo")
+  } else if choice < 4 {
+    @bo_code = join("bo", "YES NO SKIP")
+    wait(10s)
+    close("bo")
+    @minutes = 0
+  }
+}
+
+// Returns what Ann should be told meanwhile.
+fn Vigil.wait(edit self, minutes: Int) -> List<Text> {
+  var lines = List<Text>()
+  for _ in 0..minutes {
+    @minutes += 1
+    if @minutes == 50 { lines.push(warning) }
+    if @minutes == 60 { lines.push(quiet_goodbye) }
+  }
+
+  lines
+}
+
+test "whatever a reader types or is told, they get their whole hour, and one warning" (seed: u64) {
+  set_time_limit(120s)
+  with_server(() => {
+    var rng = random.new(seed), vigil = Vigil {}
+    ann_code = join("ann", "NO NO YES")
+    for _ in 0..12 {
+      // A step takes only seconds, so the model can count in minutes.
+      minutes = [1, 9, 25, 49, 50, 59][rng.below(6)]
+      wait(1m * minutes, jumps: 3)
+      expect news_in(receive("ann")) == vigil.wait(minutes)
+      if vigil.minutes >= 60 { break }
+      vigil.take_any_step(edit rng)
+      wait(1s)
+      expect not listen("ann").contains("QUIET ")
+    }
+
+    expect is_lost(ann_code) == (vigil.minutes >= 60 and vigil.bo_code is none)
+  })
+}
