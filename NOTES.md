@@ -57,4 +57,5 @@ None.
 - An address may have 20 `LATER`s taken in any 24 hours, renewals included, and a restart resets that. They're counted apart from its texts. A `LATER` that's past both limits gets `holds_full`, which a renewal never does. A refusal costs nothing and changes nothing.
 - Each text counts against its sender's address for 24 hours, so an allowance comes back a text at a time. A restart resets it. An IPv6 /48 is one address, as it is for joins.
 - A text that's past the allowance gets `too_many_texts` only if nothing else refuses it. It uses up no try, the partner is told nothing, and the `NEXT` line still says what the debate is waiting for.
-- The relay hangs up after 10 minutes with no input, or an hour once the reader has joined. It also hangs up after a wrong code, a first line that isn't a command, or a change that it couldn't save. `RESUME` shows whether that change was kept.
+- A joined reader's hour is counted for each call, and any byte is input, even partway through a line. Every action that's taken for the partner restarts it, including `APPROVE` and `DECLINE`. A refused command of theirs doesn't, and nor do `AWAY`, `BACK` or the reader's own moves from another call.
+- The relay hangs up after 10 minutes with no input, with no warning, on a caller who hasn't joined or has left the line. It also hangs up after a wrong code, a first line that isn't a command, or a change that it couldn't save. `RESUME` shows whether that change was kept.

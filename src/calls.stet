@@ -143,6 +143,15 @@ pub fn Call.has_news(self, state: State) -> Bool {
   }
 }
 
+// Whether the news that's waiting has the reader's pairing, or a move of their partner's.
+pub fn Call.has_pairing_or_move(self, state: State) -> Bool {
+  match @progress {
+    :arrived | :answering(_) => false
+    :waiting(key) => state.seat(key) is not none
+    :seated(sitting) => sitting.has_partner_moved(state)
+  }
+}
+
 // Returns all that the reader hasn't been told yet, and then what they can do next.
 pub fn Call.catch_up(edit self, state: State) -> Text {
   if @progress is :waiting(key) and state.seat(key) is some(seat) {

@@ -2305,7 +2305,7 @@ test "a quiet caller gets ten minutes, and a reader who has joined gets an hour"
     wait(11m)
     expect receive("caller").starts_with("BYE ") and receive("ann") == ""
     wait(50m)
-    expect receive("ann").starts_with("BYE ")
+    expect news_in(receive("ann")) == [warning, quiet_goodbye]
   })
 }
 
@@ -2327,9 +2327,9 @@ test "at any stage, and anywhere in a line, a call ends only after its full time
     for _ in 0..2 {
       expect not write_bytes("ann", keys, 1s).is_closed()
       wait(limit - 1m, jumps: 5)
+      expect news_in(receive("ann")) == if stage == "answering" { [] } else { [warning] }
     }
 
-    expect receive("ann") == ""
     wait(2m, jumps: 5)
     expect receive("ann").starts_with("BYE ")
   })
@@ -2462,5 +2462,38 @@ test "whatever a reader types or is told, they get their whole hour, and one war
     }
 
     expect is_lost(ann_code) == (vigil.minutes >= 60 and vigil.bo_code is none)
+  })
+}
+
+test "a line that's too long is refused once it ends, and holds up no news or reply meanwhile" {
+  with_server(() => {
+    _ = pair_ann_and_bo()
+    (size, ending) = (each(4_096, 4_097, 4_098, 4_099, 100_000), each("", "\r"))
+    reply = write_bytes("bo", "TREE\n{"END".pad_start(size)}{ending}", 1s)
+    expect reply.contains("\nNEXT ")
+    _ = send("ann", "POINT Cars are slow.")
+    expect receive("bo").starts_with("POINT 1 ")
+    expect send("bo", "").starts_with(if size == 4_096 { "ENDED " } else { "ERR too_long " })
+    expect send("bo", "TREE").starts_with("| Ban cars?\n")
+  })
+}
+
+test "each of a reader's calls has its own hour" {
+  with_server(() => {
+    (ann_code, _) = pair_ann_and_bo()
+    _ = resume("phone", ann_code)
+    began = Clock.monotonic()
+    wait(30m, jumps: 5)
+    _ = (send("ann", "POINT Cars are slow."), receive("phone"), receive("bo"))
+    check_told_at(began + 50m, "phone", warning)
+    check_told_at(began + 60m, "phone", quiet_goodbye)
+    expect receive("ann") == "" and receive("bo") == ""
+  })
+}
+
+test "a reader who has left the line is back to ten minutes, with no warning" {
+  with_server(() => {
+    _ = (join("ann", "YES NO SKIP"), wait(45m, jumps: 5), send("ann", "LEAVE"))
+    check_told_at(Clock.monotonic() + 10m, "ann", quiet_goodbye)
   })
 }

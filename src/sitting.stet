@@ -21,6 +21,11 @@ pub fn Sitting.has_news(self, state: State) -> Bool {
     or state.is_partner_here(@seat) != @was_partner_here
 }
 
+// Whether the partner has taken a turn that this call has yet to be told of.
+pub fn Sitting.has_partner_moved(self, state: State) -> Bool {
+  state.turns_after(@seat, @turns_told).any(turn => turn.side != @seat.side)
+}
+
 // Returns all that the reader hasn't been told yet, and then what they can do next. Returns none if
 // the debate has been erased.
 pub fn Sitting.catch_up(edit self, state: State) -> Text? {

@@ -3,9 +3,11 @@
 import error
 import net
 import server/listener
+import server/saved_state { Watch }
 import ./calls { Call, Setup }
 import ./protocol { Command }
 import ./refusal { Refusal }
+import ./silence { Silence }
 import ./state { database }
 
 const max_line_size = 4_096
@@ -36,20 +38,22 @@ const call_again =
 const new_row = "\n"
 
 pub fn handle_connection(edit connection: listener.Connection, setup: Setup) {
-  var call = Call(setup, "{connection.source()}"), has_sent_command = false
+  var call = Call(setup, "{connection.source()}"), has_sent_command = false, quiet = Silence()
   connection.send(greeting + call.catch_up(database.state()))
   loop {
     reply = {
-      if read_command(edit connection, call) is some(command) {
-        has_sent_command = true
-        if command is :quit { return connection.send("BYE Thanks for calling.\n") }
-        if command is :resume(_) | :tree | :read(_) {
-          connection.reserve_memory(large_reply_memory)
-        }
+      match next_event(edit connection, call, edit quiet) {
+        :command(command) => {
+          has_sent_command = true
+          if command is :quit { return connection.send("BYE Thanks for calling.\n") }
+          if command is :resume(_) | :tree | :read(_) {
+            connection.reserve_memory(large_reply_memory)
+          }
 
-        call.run(command)
-      } else {
-        new_row
+          call.run(command)
+        }
+        :news => new_row
+        :warning => new_row + silence.warning
       }
     } catch e {
       match e {
@@ -72,7 +76,7 @@ pub fn handle_connection(edit connection: listener.Connection, setup: Setup) {
       }
     }
 
-    connection.send(reply + call.catch_up(database.state()))
+    connection.send(reply + catch_up(edit call, edit quiet))
   }
 }
 
@@ -82,23 +86,51 @@ fn complain(refusal: Refusal) -> Text {
   "{line} {protocol.concede_command(point, latest)}\n"
 }
 
-// Returns none if there's news for the reader first.
-fn read_command(edit connection: listener.Connection, call: Call) -> Command? {
-  connection.idle_timeout = if call.has_joined() { 1h } else { options.idle_timeout }
+fn catch_up(edit call: Call, edit quiet: Silence) -> Text {
+  state = database.state()
+  if call.has_pairing_or_move(state) { quiet = Silence() }
+  call.catch_up(state)
+}
+
+type Event = command(Command) | news | warning
+
+fn next_event(edit connection: listener.Connection, call: Call, edit quiet: Silence) -> Event {
+  // The listener's timeout can't warn, or be put off by news, so it's only for those yet to join.
+  connection.idle_timeout = if call.has_joined() { forever } else { options.idle_timeout }
 
   // A watch can also come due for a change that doesn't concern this reader.
   while not call.has_news(database.state()) {
     watch = database.watch(state => call.has_news(state))
     connection.mark_idle()
+    if call.has_joined() and not connection.buffered().has('\n') {
+      if wait_for_keys(edit connection, watch, edit quiet) { continue }
+      if quiet.was_warned { fail listener.EndReason.idle }
+      quiet.note_warning()
+      return :warning
+    }
+
     line = connection.read_line_or(max_line_size, watch.key, () => watch.is_due()) catch :too_long {
       connection.skip_line()
       fail Refusal.too_long
     }
 
-    if line is some(bytes) and not bytes.trim().is_empty() { return protocol.parse(bytes) }
+    bytes = line else continue
+    quiet = Silence()
+    if not bytes.trim().is_empty() { return :command(protocol.parse(bytes)) }
   }
 
-  none
+  :news
+}
+
+// Waits for any input, even part of a line, or for the watch. Returns false if time runs out first.
+fn wait_for_keys(edit connection: listener.Connection, watch: Watch, edit quiet: Silence) -> Bool {
+  // Of a line that's too long, this keeps just enough for it to be refused, even if it ends in CR.
+  connection.skip(max(connection.buffered_size() - (max_line_size + 2), 0))
+
+  size = connection.buffered_size()
+  outcome = connection.wait_for_more_input_or(watch.key, quiet.time_left(), () => watch.is_due())
+  if connection.buffered_size() > size { quiet = Silence() }
+  outcome is not :timed_out
 }
 
 pub fn send_goodbye(socket: net.Conn, reason: listener.EndReason) {
