@@ -1,5 +1,5 @@
-// Handles one reader's call. Every line that the relay sends starts with a tag, and each reply ends
-// with a NEXT line that says what the reader can do.
+// Handles one reader's call. Every line that the relay sends is empty or starts with a tag, and
+// each reply ends with a NEXT line that says what the reader can do.
 import error
 import net
 import server/listener
