@@ -63,8 +63,8 @@ fn join(reader: Str, answers: Str) -> Text {
 }
 
 // Pairs "ann", who says yes to banning cars, with "bo", who says no. Returns their codes.
-fn pair_ann_and_bo() -> (Text, Text) {
-  codes = (join("ann", "YES! NO SKIP"), join("bo", "NO NO YES"))
+fn pair_ann_and_bo(ann: Str = "YES! NO SKIP", bo: Str = "NO NO YES") -> (Text, Text) {
+  codes = (join("ann", ann), join("bo", bo))
   wait(10s)
   expect receive("ann").starts_with("PAIRED ") and receive("bo").starts_with("PAIRED ")
   codes
@@ -104,6 +104,17 @@ test "a reader who skips too much to be paired is asked to start again" {
   with_server(() => {
     expect send("ann", "START\nYES\nSKIP\nSKIP").contains("ERR too_few_answers ")
     expect send("ann", "YES").starts_with("ERR not_now ")
+  })
+}
+
+test "a START partway through the questions begins them again" {
+  with_usual_questions(() => {
+    for line in ["START", "YES", "NO"] { _ = send("ann", line) }
+
+    expect send("ann", "START").starts_with("ASK 1/5 ")
+    for number in 2..=5 { expect send("ann", "YES").starts_with("ASK {number}/5 ") }
+
+    expect send("ann", "YES").starts_with("CODE ")
   })
 }
 
@@ -394,6 +405,14 @@ fn with_usual_questions(scenario: fn()) {
   with_server(() => {
     move_clock(day * -51)
     restart_with_questions(usual_questions.join("\n"))
+    scenario()
+  })
+}
+
+// Begins with Ann (Yes) and Bo (No) just paired on those questions. Ann goes first.
+fn with_new_pair(scenario: fn()) {
+  with_usual_questions(() => {
+    _ = pair_ann_and_bo(ann_answers, bo_answers)
     scenario()
   })
 }
@@ -1047,6 +1066,33 @@ test "a point that's missed three times is announced and drawn as never understo
   })
 }
 
+test "a reader is told that a PASS would finish the debate, until a point is made" {
+  with_new_pair(() => {
+    _ = send("ann", "PASS")
+    expect last_line_with(receive("bo"), "NEXT")
+      == "NEXT Your turn. Type POINT and a new point, or PASS to finish."
+
+    act_out(["bo POINT Shops need drivers.", "ann SAYBACK Trade would suffer."])
+    _ = send("bo", "ACCEPT 1a")
+    expect last_line_with(receive("ann"), "NEXT").ends_with(", or PASS.")
+  })
+}
+
+test "after 100 points, a reader is offered no way to make another" {
+  set_time_limit(120s)
+  with_new_pair(() => {
+    for number in 1..=100 {
+      (author, listener) = if number % 2 == 1 { ("ann", "bo") } else { ("bo", "ann") }
+      act_out(["{author} POINT It's this.", "{listener} SAYBACK Is it this?"])
+      _ = send(author, "ACCEPT {number}a")
+    }
+
+    expect last_line_with(receive("ann"), "NEXT") == "NEXT Your turn. Type CONCEDE 100, or PASS."
+    expect send("ann", "REBUT 100 No.").starts_with("ERR debate_full ")
+    expect last_line_with(send("ann", "CONCEDE 100"), "NEXT") == "NEXT Your turn. Type PASS."
+  })
+}
+
 test "either reader can see the tree so far" {
   with_server(() => {
     _ = pair_ann_and_bo()
@@ -1211,6 +1257,17 @@ test "both readers get the same draft when the debate ends, and can't approve be
   })
 }
 
+test "after the end, only a reader who can still concede is told so" {
+  with_new_pair(() => {
+    act_out(first_point_understood)
+    prompt = "\nNEXT Type APPROVE 1 to publish it, or DECLINE to keep it private."
+    expect send("ann", "END").ends_with("{prompt}\n")
+    expect receive("bo").ends_with("{prompt} You can still CONCEDE.\n")
+    expect send("bo", "CONCEDE 1")
+      .ends_with("\nNEXT Type APPROVE 2 to publish it, or DECLINE to keep it private.\n")
+  })
+}
+
 test "a late concession makes a new draft, which needs both approvals again" {
   with_server(() => {
     _ = pair_ann_and_bo()
@@ -1332,6 +1389,19 @@ test "records are listed from the newest, 20 at a time" {
     expect page.starts_with("RECORD 21 ") and page.count("RECORD ") == 20
     expect page.contains("\nMORE For older ones, type RECORDS 2\n")
     expect send("ann", "RECORDS 2").starts_with("RECORD 1 2027-03-01 Ban cars?\nNEXT ")
+  })
+}
+
+test "RECORDS and a number lists only the records before it" {
+  with_new_pair(() => {
+    act_out(["ann END", "ann APPROVE 1", "bo APPROVE 1"])
+    for line in ["RECORDS 2", "RECORDS 99"] {
+      expect news_in(send("ann", line))
+        == ["RECORD 1 2027-01-09 Should cars be banned from the city centre?"]
+    }
+
+    expect news_in(send("ann", "RECORDS 1")) == ["NONE There are no records to list."]
+    expect send("ann", "RECORDS x").starts_with("ERR bad_number ")
   })
 }
 
@@ -1587,6 +1657,19 @@ test "a concession has to name the latest wording, which its reader is offered" 
     expect news_in(receive("ann")) == ["CONCEDED 1 Your partner conceded it."]
     expect send("ann", "REWORD 1 Cars are evil.").starts_with("ERR words_conceded ")
     expect send("bo", "CONCEDE 1").starts_with("ERR already_conceded ")
+  })
+}
+
+test "a point's fourth wording can be conceded, and it has then had too many rewordings" {
+  with_new_pair(() => {
+    act_out(first_point_understood)
+    for number in 1..=3 { act_out(["ann REWORD 1 Take {number}."]) }
+
+    expect last_line_with(send("bo", "CONCEDE 1v0"), "ERR")
+      == "ERR old_wording That isn't the latest wording. To concede the latest, type CONCEDE 1v4"
+    expect send("bo", "concede 1V4").starts_with("CONCEDED 1 You conceded it.\n")
+    expect news_in(receive("ann")) == ["CONCEDED 1 Your partner conceded it."]
+    expect send("ann", "REWORD 1 Take 4.").starts_with("ERR too_many_rewordings ")
   })
 }
 
@@ -2245,6 +2328,21 @@ test "a mistake is forgiven, unless it's the first line" {
 
     reply = write_bytes("stranger", "EHLO mail\nSTART\n", 1s)
     expect reply.is_closed() and not reply.contains("ASK")
+  })
+}
+
+test "a line that isn't UTF-8 isn't a command" {
+  with_new_pair(() => {
+    line = concat(["POINT caf", [u8(0xe9)], "\n"])
+    reply = write_bytes("ann", line, 1s).bytes().utf8_lossy()
+    expect reply.starts_with("ERR unknown ") and reply.contains("\nNEXT Your turn. ")
+    expect receive("bo") == ""
+
+    _ = listen("stranger")
+    first_reply = write_bytes("stranger", line, 1s)
+    lines = news_in(first_reply.bytes().utf8_lossy())
+    expect lines.size == 2 and lines[0].starts_with("ERR unknown ") and lines[1].starts_with("BYE ")
+    expect first_reply.is_closed()
   })
 }
 
