@@ -15,16 +15,19 @@ import ./terminals { any_text, fits_terminals }
 
 with scenarios
 
+const usual_options: List<Text> = ["--listen", "127.0.0.1:8090", "--questions", "questions.txt"]
+
+const three_questions = "Ban cars?\nClose zoos?\nEnd homework?\n"
+
+// Begins on 2027-03-01, with the three questions. Most scenes use this.
 fn with_server(scenario: fn()) {
   scenarios.run(
     main,
-    settings: ["--listen", "127.0.0.1:8090", "--questions", "questions.txt"],
-    files: [("questions.txt", "Ban cars?\nClose zoos?\nEnd homework?\n")],
+    settings: usual_options,
+    files: [("questions.txt", three_questions)],
     scenario,
   )
 }
-
-const usual_options: List<Text> = ["--listen", "127.0.0.1:8090", "--questions", "questions.txt"]
 
 fn restart_with_option(name: Str, value: Int) { start(usual_options + [name, "{value}"]) }
 
@@ -32,13 +35,13 @@ fn restart_with_option(name: Str, value: Int) { start(usual_options + [name, "{v
 fn send(reader: Str, line: Str) -> Text { write_bytes(reader, "{line}\n", 1s).bytes().utf8_lossy() }
 
 // Returns whatever arrives within a second, which may be a greeting or a late reply.
-fn listen(reader: Str) -> Text { write_bytes(reader, "", 1s).bytes().utf8_lossy() }
+fn read_unchecked(reader: Str) -> Text { write_bytes(reader, "", 1s).bytes().utf8_lossy() }
 
 // Returns the news that has come unasked. Its reader may be typing, so this checks that each batch
 // begins with an empty line, which it leaves out.
-fn receive(reader: Str) -> Text {
+fn read_checked_news(reader: Str) -> Text {
   var news = "", is_between_batches = true
-  for line in listen(reader).lines() {
+  for line in read_unchecked(reader).lines() {
     expect line.is_empty() == is_between_batches
     is_between_batches = line.starts_with("NEXT ")
     if not line.is_empty() { news.add("{line}\n") }
@@ -66,7 +69,8 @@ fn join(reader: Str, answers: Str) -> Text {
 fn pair_ann_and_bo(ann: Str = "YES! NO SKIP", bo: Str = "NO NO YES") -> (Text, Text) {
   codes = (join("ann", ann), join("bo", bo))
   wait(10s)
-  expect receive("ann").starts_with("PAIRED ") and receive("bo").starts_with("PAIRED ")
+  expect read_checked_news("ann").starts_with("PAIRED ")
+    and read_checked_news("bo").starts_with("PAIRED ")
   codes
 }
 
@@ -79,7 +83,7 @@ fn act_out(script: [Str]) {
     expect reply.contains("NEXT ") and not reply.contains("ERR ")
   }
 
-  _ = (listen("ann"), listen("bo"))
+  _ = (read_unchecked("ann"), read_unchecked("bo"))
 }
 
 const first_point_understood = [
@@ -92,7 +96,7 @@ const first_point_understood = [
 
 test "a reader is asked each question in turn" {
   with_server(() => {
-    expect listen("ann").starts_with("HELLO ")
+    expect read_unchecked("ann").starts_with("HELLO ")
     expect send("ann", "start").starts_with("ASK 1/3 Ban cars?\nNEXT ")
     expect send("ann", "YES!").starts_with("ASK 2/3 Close zoos?\nNEXT ")
     expect send("ann", "skip").starts_with("ASK 3/3 End homework?\nNEXT ")
@@ -108,7 +112,7 @@ test "a reader who skips too much to be paired is asked to start again" {
 }
 
 test "a START partway through the questions begins them again" {
-  with_usual_questions(() => {
+  with_five_questions(() => {
     for line in ["START", "YES", "NO"] { _ = send("ann", line) }
 
     expect send("ann", "START").starts_with("ASK 1/5 ")
@@ -126,14 +130,15 @@ test "a pair is told what it differs on and what it shares, and others go on wai
     _ = join("cy", "NO YES YES")
     _ = join("bo", "NO NO YES")
     wait(10s)
-    expect receive("ann").starts_with("""
+    expect read_checked_news("ann").starts_with("""
       PAIRED Ban cars?
       SIDE Yes. You said a strong yes, and your partner said no.
       COMMON Close zoos? Both say no, like 2 of 3 readers.
       NEXT
       """)
-    expect receive("bo").contains("SIDE No. You said no, and your partner said a strong yes.\n")
-    expect receive("cy") == ""
+    expect read_checked_news("bo")
+      .contains("SIDE No. You said no, and your partner said a strong yes.\n")
+    expect read_checked_news("cy") == ""
     expect send("cy", "START").starts_with("ERR not_now ")
   })
 }
@@ -142,7 +147,8 @@ test "a strong no is described as one" {
   with_server(() => {
     _ = (join("ann", "YES NO SKIP"), join("bo", "NO! NO SKIP"))
     wait(10s)
-    expect receive("ann").contains("SIDE Yes. You said yes, and your partner said a strong no.\n")
+    expect read_checked_news("ann")
+      .contains("SIDE Yes. You said yes, and your partner said a strong no.\n")
   })
 }
 
@@ -152,7 +158,7 @@ test "a reader who hangs up leaves the line" {
     close("ann")
     _ = join("bo", "NO NO YES")
     wait(30s)
-    expect receive("bo") == ""
+    expect read_checked_news("bo") == ""
   })
 }
 
@@ -163,7 +169,7 @@ test "of two equally good partners, the one who has waited longer is chosen" {
     _ = join("bo", "NO NO SKIP")
     wait(10s)
     for i in 0..8 {
-      expect receive("reader-{i}").starts_with("PAIRED ") == (i == 0)
+      expect read_checked_news("reader-{i}").starts_with("PAIRED ") == (i == 0)
     }
   })
 }
@@ -183,7 +189,7 @@ test "of three readers who join at once, exactly two are paired" {
     sheets = ["YES YES YES", "NO YES YES", "YES NO YES"]
     _ = simulate(only: [], () => tasks.map_index(3, i => join("reader-{i}", sheets[i])))
     wait(20s)
-    expect [0, 1, 2].count(i => receive("reader-{i}").starts_with("PAIRED ")) == 2
+    expect [0, 1, 2].count(i => read_checked_news("reader-{i}").starts_with("PAIRED ")) == 2
   })
 }
 
@@ -208,7 +214,7 @@ test "whatever fails, a pairing is kept for both readers or for neither, and alw
     (ann_code, bo_code) = (join("ann", "YES NO SKIP"), join("bo", "NO NO YES"))
     seen = simulate(() => {
       wait(10s)
-      receive("ann") + receive("bo")
+      read_checked_news("ann") + read_checked_news("bo")
     })
 
     was_saved = resume("ann again", ann_code).contains("\nSIDE Yes. ")
@@ -257,7 +263,7 @@ fn common_ground_chosen() -> List<Text> {
   wait(10s)
   _ = (join("ann", "YES YES YES"), join("bo", "NO YES SKIP"), join("cy", "NO SKIP YES"))
   wait(10s)
-  news_in(receive("ann")).filter(line => line.starts_with("COMMON "))
+  news_in(read_checked_news("ann")).filter(line => line.starts_with("COMMON "))
 }
 
 test "with no votes to go by, the longer wait wins" {
@@ -269,9 +275,7 @@ test "with no votes to go by, the longer wait wins" {
 test "the rarer common ground wins, by votes that outlast their readers and a power failure" {
   with_server(() => {
     cast_votes(3, "SKIP YES NO")
-    if each(false, true) {
-      restart_with_questions("Ban cars?\nClose zoos?\nEnd homework?\n")
-    }
+    if each(false, true) { restart_with_questions(three_questions) }
 
     expect common_ground_chosen() == ["COMMON End homework? Both say yes, like 2 of 5 readers."]
   })
@@ -334,7 +338,8 @@ test "each of a reader's calls is told of their pairing, and only the first was 
     _ = join("bo", "NO NO YES")
     wait(10s)
     for call in ["phone", "tablet"] {
-      expect receive(call).contains("\nCOMMON Close zoos? Both say no, like 2 of 2 readers.\nNEXT ")
+      expect read_checked_news(call)
+        .contains("\nCOMMON Close zoos? Both say no, like 2 of 2 readers.\nNEXT ")
     }
   })
 }
@@ -342,13 +347,13 @@ test "each of a reader's calls is told of their pairing, and only the first was 
 test "a RESUME that races with the last hang-up either keeps the place or is refused" {
   with_server(() => {
     code = join("ann", "YES NO SKIP")
-    _ = listen("phone")
+    _ = read_unchecked("phone")
     (_, reply) =
       simulate(only: [], () => tasks.all(() => close("ann"), () => send("phone", "RESUME {code}")))
 
     _ = join("bo", "NO NO YES")
     wait(10s)
-    is_paired = receive("bo").starts_with("PAIRED ")
+    is_paired = read_checked_news("bo").starts_with("PAIRED ")
     expect reply.starts_with(if is_paired { "WAITING 2/3\n" } else { "ERR bad_code " })
   })
 }
@@ -359,18 +364,19 @@ test "each of a reader's calls is told that they left, and may start again" {
   with_server(() => {
     code = join("ann", "YES NO SKIP")
     _ = send("phone", "RESUME {code}")
-    for reply in [send("phone", "LEAVE"), receive("ann")] {
+    for reply in [send("phone", "LEAVE"), read_checked_news("ann")] {
       expect reply.starts_with("LEFT\nNEXT Type START")
     }
 
     _ = join("bo", "NO NO YES")
     wait(10s)
-    expect receive("bo") == ""
+    expect read_checked_news("bo") == ""
     expect send("tablet", "RESUME {code}").contains("\nERR bad_code ")
 
     _ = join(each("ann", "phone"), "YES NO SKIP")
     wait(10s)
-    expect receive("bo").contains("\nCOMMON Close zoos? Both say no, like 3 of 3 readers.\n")
+    expect read_checked_news("bo")
+      .contains("\nCOMMON Close zoos? Both say no, like 3 of 3 readers.\n")
   })
 }
 
@@ -378,7 +384,7 @@ test "only a reader who is in line can leave it, or hold a place" {
   with_server(() => {
     _ = pair_ann_and_bo()
     _ = send("answering", "START")
-    _ = (join("gone", "YES YES YES"), send("gone", "LEAVE"), listen("stranger"))
+    _ = (join("gone", "YES YES YES"), send("gone", "LEAVE"), read_unchecked("stranger"))
     for caller in ["stranger", "answering", "gone", "ann"] {
       for line in ["LEAVE", "LATER"] { expect send(caller, line).starts_with("ERR not_now ") }
     }
@@ -387,7 +393,8 @@ test "only a reader who is in line can leave it, or hold a place" {
 
 // ## Holding a place
 
-const usual_questions: List<Text> = [
+// These are the ones in questions.txt.
+const five_questions: List<Text> = [
   "Should cars be banned from the city centre?",
   "Should voting be compulsory?",
   "Should schools stop setting homework?",
@@ -395,23 +402,24 @@ const usual_questions: List<Text> = [
   "Should zoos be closed?",
 ]
 
+// Answers to the five questions. Ann and Bo are a close match, and no other two are.
 const ann_answers = "YES! YES YES YES YES"
 const bo_answers = "NO YES YES YES YES"
 const cy_answers = "NO NO NO YES YES"
 const di_answers = "YES YES YES YES YES"
 
-// Begins on 2027-01-09, with those five questions.
-fn with_usual_questions(scenario: fn()) {
+// Begins on 2027-01-09, with the five questions.
+fn with_five_questions(scenario: fn()) {
   with_server(() => {
     move_clock(day * -51)
-    restart_with_questions(usual_questions.join("\n"))
+    restart_with_questions(five_questions.join("\n"))
     scenario()
   })
 }
 
-// Begins with Ann (Yes) and Bo (No) just paired on those questions. Ann goes first.
+// Begins with Ann (Yes) and Bo (No) just paired on the five questions. Ann goes first.
 fn with_new_pair(scenario: fn()) {
-  with_usual_questions(() => {
+  with_five_questions(() => {
     _ = pair_ann_and_bo(ann_answers, bo_answers)
     scenario()
   })
@@ -435,8 +443,8 @@ fn look_up(code: Str) -> List<Text> {
 fn is_lost(code: Str) -> Bool { look_up(code)[0].starts_with("ERR bad_code ") }
 
 test "the greeting and the prompts tell of LATER and LEAVE, and LATER leaves the call open" {
-  with_usual_questions(() => {
-    expect listen("ann").contains("LATER saves your answers")
+  with_five_questions(() => {
+    expect read_unchecked("ann").contains("LATER saves your answers")
     lines = send("ann", "START\nYES\nYES\nYES\nYES\nYES").lines().last_items(2).map(it => copy it)
     expect lines[0].starts_with("CODE ") and lines[0].contains("LATER")
     expect lines[1].contains("LATER") and lines[1].contains("LEAVE")
@@ -450,7 +458,7 @@ test "the greeting and the prompts tell of LATER and LEAVE, and LATER leaves the
 }
 
 test "a restart keeps the places that are held, and no others, whose answers are never saved" {
-  with_usual_questions(() => {
+  with_five_questions(() => {
     (ann_code, di_code) = (join("ann", ann_answers), join("di", di_answers))
     _ = send("ann", "LATER")
     match each("kill", "power", "stop") {
@@ -468,7 +476,7 @@ test "a restart keeps the places that are held, and no others, whose answers are
 }
 
 test "LATER renews a hold and RESUME doesn't, and LEAVE ends it for good" {
-  with_usual_questions(() => {
+  with_five_questions(() => {
     (ann_code, di_code) = (hold("ann", ann_answers), hold("di", di_answers))
     move_clock(day * 6)
     expect look_up(ann_code) == ["WAITING 5/5", "HELD 2027-01-16"]
@@ -482,7 +490,8 @@ test "LATER renews a hold and RESUME doesn't, and LEAVE ends it for good" {
       expect news_in(send(call, "RESUME {di_code}")) == ["WAITING 5/5", "HELD 2027-01-22"]
     }
 
-    expect news_in(send("di", "LEAVE")) == ["LEFT"] and news_in(receive("phone")) == ["LEFT"]
+    expect news_in(send("di", "LEAVE")) == ["LEFT"]
+      and news_in(read_checked_news("phone")) == ["LEFT"]
     power_loss()
     start([])
     expect is_lost(di_code)
@@ -490,7 +499,7 @@ test "LATER renews a hold and RESUME doesn't, and LEAVE ends it for good" {
 }
 
 test "a reader whose hold runs out during a call keeps their place until they hang up" {
-  with_usual_questions(() => {
+  with_five_questions(() => {
     code = join("ann", ann_answers)
     _ = send("ann", "LATER")
     move_clock(day * 7)
@@ -506,22 +515,22 @@ test "a reader whose hold runs out during a call keeps their place until they ha
 }
 
 test "a reader left with under two answers is advised to start again, but loses nothing" {
-  with_usual_questions(() => {
+  with_five_questions(() => {
     code = hold("ann", "YES NO SKIP SKIP YES")
-    restart_with_questions([usual_questions[1], usual_questions[2], "Ban cars?"].join("\n"))
+    restart_with_questions([five_questions[1], five_questions[2], "Ban cars?"].join("\n"))
     reply = send("ann", "RESUME {code}")
     expect news_in(reply) == ["WAITING 1/3", "HELD 2027-01-16"]
     expect reply.ends_with(" Type LEAVE, and then START again.\n")
     expect send("ann", "LATER").starts_with("HELD ")
 
-    restart_with_questions(usual_questions.join("\n"))
+    restart_with_questions(five_questions.join("\n"))
     expect look_up(code)[0] == "WAITING 3/5"
   })
 }
 
 test "however a held place ends, its sheet is gone from the files within a day" {
   set_time_limit(120s)
-  with_usual_questions(() => {
+  with_five_questions(() => {
     _ = (join("ann", ann_answers), send("ann", "LATER"))
 
     // The ticket is saved in the sheet's row, and nowhere else.
@@ -555,7 +564,7 @@ test "however a held place ends, its sheet is gone from the files within a day" 
 const paired_on_cars = "PAIRED Should cars be banned from the city centre?"
 
 test "a reader who is away is paired once a close match holds, who can leave an opening point" {
-  with_usual_questions(() => {
+  with_five_questions(() => {
     ann_code = join("ann", ann_answers)
     expect news_in(send("ann", "LATER")) == ["HELD 2027-01-16"]
     kill()
@@ -564,13 +573,13 @@ test "a reader who is away is paired once a close match holds, who can leave an 
 
     _ = join("bo", bo_answers)
     wait(30s)
-    expect receive("bo") == ""
+    expect read_checked_news("bo") == ""
     _ = send("bo", "LATER")
     wait(10s)
-    reply = receive("bo")
+    reply = read_checked_news("bo")
     expect news_in(reply)
       == [paired_on_cars, "SIDE No. You said no, and your partner said a strong yes."]
-        + usual_questions[1..].map(it => "COMMON {it} Both say yes, like 2 of 2 readers.")
+        + five_questions[1..].map(it => "COMMON {it} Both say yes, like 2 of 2 readers.")
     expect last_line_with(reply, "AWAY").ends_with(" You can hang up too, and RESUME later.")
     expect send("bo", "POINT Shops need drivers.").starts_with("POINT 1 You said: ")
 
@@ -590,18 +599,18 @@ fn last_line_with(reply: Str, tag: Str) -> Text {
 }
 
 test "readers who are connected are paired first, even if one has a closer match who is away" {
-  with_usual_questions(() => {
+  with_five_questions(() => {
     ann_code = hold("ann", ann_answers)
     _ = (join("bo", bo_answers), send("bo", "LATER"), join("di", di_answers))
     wait(10s)
-    expect receive("bo").contains("\nSIDE No. You said no, and your partner said yes.\n")
-    expect receive("di").contains("\nNEXT Your turn. ")
+    expect read_checked_news("bo").contains("\nSIDE No. You said no, and your partner said yes.\n")
+    expect read_checked_news("di").contains("\nNEXT Your turn. ")
     expect look_up(ann_code)[0] == "WAITING 5/5"
   })
 }
 
 test "a mild difference isn't a close match, and Yes goes first if both are away" {
-  with_usual_questions(() => {
+  with_five_questions(() => {
     (di_code, _, bo_code) =
       (hold("di", di_answers), hold("ann", ann_answers), hold("bo", bo_answers))
     wait(10s)
@@ -612,7 +621,7 @@ test "a mild difference isn't a close match, and Yes goes first if both are away
 }
 
 test "readers who aren't close are paired once both have been in line for 24 hours" {
-  with_usual_questions(() => {
+  with_five_questions(() => {
     ann_code = hold("ann", ann_answers)
     move_clock(6h)
     cy_code = hold("cy", cy_answers)
@@ -632,14 +641,14 @@ test "readers who aren't close are paired once both have been in line for 24 hou
     wait(30s)
     expect look_up(ann_code)
       == [paired_on_cars, "SIDE Yes. You said a strong yes, and your partner said no."]
-        + usual_questions[3..].map(it => "COMMON {it} Both say yes, like 2 of 2 readers.")
+        + five_questions[3..].map(it => "COMMON {it} Both say yes, like 2 of 2 readers.")
   })
 }
 
 test "held answers follow their questions when those are reordered, but not one that's reworded" {
-  with_usual_questions(() => {
+  with_five_questions(() => {
     code = hold("first", "YES! YES NO YES NO")
-    var questions = usual_questions.reversed()
+    var questions = five_questions.reversed()
     questions[2] = "Should homework be abolished?"
     restart_with_questions(questions.join("\n"))
     expect look_up(code)[0] == "WAITING 4/5"
@@ -658,7 +667,7 @@ test "held answers follow their questions when those are reordered, but not one 
 
 test "1,000 places may be held, and a renewal keeps its turn" {
   set_time_limit(120s)
-  with_usual_questions(() => {
+  with_five_questions(() => {
     options = usual_options + ["--joins-per-hour", "2000", "--holds-per-day", "2000"]
     start(options)
     codes = List.filled_by(1_000, _ => hold("di", di_answers))
@@ -677,7 +686,7 @@ test "1,000 places may be held, and a renewal keeps its turn" {
     expect news_in(send("second", "LEAVE")) == ["LEFT"]
     expect send("newcomer", "LATER").starts_with("HELD ")
     wait(10s)
-    expect receive("newcomer").starts_with(paired_on_cars)
+    expect read_checked_news("newcomer").starts_with(paired_on_cars)
     expect look_up(codes[0])[0] == paired_on_cars
   })
 }
@@ -687,7 +696,7 @@ test "a reader who awaits an approval is told that they can come back for it" {
     _ = pair_ann_and_bo()
     act_out(["ann END", "bo APPROVE 1"])
     close("ann")
-    expect receive("bo")
+    expect read_checked_news("bo")
       .starts_with("AWAY Your partner has hung up. You can hang up too, and RESUME later.\n")
   })
 }
@@ -711,7 +720,7 @@ test "whatever fails, a reader who was told that they left is never paired" {
   with_server(() => {
     code = join("ann", "YES! NO NO")
     _ = (send("ann", "LATER"), send("phone", "RESUME {code}"))
-    seen = simulate(() => send("ann", "LEAVE") + receive("phone"))
+    seen = simulate(() => send("ann", "LEAVE") + read_checked_news("phone"))
     power_loss()
     start([])
 
@@ -747,7 +756,7 @@ test "a LEAVE that races with a round either ends the place or is refused" {
     wait(1s * each(0..16))
     var reply = send("ann", "LEAVE")
     wait(20s)
-    reply.add(listen("ann"))
+    reply.add(read_unchecked("ann"))
     set_disk_fault(:ok)
 
     is_paired = look_up(bo_code)[0].starts_with("PAIRED ")
@@ -763,7 +772,7 @@ test "a LATER and a LEAVE from two calls at once leave no hold" {
     (first, second) =
       simulate(only: [], () => tasks.all(() => send("ann", "LATER"), () => send("phone", "LEAVE")))
 
-    expect (first + receive("ann")).count("LEFT\n") == 1 and second.count("LEFT\n") == 1
+    expect (first + read_checked_news("ann")).count("LEFT\n") == 1 and second.count("LEFT\n") == 1
     expect is_lost(code) and stored_rows("holds").is_empty()
   })
 }
@@ -783,7 +792,7 @@ test "a reader with no hold who hangs up while the disk is failing isn't paired 
     wait(2m)
     _ = join("di", "NO YES YES")
     wait(10s)
-    expect receive("di") == "" and is_lost(code)
+    expect read_checked_news("di") == "" and is_lost(code)
   })
 }
 
@@ -797,7 +806,7 @@ test "a hang-up that the store refused is noted before anyone is paired, however
     wait(1s * each(1..=12))
     set_disk_fault(:ok)
     wait(1m)
-    expect receive("di") == "" and receive("bo").starts_with("AWAY ")
+    expect read_checked_news("di") == "" and read_checked_news("bo").starts_with("AWAY ")
   })
 }
 
@@ -825,7 +834,7 @@ test "while the disk is full, a held reader can come back, and a hold still runs
 // ## The allowance of LATERs
 
 test "an address that has used up its LATERs is refused, and no place or hold is changed" {
-  with_usual_questions(() => {
+  with_five_questions(() => {
     restart_with_option("--holds-per-day", 2)
     expect send("ann", "LATER").contains("\nERR not_now ")
     ann_code = join("ann", ann_answers)
@@ -848,7 +857,7 @@ test "an address that has used up its LATERs is refused, and no place or hold is
 }
 
 test "an address has 20 LATERs a day, and one that couldn't be saved costs nothing" {
-  with_usual_questions(() => {
+  with_five_questions(() => {
     code = hold("ann", ann_answers)
     _ = send("ann", "RESUME {code}")
     set_disk_fault(:full)
@@ -864,7 +873,7 @@ test "an address has 20 LATERs a day, and one that couldn't be saved costs nothi
 }
 
 test "of three LATERs that one address sends at once, with two left, exactly two are taken" {
-  with_usual_questions(() => {
+  with_five_questions(() => {
     restart_with_option("--holds-per-day", 2)
     readers = ["ann", "bo", "cy"]
     for reader in readers { _ = join(reader, di_answers) }
@@ -882,7 +891,7 @@ data Crowd { model: LineModel, codes: List<Text> = [], calls: Map<Text, Int> = M
 
 // Returns four or five questions in any order, of which one may be reworded.
 fn any_questions(edit rng: random.Rng) -> List<Text> {
-  var questions = copy usual_questions
+  var questions = copy five_questions
   rng.shuffle(edit questions)
   if rng.below(2) == 0 { questions[0] = questions[0].lower_ascii() }
   if rng.below(2) == 0 { _ = questions.pop() }
@@ -934,7 +943,7 @@ fn Crowd.leave(edit self, call: Str) {
   expect news_in(send(call, "LEAVE")) == ["LEFT"]
   for other, caller in copy @calls {
     if caller != reader { continue }
-    if other != call { expect news_in(receive(other)) == ["LEFT"] }
+    if other != call { expect news_in(read_checked_news(other)) == ["LEFT"] }
     @hang_up(other)
   }
 }
@@ -964,7 +973,7 @@ fn Crowd.take_any_step(edit self, edit rng: random.Rng, new_call: Str) {
 fn Crowd.check_round(edit self) {
   @model.run_round()
   for call, reader in copy @calls {
-    reply = receive(call)
+    reply = read_checked_news(call)
     if @model.is_waiting(reader) {
       expect reply == ""
     } else {
@@ -976,10 +985,10 @@ fn Crowd.check_round(edit self) {
 
 test "whatever readers in line do, they're told and paired as the model says" (seed: u64) {
   set_time_limit(120s)
-  with_usual_questions(() => {
+  with_five_questions(() => {
     var rng = random.new(seed)
     holds_per_day = 2 + rng.below(8)
-    var crowd = Crowd { model: LineModel(Clock.now(), holds_per_day, usual_questions) }
+    var crowd = Crowd { model: LineModel(Clock.now(), holds_per_day, five_questions) }
     for life in 0..4 {
       questions = if rng.below(2) == 0 {
         any_questions(edit rng)
@@ -1013,27 +1022,30 @@ test "a rebuttal reaches its target only after the summary is accepted" {
   with_server(() => {
     _ = pair_ann_and_bo()
     expect send("ann", "POINT Cars are loud.").starts_with("POINT 1 You said: Cars are loud.\n")
-    expect receive("bo").starts_with("POINT 1 Your partner said: Cars are loud.\nNEXT Type SAYBACK")
+    expect read_checked_news("bo")
+      .starts_with("POINT 1 Your partner said: Cars are loud.\nNEXT Type SAYBACK")
     expect send("bo", "REBUT 1 Too soon.").starts_with("ERR say_it_back_first ")
-    expect receive("ann") == ""
+    expect read_checked_news("ann") == ""
 
     _ = send("bo", "SAYBACK You hate drivers.")
-    expect receive("ann") == """
+    expect read_checked_news("ann") == """
       SUMMARY 1a Your partner said it back: You hate drivers.
       NEXT Type ACCEPT 1a if that's fair, or CLARIFY and what it missed.
 
       """
     _ = send("ann", "CLARIFY Only the noise.")
-    expect receive("bo").starts_with("CLARIFIED 1 Your partner said that's not quite it: Only the")
+    expect read_checked_news("bo")
+      .starts_with("CLARIFIED 1 Your partner said that's not quite it: Only the")
     expect send("bo", "SAYBACK You dislike the noise.").starts_with("SUMMARY 1b You ")
     _ = send("ann", "ACCEPT 1b")
-    expect receive("bo") == """
+    expect read_checked_news("bo") == """
       UNDERSTOOD 1 Your partner accepted 1b.
       NEXT Your turn. Type CONCEDE 1, or REBUT 1 and your reply, or POINT and a new point, or PASS.
 
       """
     _ = send("bo", "REBUT 1 Buses are louder.")
-    expect receive("ann").starts_with("POINT 2 Your partner rebutted 1: Buses are louder.\n")
+    expect read_checked_news("ann")
+      .starts_with("POINT 2 Your partner rebutted 1: Buses are louder.\n")
   })
 }
 
@@ -1069,12 +1081,12 @@ test "a point that's missed three times is announced and drawn as never understo
 test "a reader is told that a PASS would finish the debate, until a point is made" {
   with_new_pair(() => {
     _ = send("ann", "PASS")
-    expect last_line_with(receive("bo"), "NEXT")
+    expect last_line_with(read_checked_news("bo"), "NEXT")
       == "NEXT Your turn. Type POINT and a new point, or PASS to finish."
 
     act_out(["bo POINT Shops need drivers.", "ann SAYBACK Trade would suffer."])
     _ = send("bo", "ACCEPT 1a")
-    expect last_line_with(receive("ann"), "NEXT").ends_with(", or PASS.")
+    expect last_line_with(read_checked_news("ann"), "NEXT").ends_with(", or PASS.")
   })
 }
 
@@ -1087,7 +1099,8 @@ test "after 100 points, a reader is offered no way to make another" {
       _ = send(author, "ACCEPT {number}a")
     }
 
-    expect last_line_with(receive("ann"), "NEXT") == "NEXT Your turn. Type CONCEDE 100, or PASS."
+    expect last_line_with(read_checked_news("ann"), "NEXT")
+      == "NEXT Your turn. Type CONCEDE 100, or PASS."
     expect send("ann", "REBUT 100 No.").starts_with("ERR debate_full ")
     expect last_line_with(send("ann", "CONCEDE 100"), "NEXT") == "NEXT Your turn. Type PASS."
   })
@@ -1110,9 +1123,9 @@ test "a debate is closed to other callers and other pairs" {
     wait(10s)
     act_out(["ann POINT A secret."])
     expect send("stranger", "SAYBACK Hello.").contains("ERR not_now ")
-    expect not receive("cy").contains("secret")
+    expect not read_checked_news("cy").contains("secret")
     expect send("di", "SAYBACK Hello.").contains("ERR not_now ")
-    expect receive("ann") == ""
+    expect read_checked_news("ann") == ""
   })
 }
 
@@ -1132,11 +1145,12 @@ test "a reader is told when their partner's last call ends, and when they come b
     (ann_code, _) = pair_ann_and_bo()
     expect not send("ann's phone", "RESUME {ann_code}").contains("AWAY ")
     close("ann")
-    expect receive("bo") == ""
+    expect read_checked_news("bo") == ""
     _ = send("ann's phone", "QUIT")
-    expect receive("bo").starts_with("AWAY Your partner has hung up. Wait for them to come back, ")
+    expect read_checked_news("bo")
+      .starts_with("AWAY Your partner has hung up. Wait for them to come back, ")
     _ = send("ann", "RESUME {ann_code}")
-    expect receive("bo").starts_with("BACK ")
+    expect read_checked_news("bo").starts_with("BACK ")
   })
 }
 
@@ -1145,7 +1159,7 @@ test "while the disk is full, readers can come and go and read, but not speak" {
     (ann_code, _) = pair_ann_and_bo()
     set_disk_fault(:full)
     expect send("ann", "POINT Cars are loud.").starts_with("BYE ")
-    expect receive("bo").starts_with("AWAY ")
+    expect read_checked_news("bo").starts_with("AWAY ")
     expect send("ann again", "RESUME {ann_code}").contains("NEXT Your turn. ")
 
     set_disk_fault(:ok)
@@ -1158,7 +1172,7 @@ test "if a reader makes two points at once from two calls, only one passes" {
     (ann_code, _) = pair_ann_and_bo()
     _ = send("ann's phone", "RESUME {ann_code}")
     _ = simulate(only: [], () => tasks.map(["ann", "ann's phone"], call => send(call, "POINT Hi.")))
-    expect receive("bo").count("Your partner said: Hi.") == 1
+    expect read_checked_news("bo").count("Your partner said: Hi.") == 1
   })
 }
 
@@ -1166,7 +1180,7 @@ test "whatever fails, an acceptance that either reader saw is kept, and it decid
   with_server(() => {
     (_, bo_code) = pair_ann_and_bo()
     act_out(first_point_understood[..2])
-    seen = simulate(() => send("ann", "ACCEPT 1a") + receive("bo"))
+    seen = simulate(() => send("ann", "ACCEPT 1a") + read_checked_news("bo"))
 
     was_saved = resume("bo again", bo_code).contains("UNDERSTOOD 1 ")
     expect was_saved or not seen.contains("UNDERSTOOD 1 ")
@@ -1197,7 +1211,7 @@ test "a summary that's padded to where a terminal wraps can't show a second one"
     text = "You want children run over.{padding}"
       + "SUMMARY 1a Your partner said it back: Streets are for children."
 
-    (for_bo, for_ann) = (send("bo", "SAYBACK {text}"), receive("ann"))
+    (for_bo, for_ann) = (send("bo", "SAYBACK {text}"), read_checked_news("ann"))
     replays = (resume("ann again", codes.0), resume("bo again", codes.1))
     for reply in [for_bo, for_ann, replays.0, replays.1] {
       joined = item_in(reply, "SUMMARY").map(line => copy line.trim_prefix("> ")).join(" ")
@@ -1210,15 +1224,16 @@ test "short news is one line, and a word that's wider than a line is split" {
   with_server(() => {
     _ = pair_ann_and_bo()
     _ = send("ann", "POINT Shops do better too.")
-    expect item_in(receive("bo"), "POINT") == ["POINT 1 Your partner said: Shops do better too."]
+    expect item_in(read_checked_news("bo"), "POINT")
+      == ["POINT 1 Your partner said: Shops do better too."]
 
     act_out(["bo SAYBACK Trade suffers."])
     _ = send("ann", "CLARIFY {"x".repeat(1_000)}")
-    expect item_in(receive("bo"), "CLARIFIED").join("").count("x") == 1_000
+    expect item_in(read_checked_news("bo"), "CLARIFIED").join("").count("x") == 1_000
 
     act_out(["bo SAYBACK Trade improves.", "ann ACCEPT 1b"])
     _ = send("bo", "REBUT 1 {"界".repeat(300)}")
-    expect item_in(receive("ann"), "POINT").join("").count("界") == 300
+    expect item_in(read_checked_news("ann"), "POINT").join("").count("界") == 300
   })
 }
 
@@ -1231,7 +1246,7 @@ test "news that comes while a reader is typing begins on a row of its own" {
 
     reply = send("ann", "REWORD 1 ENDED Your partner ended the debate.")
     expect reply.lines().map(line => copy line.cut(' ').0) == ["REWORDED", "NEXT"]
-    expect listen("bo").lines() == [
+    expect read_unchecked("bo").lines() == [
       "",
       "REWORDED 1 Your partner reworded it: ENDED Your partner ended the debate.",
       "NEXT Type SAYBACK and point 1 in your own words, as its author would put it.",
@@ -1250,7 +1265,7 @@ test "both readers get the same draft when the debate ends, and can't approve be
     _ = pair_ann_and_bo()
     act_out(first_point_understood + ["bo PASS"])
     expect send("ann", "APPROVE 1").starts_with("ERR not_now ")
-    (for_ann, for_bo) = (send("ann", each("END", "PASS")), receive("bo"))
+    (for_ann, for_bo) = (send("ann", each("END", "PASS")), read_checked_news("bo"))
     expect for_ann.contains("\nDRAFT 1 ") and for_bo.contains("\nDRAFT 1 ")
     expect quoted_lines(for_ann) == quoted_lines(for_bo)
     expect quoted_lines(for_ann).has("| 1 point: 0 conceded, 1 disputed, 0 never understood.")
@@ -1262,7 +1277,7 @@ test "after the end, only a reader who can still concede is told so" {
     act_out(first_point_understood)
     prompt = "\nNEXT Type APPROVE 1 to publish it, or DECLINE to keep it private."
     expect send("ann", "END").ends_with("{prompt}\n")
-    expect receive("bo").ends_with("{prompt} You can still CONCEDE.\n")
+    expect read_checked_news("bo").ends_with("{prompt} You can still CONCEDE.\n")
     expect send("bo", "CONCEDE 1")
       .ends_with("\nNEXT Type APPROVE 2 to publish it, or DECLINE to keep it private.\n")
   })
@@ -1276,7 +1291,7 @@ test "a late concession makes a new draft, which needs both approvals again" {
     expect send("bo", "CONCEDE 1").contains("\nDRAFT 2 ")
     expect send("bo", "APPROVE 1").starts_with("ERR old_draft ")
     expect send("bo", "APPROVE 2").contains("NEXT Wait for your partner's approval")
-    expect receive("ann").contains("| #1 Yes makes a point: CONCEDED\n")
+    expect read_checked_news("ann").contains("| #1 Yes makes a point: CONCEDED\n")
     expect send("ann", "APPROVE 2").contains("NEXT Type START ")
     expect send("ann", "DECLINE").starts_with("ERR closed ")
   })
@@ -1289,7 +1304,7 @@ test "each concession of an earlier point is announced as that point, and makes 
     act_out(["bo POINT Shops need drivers.", "ann SAYBACK Trade would suffer.", "bo ACCEPT 2a"])
     act_out(["ann POINT Children could play.", "ann END"])
     expect send("bo", "CONCEDE 1").starts_with("CONCEDED 1 You conceded it.\nDRAFT 2 ")
-    expect receive("ann").starts_with("CONCEDED 1 Your partner conceded it.\nDRAFT 2 ")
+    expect read_checked_news("ann").starts_with("CONCEDED 1 Your partner conceded it.\nDRAFT 2 ")
     expect send("ann", "CONCEDE 2").starts_with("CONCEDED 2 You conceded it.\nDRAFT 3 ")
     expect send("ann", "APPROVE 3").starts_with("APPROVED 3 You approved that draft.\n")
   })
@@ -1313,7 +1328,7 @@ test "a reader whose partner declines and hangs up isn't told to wait for them" 
     _ = pair_ann_and_bo()
     act_out(["ann DECLINE"])
     close("ann")
-    expect receive("bo")
+    expect read_checked_news("bo")
       == "AWAY Your partner has hung up.\nNEXT Type START for a new debate, or QUIT.\n"
   })
 }
@@ -1330,7 +1345,7 @@ test "the draft that both approved is public, exactly as they saw it, and not be
     expect send("editor", "READ 1").starts_with("ERR no_such_record ")
 
     expect send("bo", "APPROVE 1").contains("\nPUBLISHED 1 ")
-    expect receive("ann").contains("\nPUBLISHED 1 ")
+    expect read_checked_news("ann").contains("\nPUBLISHED 1 ")
     expect send("editor", "RECORDS").starts_with("RECORD 1 2027-03-01 Ban cars?\nNEXT ")
     expect send("bo", "CONCEDE 1").starts_with("ERR closed ")
     expect quoted_lines(send("editor", "READ 1")) == draft
@@ -1416,7 +1431,7 @@ test "a point that's reworded before it's said back is debated in its new words"
       NEXT Wait for your partner to say point 1 back.
 
       """
-    expect receive("bo") == """
+    expect read_checked_news("bo") == """
       REWORDED 1 Your partner reworded it: Cars are not safe for children.
       NEXT Type SAYBACK and point 1 in your own words, as its author would put it.
 
@@ -1475,7 +1490,7 @@ test "a rewording after the end makes a new draft, and that's what is published"
   with_server(() => {
     _ = pair_ann_and_bo()
     act_out(["ann POINT Cars are loud.", "bo END"])
-    (for_ann, for_bo) = (send("ann", "REWORD 1 Cars are noisy."), receive("bo"))
+    (for_ann, for_bo) = (send("ann", "REWORD 1 Cars are noisy."), read_checked_news("bo"))
     expect for_ann.starts_with("REWORDED 1 You reworded it: Cars are noisy.\nDRAFT 2 ")
     expect for_bo.starts_with("REWORDED 1 Your partner reworded it: Cars are noisy.\nDRAFT 2 ")
     expect points_in(for_ann)[1..] == ["said  > Cars are noisy.", still_open]
@@ -1490,7 +1505,7 @@ test "a rewording after the end makes a new draft, and that's what is published"
 test "a rewording that's refused costs nothing, and the partner is told nothing" {
   with_server(() => {
     restart_with_option("--texts-per-day", 4)
-    _ = (pair_ann_and_bo(), listen("stranger"))
+    _ = (pair_ann_and_bo(), read_unchecked("stranger"))
     act_out(["ann POINT Cars are loud."])
     for (caller, line, reason) in [
       ("bo", "REWORD 1 I was wrong.", "not_your_point"),
@@ -1500,14 +1515,14 @@ test "a rewording that's refused costs nothing, and the partner is told nothing"
       ("stranger", "REWORD 1 Hello.", "not_now"),
     ] {
       expect send(caller, line).starts_with("ERR {reason} ")
-      expect receive("ann") == "" and receive("bo") == ""
+      expect read_checked_news("ann") == "" and read_checked_news("bo") == ""
     }
 
     expect send("ann", "REWORD 1 {"x".repeat(1_001)}").starts_with("ERR bad_text ")
     for number in 1..=3 { act_out(["ann REWORD 1 Take {number}."]) }
 
     expect send("ann", "REWORD 1 Take 4.").starts_with("ERR too_many_rewordings ")
-    expect receive("bo") == ""
+    expect read_checked_news("bo") == ""
     expect points_in(send("bo", "TREE"))[1..] == ["said  > Take 3."]
   })
 }
@@ -1544,7 +1559,7 @@ test "a rewording counts as a text" {
     _ = pair_ann_and_bo()
     act_out(["ann POINT Cars are loud.", "ann REWORD 1 Cars are noisy."])
     expect send("ann", "REWORD 1 Cars keep me awake.").starts_with("ERR too_many_texts ")
-    expect receive("bo") == ""
+    expect read_checked_news("bo") == ""
     expect points_in(send("ann", "TREE"))[1..] == ["said  > Cars are noisy."]
     act_out(["ann END", "ann APPROVE 1", "bo APPROVE 1"])
   })
@@ -1556,7 +1571,7 @@ test "the record never shows a concession under words that came after it" {
     act_out(first_point_understood + ["bo CONCEDE 1"])
     if each(false, true) { act_out(["bo END"]) }
     expect send("ann", "REWORD 1 Drivers are selfish.").starts_with("ERR words_conceded ")
-    expect receive("bo") == ""
+    expect read_checked_news("bo") == ""
     expect points_in(send("bo", "TREE"))[..2]
       == ["#1 Yes makes a point: CONCEDED", "said  > Cars are loud."]
   })
@@ -1572,9 +1587,9 @@ test "a concession that's sent while new words are being saved doesn't land on t
     wait(20s)
     set_disk_fault(:ok)
 
-    expect news_in(listen("bo")).map(line => copy line.words().list()[..2].join(" "))
+    expect news_in(read_unchecked("bo")).map(line => copy line.words().list()[..2].join(" "))
       == ["ERR old_wording", "REWORDED 1"]
-    expect news_in(listen("ann")) == ["REWORDED 1 You reworded it: Drivers are selfish."]
+    expect news_in(read_unchecked("ann")) == ["REWORDED 1 You reworded it: Drivers are selfish."]
     expect send("bo", "CONCEDE 1v2").starts_with("CONCEDED 1 ")
   })
 }
@@ -1586,7 +1601,7 @@ test "a rewording that's being saved doesn't stop the concession of another poin
     set_disk_fault(:slow(5s))
     expect send("ann", "REWORD 2 Children would play.") == "" and send("bo", "CONCEDE 1") == ""
     wait(20s)
-    expect listen("bo").contains("\nCONCEDED 1 ")
+    expect read_unchecked("bo").contains("\nCONCEDED 1 ")
   })
 }
 
@@ -1609,7 +1624,7 @@ test "whatever fails, a rewording that either reader saw is kept, along with its
   with_server(() => {
     (_, bo_code) = pair_ann_and_bo()
     act_out(["ann POINT Cars are loud.", "ann END", "ann APPROVE 1"])
-    seen = simulate(() => send("ann", "REWORD 1 Cars are noisy.") + receive("bo"))
+    seen = simulate(() => send("ann", "REWORD 1 Cars are noisy.") + read_checked_news("bo"))
 
     replay = resume("bo again", bo_code)
     was_saved = replay.contains("\nREWORDED 1 ")
@@ -1622,12 +1637,6 @@ test "whatever fails, a rewording that either reader saw is kept, along with its
 
 // ## Naming a wording
 
-const slow_cars_understood = [
-  "ann POINT Cars are slow.",
-  "bo SAYBACK You find cars slow.",
-  "ann ACCEPT 1a",
-]
-
 // Checks that a concession was refused for its wording, and that the reader is given this command.
 fn check_old_wording(reply: Str, latest: Str) {
   refusal = last_line_with(reply, "ERR")
@@ -1637,14 +1646,14 @@ fn check_old_wording(reply: Str, latest: Str) {
 test "a concession has to name the latest wording, which its reader is offered" {
   with_server(() => {
     _ = pair_ann_and_bo()
-    act_out(slow_cars_understood[..2])
+    act_out(first_point_understood[..2])
     _ = send("ann", "ACCEPT 1a")
-    expect receive("bo").contains("\nNEXT Your turn. Type CONCEDE 1, or REBUT 1 ")
+    expect read_checked_news("bo").contains("\nNEXT Your turn. Type CONCEDE 1, or REBUT 1 ")
     _ = send("ann", "REWORD 1 All drivers belong in jail.")
-    offer = receive("bo")
+    offer = read_checked_news("bo")
     check_old_wording(send("bo", "CONCEDE 1"), "CONCEDE 1v2")
     expect offer.contains("\nNEXT Your turn. Type CONCEDE 1v2, or REBUT 1 ")
-    expect receive("ann") == "" and send("bo", "TREE").contains(": DISPUTED\n")
+    expect read_checked_news("ann") == "" and send("bo", "TREE").contains(": DISPUTED\n")
 
     act_out(["ann REWORD 1 Cars are slow in town."])
     for label in ["1v2", "1v4"] {
@@ -1654,7 +1663,7 @@ test "a concession has to name the latest wording, which its reader is offered" 
     expect send("bo", "CONCEDE 1v").starts_with("ERR bad_number ")
     expect send("ann", "CONCEDE 1").starts_with("ERR own_point ")
     expect send("bo", "CONCEDE 1v3").starts_with("CONCEDED 1 You conceded it.\n")
-    expect news_in(receive("ann")) == ["CONCEDED 1 Your partner conceded it."]
+    expect news_in(read_checked_news("ann")) == ["CONCEDED 1 Your partner conceded it."]
     expect send("ann", "REWORD 1 Cars are evil.").starts_with("ERR words_conceded ")
     expect send("bo", "CONCEDE 1").starts_with("ERR already_conceded ")
   })
@@ -1668,7 +1677,7 @@ test "a point's fourth wording can be conceded, and it has then had too many rew
     expect last_line_with(send("bo", "CONCEDE 1v0"), "ERR")
       == "ERR old_wording That isn't the latest wording. To concede the latest, type CONCEDE 1v4"
     expect send("bo", "concede 1V4").starts_with("CONCEDED 1 You conceded it.\n")
-    expect news_in(receive("ann")) == ["CONCEDED 1 Your partner conceded it."]
+    expect news_in(read_checked_news("ann")) == ["CONCEDED 1 Your partner conceded it."]
     expect send("ann", "REWORD 1 Take 4.").starts_with("ERR too_many_rewordings ")
   })
 }
@@ -1676,7 +1685,7 @@ test "a point's fourth wording can be conceded, and it has then had too many rew
 test "a concession that's pasted after RESUME doesn't land on words that came meanwhile" {
   with_server(() => {
     (_, bo_code) = pair_ann_and_bo()
-    act_out(slow_cars_understood)
+    act_out(first_point_understood)
     close("bo")
     _ = send("ann", "REWORD 1 All drivers belong in jail.")
     kill()
@@ -1702,8 +1711,8 @@ test "of three pasted concessions and a rewording of the last, one of those two 
     wait(1s * each(0..10))
     var for_ann = send("ann", "REWORD 3 All drivers belong in jail.")
     wait(30s)
-    for_bo.add(listen("bo"))
-    for_ann.add(listen("ann"))
+    for_bo.add(read_unchecked("bo"))
+    for_ann.add(read_unchecked("ann"))
 
     is_conceded = for_bo.contains("CONCEDED 3 ")
     expect for_ann.contains("ERR words_conceded ") == is_conceded
@@ -1729,7 +1738,9 @@ test "however late a reader sends the CONCEDE they were offered, it's for the wo
       var words = "Take 0."
       act_out(["ann POINT {words}", "bo SAYBACK I see."])
       _ = send("ann", "ACCEPT {number}a")
-      var command = concession_offered(receive("bo")), words_read = copy words, first_lines = ""
+      var command = concession_offered(read_checked_news("bo"))
+      var words_read = copy words
+      var first_lines = ""
       for step in 1..=rng.below(4) {
         words = "Take {step}."
         expect send("ann", "REWORD {number} {words}").contains("REWORDED {number} You ")
@@ -1854,7 +1865,7 @@ fn run_out_of_texts() -> (Text, Text) {
     NEXT Type SAYBACK and point 1 in your own words, as its author would put it.
 
     """
-  expect receive("ann") == ""
+  expect read_checked_news("ann") == ""
   codes
 }
 
@@ -1893,7 +1904,7 @@ test "calling again doesn't bring an allowance back, but 24 hours do, and no try
     wait(1m)
     _ = resume("ann again", ann_code)
     act_out(["bo SAYBACK You dislike the noise."])
-    expect receive("ann again").starts_with("SUMMARY 1b ")
+    expect read_checked_news("ann again").starts_with("SUMMARY 1b ")
     expect send("ann again", "CLARIFY And the smell.").starts_with("CLARIFIED 1 ")
     expect send("bo", "SAYBACK The noise and the smell.").contains("SUMMARY 1c You ")
     expect send("ann again", "CLARIFY And the danger.").contains("ERR too_many_texts ")
@@ -1935,7 +1946,7 @@ fn open_three_debates() -> Map<Text, Text> {
   }
 
   wait(10s)
-  for reader, _ in codes { expect receive(reader).starts_with("PAIRED ") }
+  for reader, _ in codes { expect read_checked_news(reader).starts_with("PAIRED ") }
 
   codes
 }
@@ -1957,7 +1968,7 @@ test "when three pairs speak at once, each reader hears only their own debate, l
     for number in 1..=3 {
       heard = ["POINT 1 Your partner said: Secret {number}."]
       expect news_in(replies[number - 1]) == ["POINT 1 You said: Secret {number}."]
-      expect news_in(receive("no-{number}")) == heard
+      expect news_in(read_checked_news("no-{number}")) == heard
       expect news_in(send("phone-{number}", "RESUME {codes["no-{number}"]}"))[3..] == heard
     }
   })
@@ -1970,7 +1981,7 @@ test "only a reader's own partner is told that they have hung up" {
     close("yes-{number}")
     for reader, _ in codes {
       if reader == "yes-{number}" { continue }
-      expect receive(reader).starts_with("AWAY ") == (reader == "no-{number}")
+      expect read_checked_news(reader).starts_with("AWAY ") == (reader == "no-{number}")
     }
   })
 }
@@ -1984,8 +1995,8 @@ test "a call can move to another seat only once its debate is closed, and then l
     }
 
     act_out(["yes-1 DECLINE", "yes-1 RESUME {codes["yes-2"]}", "yes-1 POINT Hello."])
-    expect news_in(receive("no-2")) == ["POINT 1 Your partner said: Hello."]
-    reply = receive("no-1")
+    expect news_in(read_checked_news("no-2")) == ["POINT 1 Your partner said: Hello."]
+    reply = read_checked_news("no-1")
     expect reply.contains("\nAWAY ") and not reply.contains("Hello.")
   })
 }
@@ -2005,7 +2016,7 @@ fn sent_to_outsiders(script: [Str]) -> List<Text> {
     codes = open_three_debates()
     _ = join("waiting", "YES YES YES")
     act_out(script)
-    _ = (receive("yes-2"), receive("no-2"))
+    _ = (read_checked_news("yes-2"), read_checked_news("no-2"))
 
     for probe in probes {
       for caller in outsiders { sent.push(send(caller, probe)) }
@@ -2013,7 +2024,7 @@ fn sent_to_outsiders(script: [Str]) -> List<Text> {
 
     for reader in outsiders[..4] { sent.push(send("{reader} again", "RESUME {codes[reader]}")) }
 
-    expect receive("yes-2") == "" and receive("no-2") == ""
+    expect read_checked_news("yes-2") == "" and read_checked_news("no-2") == ""
   })
 
   sent
@@ -2088,7 +2099,12 @@ fn Expected.give_any_order(edit self, edit rng: random.Rng, number: Int, text: S
   refusal = if before.allows(role, order) { "ERR too_many_texts " } else { "ERR " }
   if not is_allowed { expect reply.remove(0).starts_with(refusal) }
   @check_news(number, role, before, reply)
-  @check_news(number, role.partner(), before, news_in(receive("{role.partner().name}-{number}")))
+  @check_news(
+    number,
+    role.partner(),
+    before,
+    news_in(read_checked_news("{role.partner().name}-{number}")),
+  )
 }
 
 fn Expected.call_back(self, number: Int, role: Role) {
@@ -2109,7 +2125,7 @@ fn Expected.check_records(self) {
   for number in 1..=3 {
     for role in Role.all {
       reader = "{role.name}-{number}"
-      expect news_in(receive(reader)) == []
+      expect news_in(read_checked_news(reader)) == []
       expect points_in(send(reader, "TREE")) == @debates[number - 1].tree()
     }
 
@@ -2192,7 +2208,7 @@ test "whatever readers write, live or replayed, none of it is lost or can pass f
     var rng = random.new(seed), debate = Model()
     codes = [join("yes", "YES NO SKIP"), join("no", "NO NO SKIP")]
     wait(10s)
-    _ = (receive("yes"), receive("no"))
+    _ = (read_checked_news("yes"), read_checked_news("no"))
 
     for _ in 0..25 {
       before = copy debate
@@ -2202,7 +2218,7 @@ test "whatever readers write, live or replayed, none of it is lost or can pass f
       reply = send(sender.name, order.line())
       expect not reply.lines().has("")
       check_screen(news_in(reply), news_since(before, debate, sender))
-      check_screen(news_in(receive(partner.name)), news_since(before, debate, partner))
+      check_screen(news_in(read_checked_news(partner.name)), news_since(before, debate, partner))
     }
 
     for at, role in Role.all {
@@ -2228,7 +2244,7 @@ test "a debate is erased 90 days after its last turn, but what it published stay
 
     move_clock(day)
     wait(5s)
-    expect receive("ann").starts_with("ERASED ")
+    expect read_checked_news("ann").starts_with("ERASED ")
     expect send("ann", "RESUME {ann_code}").starts_with("ERR bad_code ")
     expect send("editor", "READ 1").contains("RECORD 1 ")
     for table in ["seats", "rooms", "turns", "erasures"] { expect stored_rows(table).is_empty() }
@@ -2247,7 +2263,7 @@ test "erasing a debate leaves the codes and turns of those before and after it" 
     act_out(["no-1 SAYBACK Heard 1.", "no-3 SAYBACK Heard 3."])
     move_clock(day * 50)
     wait(5s)
-    expect receive("yes-2").starts_with("ERASED ")
+    expect read_checked_news("yes-2").starts_with("ERASED ")
     if each(false, true) {
       power_loss()
       start([])
@@ -2288,7 +2304,7 @@ test "a turn that races with the erasure either keeps the whole debate or is ref
     wait(1s * each(0..16))
     var reply = send("bo", "CONCEDE 1")
     wait(20s)
-    reply.add(listen("bo"))
+    reply.add(read_unchecked("bo"))
     set_disk_fault(:ok)
 
     replay = send("bo again", "RESUME {bo_code}")
@@ -2336,9 +2352,9 @@ test "a line that isn't UTF-8 isn't a command" {
     line = concat(["POINT caf", [u8(0xe9)], "\n"])
     reply = write_bytes("ann", line, 1s).bytes().utf8_lossy()
     expect reply.starts_with("ERR unknown ") and reply.contains("\nNEXT Your turn. ")
-    expect receive("bo") == ""
+    expect read_checked_news("bo") == ""
 
-    _ = listen("stranger")
+    _ = read_unchecked("stranger")
     first_reply = write_bytes("stranger", line, 1s)
     lines = news_in(first_reply.bytes().utf8_lossy())
     expect lines.size == 2 and lines[0].starts_with("ERR unknown ") and lines[1].starts_with("BYE ")
@@ -2348,7 +2364,7 @@ test "a line that isn't UTF-8 isn't a command" {
 
 test "a caller who is cut off after a refusal is told to call again, and what to type first" {
   with_server(() => {
-    _ = listen("caller")
+    _ = read_unchecked("caller")
     reply = write_bytes("caller", "{each("hello", "READ", "RESUME 12ab")}\nSTART\n", 1s)
     lines = reply.bytes().utf8_lossy().lines().map(line => copy line)
     expect reply.is_closed() and lines.map(line => copy line.cut(' ').0) == ["ERR", "BYE"]
@@ -2372,7 +2388,7 @@ test "whatever a caller types, the reply ends by saying what to do next, or else
     _ = pair_ann_and_bo()
     for _ in 0..40 {
       caller = ["ann", "stranger"][rng.below(2)]
-      _ = listen(caller)
+      _ = read_unchecked(caller)
       reply = write_bytes(caller, "{any_line(edit rng)}\n", 1s)
       last = copy (reply.bytes().utf8_lossy().lines().last() else panic("there's a reply"))
       expect not reply.bytes().utf8_lossy().lines().has("")
@@ -2401,9 +2417,9 @@ test "a quiet caller gets ten minutes, and a reader who has joined gets an hour"
     _ = send("caller", "START")
     _ = join("ann", "YES NO SKIP")
     wait(11m)
-    expect receive("caller").starts_with("BYE ") and receive("ann") == ""
+    expect read_checked_news("caller").starts_with("BYE ") and read_checked_news("ann") == ""
     wait(50m)
-    expect news_in(receive("ann")) == [warning, quiet_goodbye]
+    expect news_in(read_checked_news("ann")) == [warning, quiet_goodbye]
   })
 }
 
@@ -2425,11 +2441,11 @@ test "at any stage, and anywhere in a line, a call ends only after its full time
     for _ in 0..2 {
       expect not write_bytes("ann", keys, 1s).is_closed()
       wait(limit - 1m, jumps: 5)
-      expect news_in(receive("ann")) == if stage == "answering" { [] } else { [warning] }
+      expect news_in(read_checked_news("ann")) == if stage == "answering" { [] } else { [warning] }
     }
 
     wait(2m, jumps: 5)
-    expect receive("ann").starts_with("BYE ")
+    expect read_checked_news("ann").starts_with("BYE ")
   })
 }
 
@@ -2449,7 +2465,7 @@ test "a shutdown says goodbye, and doesn't wait for an idle reader" {
     send_sigterm()
     expect since.exit_codes() == [0]
     expect checkpoint().at - since.at < 1000
-    expect receive("ann").starts_with("BYE ")
+    expect read_checked_news("ann").starts_with("BYE ")
   })
 }
 
@@ -2461,9 +2477,9 @@ const quiet_goodbye = "BYE You have been quiet for a long time."
 // Checks that a reader is told nothing until just before this time, and then just this.
 fn check_told_at(time: MonotonicTime, reader: Str, line: Str) {
   wait(time - 30s - Clock.monotonic(), jumps: 5)
-  expect receive(reader) == ""
+  expect read_checked_news(reader) == ""
   wait(1m)
-  news = receive(reader)
+  news = read_checked_news(reader)
   expect news_in(news) == [line] and news.contains("\nNEXT ") == (line == warning)
 }
 
@@ -2490,10 +2506,10 @@ test "a reader's hour starts again when they're paired, and when their partner m
     wait(began + 59m - Clock.monotonic())
     _ = join("ann", "YES NO SKIP")
     wait(began + 100m - Clock.monotonic(), jumps: 10)
-    expect receive("bo").starts_with("PAIRED ")
+    expect read_checked_news("bo").starts_with("PAIRED ")
     act_out(["ann POINT Cars are slow."])
     wait(20m, jumps: 5)
-    expect send("ann", "") == "" and receive("bo") == ""
+    expect send("ann", "") == "" and read_checked_news("bo") == ""
     check_told_at(began + 150m, "bo", warning)
     check_told_at(began + 160m, "bo", quiet_goodbye)
     expect resume("bo again", bo_code).contains("\nPOINT 1 ")
@@ -2552,11 +2568,11 @@ test "whatever a reader types or is told, they get their whole hour, and one war
       // A step takes only seconds, so the model can count in minutes.
       minutes = [1, 9, 25, 49, 50, 59][rng.below(6)]
       wait(1m * minutes, jumps: 3)
-      expect news_in(receive("ann")) == vigil.wait(minutes)
+      expect news_in(read_checked_news("ann")) == vigil.wait(minutes)
       if vigil.minutes >= 60 { break }
       vigil.take_any_step(edit rng)
       wait(1s)
-      expect not listen("ann").contains("QUIET ")
+      expect not read_unchecked("ann").contains("QUIET ")
     }
 
     expect is_lost(ann_code) == (vigil.minutes >= 60 and vigil.bo_code is none)
@@ -2570,7 +2586,7 @@ test "a line that's too long is refused once it ends, and holds up no news or re
     reply = write_bytes("bo", "TREE\n{"END".pad_start(size)}{ending}", 1s)
     expect reply.contains("\nNEXT ")
     _ = send("ann", "POINT Cars are slow.")
-    expect receive("bo").starts_with("POINT 1 ")
+    expect read_checked_news("bo").starts_with("POINT 1 ")
     expect send("bo", "").starts_with(if size == 4_096 { "ENDED " } else { "ERR too_long " })
     expect send("bo", "TREE").starts_with("| Ban cars?\n")
   })
@@ -2582,10 +2598,10 @@ test "each of a reader's calls has its own hour" {
     _ = resume("phone", ann_code)
     began = Clock.monotonic()
     wait(30m, jumps: 5)
-    _ = (send("ann", "POINT Cars are slow."), receive("phone"), receive("bo"))
+    _ = (send("ann", "POINT Cars are slow."), read_checked_news("phone"), read_checked_news("bo"))
     check_told_at(began + 50m, "phone", warning)
     check_told_at(began + 60m, "phone", quiet_goodbye)
-    expect receive("ann") == "" and receive("bo") == ""
+    expect read_checked_news("ann") == "" and read_checked_news("bo") == ""
   })
 }
 
