@@ -5,92 +5,21 @@ import tasks
 import unicode
 import server/scenarios {
   checkpoint, close, count_files_containing, count_writes_containing, day, kill, move_clock,
-  power_loss, send_sigterm, set_disk_fault, start, stored_rows, wait, write_bytes,
-  write_bytes_until, write_file,
+  power_loss, send_sigterm, set_disk_fault, start, stored_rows, wait, write_bytes, write_file,
 }
 import ./line_model { LineModel }
 import ./model { Model, Quota, Role }
 import ./protocol
+import ./scenes/helpers {
+  act_out, ann_answers, bo_answers, cy_answers, di_answers, first_point_understood, five_questions,
+  hold, is_lost, join, last_line_with, look_up, news_in, open_three_debates, pair_ann_and_bo,
+  points_in, quoted_lines, read_checked_news, read_unchecked, restart_with_option,
+  restart_with_questions, resume, send, send_and_await, still_open, three_questions, usual_options,
+  with_five_questions, with_new_pair, with_server,
+}
 import ./terminals { any_text, fits_terminals }
 
 with scenarios
-
-const usual_options: List<Text> = ["--listen", "127.0.0.1:8090", "--questions", "questions.txt"]
-
-const three_questions = "Ban cars?\nClose zoos?\nEnd homework?\n"
-
-// Begins on 2027-03-01, with the three questions. Most scenes use this.
-fn with_server(scenario: fn()) {
-  scenarios.run(
-    main,
-    settings: usual_options,
-    files: [("questions.txt", three_questions)],
-    scenario,
-  )
-}
-
-fn restart_with_option(name: Str, value: Int) { start(usual_options + [name, "{value}"]) }
-
-// Sends a line on the named connection, which stays open, and returns what arrives within a second.
-fn send(reader: Str, line: Str) -> Text { write_bytes(reader, "{line}\n", 1s).bytes().utf8_lossy() }
-
-// Returns whatever arrives within a second, which may be a greeting or a late reply.
-fn read_unchecked(reader: Str) -> Text { write_bytes(reader, "", 1s).bytes().utf8_lossy() }
-
-// Returns the news that has come unasked. Its reader may be typing, so this checks that each batch
-// begins with an empty line, which it leaves out.
-fn read_checked_news(reader: Str) -> Text {
-  var news = "", is_between_batches = true
-  for line in read_unchecked(reader).lines() {
-    expect line.is_empty() == is_between_batches
-    is_between_batches = line.starts_with("NEXT ")
-    if not line.is_empty() { news.add("{line}\n") }
-  }
-
-  news
-}
-
-// `send` stops at the first pause, and a slow disk can put one between the greeting and the reply.
-// This reads on until a line has this tag, or the relay hangs up.
-fn send_and_await(reader: Str, line: Str, tag: Str) -> Text {
-  write_bytes_until(reader, "{line}\n", 10s, it => it.contains("\n{tag} ")).bytes().utf8_lossy()
-}
-
-fn resume(reader: Str, code: Str) -> Text { send_and_await(reader, "RESUME {code}", "PAIRED") }
-
-// Answers the questions, as in "YES NO SKIP", and returns the reader's code.
-fn join(reader: Str, answers: Str) -> Text {
-  reply = send_and_await(reader, "START\n" + answers.replace(" ", "\n"), "CODE")
-  line = reply.lines().first_where(line => line.starts_with("CODE ")) else panic("no code: {reply}")
-  line.words().list()[1]
-}
-
-// Pairs "ann", who says yes to banning cars, with "bo", who says no. Returns their codes.
-fn pair_ann_and_bo(ann: Str = "YES! NO SKIP", bo: Str = "NO NO YES") -> (Text, Text) {
-  codes = (join("ann", ann), join("bo", bo))
-  wait(10s)
-  expect read_checked_news("ann").starts_with("PAIRED ")
-    and read_checked_news("bo").starts_with("PAIRED ")
-  codes
-}
-
-// Each line starts with who sends it, as in "ann PASS", and has to be allowed. Afterward, both
-// readers have read all that they were sent.
-fn act_out(script: [Str]) {
-  for line in script {
-    (reader, command) = line.cut(' ')
-    reply = send(reader, command else panic("a line has a command"))
-    expect reply.contains("NEXT ") and not reply.contains("ERR ")
-  }
-
-  _ = (read_unchecked("ann"), read_unchecked("bo"))
-}
-
-const first_point_understood = [
-  "ann POINT Cars are loud.",
-  "bo SAYBACK You dislike the noise.",
-  "ann ACCEPT 1a",
-]
 
 // ## The questions
 
@@ -251,12 +180,6 @@ fn cast_votes(count: Int, answers: Str) {
   }
 }
 
-fn restart_with_questions(questions: Str) {
-  power_loss()
-  write_file("questions.txt", questions)
-  start([])
-}
-
 // Ann differs from two readers on the first question. She shares the second with the one who has
 // waited longer, and the third with the other. Returns the common ground that she's told of.
 fn common_ground_chosen() -> List<Text> {
@@ -392,55 +315,6 @@ test "only a reader who is in line can leave it, or hold a place" {
 }
 
 // ## Holding a place
-
-// These are the ones in questions.txt.
-const five_questions: List<Text> = [
-  "Should cars be banned from the city centre?",
-  "Should voting be compulsory?",
-  "Should schools stop setting homework?",
-  "Should we build new nuclear power stations?",
-  "Should zoos be closed?",
-]
-
-// Answers to the five questions. Ann and Bo are a close match, and no other two are.
-const ann_answers = "YES! YES YES YES YES"
-const bo_answers = "NO YES YES YES YES"
-const cy_answers = "NO NO NO YES YES"
-const di_answers = "YES YES YES YES YES"
-
-// Begins on 2027-01-09, with the five questions.
-fn with_five_questions(scenario: fn()) {
-  with_server(() => {
-    move_clock(day * -51)
-    restart_with_questions(five_questions.join("\n"))
-    scenario()
-  })
-}
-
-// Begins with Ann (Yes) and Bo (No) just paired on the five questions. Ann goes first.
-fn with_new_pair(scenario: fn()) {
-  with_five_questions(() => {
-    _ = pair_ann_and_bo(ann_answers, bo_answers)
-    scenario()
-  })
-}
-
-// Joins, types LATER and hangs up. Returns the reader's code.
-fn hold(reader: Str, answers: Str) -> Text {
-  code = join(reader, answers)
-  expect send(reader, "LATER").starts_with("HELD ")
-  close(reader)
-  code
-}
-
-// Returns what a new call is told of this code, and hangs up.
-fn look_up(code: Str) -> List<Text> {
-  reply = send("visitor", "RESUME {code}")
-  close("visitor")
-  news_in(reply)
-}
-
-fn is_lost(code: Str) -> Bool { look_up(code)[0].starts_with("ERR bad_code ") }
 
 test "the greeting and the prompts tell of LATER and LEAVE, and LATER leaves the call open" {
   with_five_questions(() => {
@@ -591,11 +465,6 @@ test "a reader who is away is paired once a close match holds, who can leave an 
     expect last_line_with(replay, "NEXT").starts_with("NEXT Type SAYBACK and point 1 ")
     for line in ["LATER", "LEAVE"] { expect send("ann again", line).starts_with("ERR not_now ") }
   })
-}
-
-// Returns the last line that has this tag.
-fn last_line_with(reply: Str, tag: Str) -> Text {
-  reply.lines().last_where(line => line.starts_with("{tag} ")) else panic("no {tag}: {reply}")
 }
 
 test "readers who are connected are paired first, even if one has a closer match who is away" {
@@ -1255,10 +1124,6 @@ test "news that comes while a reader is typing begins on a row of its own" {
 }
 
 // ## Approving the record
-
-fn quoted_lines(reply: Str) -> List<Text> {
-  reply.lines().filter(line => line.starts_with("|")).map(line => copy line)
-}
 
 test "both readers get the same draft when the debate ends, and can't approve before" {
   with_server(() => {
@@ -1937,26 +1802,6 @@ test "of three texts that one address sends at once, with two left, exactly two 
 
 // ## Several debates at once
 
-// Opens debates 1, 2 and 3, for the readers "yes-1" and "no-1", and so on. Returns their codes.
-fn open_three_debates() -> Map<Text, Text> {
-  var codes = Map<Text, Text>()
-  for number in 1..=3 {
-    codes["yes-{number}"] = join("yes-{number}", "YES NO SKIP")
-    codes["no-{number}"] = join("no-{number}", "NO NO SKIP")
-  }
-
-  wait(10s)
-  for reader, _ in codes { expect read_checked_news(reader).starts_with("PAIRED ") }
-
-  codes
-}
-
-// Returns the lines that tell of the debate, without the greeting, the prompts or who is present.
-fn news_in(reply: Str) -> List<Text> {
-  tags_left_out = ["", "HELLO", "NEXT", "AWAY", "BACK"]
-  reply.lines().filter(line => not tags_left_out.has(line.cut(' ').0)).map(line => copy line)
-}
-
 test "when three pairs speak at once, each reader hears only their own debate, live or replayed" {
   with_server(() => {
     codes = open_three_debates()
@@ -2052,14 +1897,6 @@ data Expected {
   debates: List<Model> = List.filled(3, Model()),
   published: List<Int> = [],
   quota: Quota = Quota { texts_per_day: 1_000 },
-}
-
-const still_open = "The debate ended with this point still open."
-
-// Returns the lines of a record that are about its points, without their indents.
-fn points_in(reply: Str) -> List<Text> {
-  lines = quoted_lines(reply).map(line => copy line[1..].replace("│", "").trim())
-  lines.filter(line => line.starts_with("#") or line.contains("> ") or line == still_open)
 }
 
 // Returns what this reader should be told of all that has happened since the debate was as
