@@ -4,9 +4,8 @@ import tasks
 import unicode
 import server/scenarios {
   checkpoint, close, count_files_containing, count_writes_containing, day, kill, move_clock,
-  power_loss, send_sigterm, set_disk_fault, start, stored_rows, wait, write_bytes, write_file,
+  power_loss, send_sigterm, set_disk_fault, start, stored_rows, wait, write_bytes,
 }
-import ./line_model { LineModel }
 import ./model { Model, Quota, Role }
 import ./protocol
 import ./scenes/helpers {
@@ -19,85 +18,6 @@ import ./scenes/helpers {
 import ./terminals { any_text, fits_terminals }
 
 with scenarios
-
-// ## Coming back to the line
-
-test "a place lasts until its reader's last call ends" {
-  with_server(() => {
-    code = join("ann", "YES NO SKIP")
-    expect news_in(send("ann's phone", "RESUME {code}")) == ["WAITING 2/3"]
-    expect send("ann's phone", "RESUME {code}").starts_with("ERR not_now ")
-    close("ann")
-    expect news_in(send("ann's tablet", "RESUME {code}")) == ["WAITING 2/3"]
-    close("ann's phone")
-    close("ann's tablet")
-    wait(1s)
-    expect send("ann", "RESUME {code}").contains("\nERR bad_code ")
-  })
-}
-
-test "each of a reader's calls is told of their pairing, and only the first was a vote or a join" {
-  with_server(() => {
-    restart_with_option("--joins-per-hour", 2)
-    code = join("ann", "YES NO SKIP")
-    for call in ["phone", "tablet"] { _ = send(call, "RESUME {code}") }
-
-    close("ann")
-    _ = join("bo", "NO NO YES")
-    wait(10s)
-    for call in ["phone", "tablet"] {
-      expect read_checked_news(call)
-        .contains("\nCOMMON Close zoos? Both say no, like 2 of 2 readers.\nNEXT ")
-    }
-  })
-}
-
-test "a RESUME that races with the last hang-up either keeps the place or is refused" {
-  with_server(() => {
-    code = join("ann", "YES NO SKIP")
-    _ = read_unchecked("phone")
-    (_, reply) =
-      simulate(only: [], () => tasks.all(() => close("ann"), () => send("phone", "RESUME {code}")))
-
-    _ = join("bo", "NO NO YES")
-    wait(10s)
-    is_paired = read_checked_news("bo").starts_with("PAIRED ")
-    expect reply.starts_with(if is_paired { "WAITING 2/3\n" } else { "ERR bad_code " })
-  })
-}
-
-// ## Leaving the line
-
-test "each of a reader's calls is told that they left, and may start again" {
-  with_server(() => {
-    code = join("ann", "YES NO SKIP")
-    _ = send("phone", "RESUME {code}")
-    for reply in [send("phone", "LEAVE"), read_checked_news("ann")] {
-      expect reply.starts_with("LEFT\nNEXT Type START")
-    }
-
-    _ = join("bo", "NO NO YES")
-    wait(10s)
-    expect read_checked_news("bo") == ""
-    expect send("tablet", "RESUME {code}").contains("\nERR bad_code ")
-
-    _ = join(each("ann", "phone"), "YES NO SKIP")
-    wait(10s)
-    expect read_checked_news("bo")
-      .contains("\nCOMMON Close zoos? Both say no, like 3 of 3 readers.\n")
-  })
-}
-
-test "only a reader who is in line can leave it, or hold a place" {
-  with_server(() => {
-    _ = pair_ann_and_bo()
-    _ = send("answering", "START")
-    _ = (join("gone", "YES YES YES"), send("gone", "LEAVE"), read_unchecked("stranger"))
-    for caller in ["stranger", "answering", "gone", "ann"] {
-      for line in ["LEAVE", "LATER"] { expect send(caller, line).starts_with("ERR not_now ") }
-    }
-  })
-}
 
 // ## Holding a place
 
@@ -535,138 +455,6 @@ test "of three LATERs that one address sends at once, with two left, exactly two
     replies = simulate(only: [], () => tasks.map(readers, reader => send(reader, "LATER")))
     expect replies.count(reply => reply.starts_with("HELD ")) == 2
     expect replies.count(reply => reply.starts_with("ERR too_many_holds ")) == 1
-  })
-}
-
-// ## The line, against a plain model
-
-// `calls` has the reader on each open call. They're all in line, and any other call is closed.
-data Crowd { model: LineModel, codes: List<Text> = [], calls: Map<Text, Int> = Map() }
-
-// Returns four or five questions in any order, of which one may be reworded.
-fn any_questions(edit rng: random.Rng) -> List<Text> {
-  var questions = copy five_questions
-  rng.shuffle(edit questions)
-  if rng.below(2) == 0 { questions[0] = questions[0].lower_ascii() }
-  if rng.below(2) == 0 { _ = questions.pop() }
-  questions
-}
-
-// Checks what a reader who isn't in line, or has just called, is told.
-fn Crowd.check_status(self, reader: Int, reply: Str) {
-  match @model.status(reader) {
-    some(lines) => expect news_in(reply) == lines
-    none => expect reply.contains("\nERR bad_code ")
-  }
-
-  expect reply.contains("\nNEXT Your turn. ") == @model.goes_first(reader)
-}
-
-fn Crowd.hang_up(edit self, call: Str) {
-  close(call)
-  @model.hang_up(@calls.swap_remove(call) else panic("it's open"))
-}
-
-fn Crowd.join_anyhow(edit self, edit rng: random.Rng, call: Str) {
-  choices: List<Text> = ["YES", "YES", "YES", "YES!", "NO", "NO!", "SKIP"]
-  words =
-    List.filled_by(@model.questions.size, i => copy choices[rng.below(if i < 2 { 6 } else { 7 })])
-  @calls[call] = @codes.size
-  @codes.push(join(call, words.join(" ")))
-  @model.join(words)
-}
-
-fn Crowd.come_back(edit self, reader: Int, call: Str) {
-  @check_status(reader, send(call, "RESUME {@codes[reader]}"))
-  if not @model.is_waiting(reader) { return close(call) }
-  @calls[call] = reader
-  @model.call(reader)
-}
-
-fn Crowd.later(edit self, call: Str) {
-  reply = send(call, "LATER")
-  match @model.later(@calls.get(call) else panic("it's open")) {
-    some(lines) => expect news_in(reply) == lines
-    none => expect reply.starts_with("ERR too_many_holds ")
-  }
-}
-
-fn Crowd.leave(edit self, call: Str) {
-  reader = @calls.get(call) else panic("it's open")
-  @model.leave(reader)
-  expect news_in(send(call, "LEAVE")) == ["LEFT"]
-  for other, caller in copy @calls {
-    if caller != reader { continue }
-    if other != call { expect news_in(read_checked_news(other)) == ["LEFT"] }
-    @hang_up(other)
-  }
-}
-
-fn Crowd.take_any_step(edit self, edit rng: random.Rng, new_call: Str) {
-  choice = rng.below(12)
-  if choice < 4 {
-    @join_anyhow(edit rng, new_call)
-    if choice < 3 { @later(new_call) }
-    if choice < 2 { @hang_up(new_call) }
-  } else if choice < 6 {
-    // These never add up to nearly a day or a week, so the model can ignore how long commands take.
-    hours = [5, 10, 20, 80][rng.below(4)]
-    move_clock(1h * hours)
-    @model.wait(hours)
-  } else if choice < 8 and not @codes.is_empty() {
-    @come_back(rng.below(@codes.size), new_call)
-  } else if rng.choice(@calls.keys()) is some(call) {
-    match choice {
-      8 => @leave(call)
-      9 => @later(call)
-      else => @hang_up(call)
-    }
-  }
-}
-
-fn Crowd.check_round(edit self) {
-  @model.run_round()
-  for call, reader in copy @calls {
-    reply = read_checked_news(call)
-    if @model.is_waiting(reader) {
-      expect reply == ""
-    } else {
-      @check_status(reader, reply)
-      @hang_up(call)
-    }
-  }
-}
-
-test "whatever readers in line do, they're told and paired as the model says" (seed: u64) {
-  set_time_limit(120s)
-  with_five_questions(() => {
-    var rng = random.new(seed)
-    holds_per_day = 2 + rng.below(8)
-    var crowd = Crowd { model: LineModel(Clock.now(), holds_per_day, five_questions) }
-    for life in 0..4 {
-      questions = if rng.below(2) == 0 {
-        any_questions(edit rng)
-      } else {
-        copy crowd.model.questions
-      }
-
-      power_loss()
-      for call in crowd.calls.keys() { crowd.hang_up(call) }
-
-      write_file("questions.txt", questions.join("\n"))
-      start(usual_options + ["--round-seconds", "30", "--holds-per-day", "{holds_per_day}"])
-      crowd.model.restart(questions)
-
-      began = Clock.monotonic()
-      for round in 1..=4 {
-        for step in 0..6 { crowd.take_any_step(edit rng, "call {life}.{round}.{step}") }
-
-        wait(began + 30s * round + 1s - Clock.monotonic())
-        crowd.check_round()
-      }
-    }
-
-    for reader in 0..crowd.codes.size { crowd.come_back(reader, "last call {reader}") }
   })
 }
 

@@ -1,6 +1,6 @@
 // A plain version of the line, written from README.md and NOTES.md. It uses none of the relay's
-// code, so that main.tests can compare the two. Readers are numbered in order of arrival, and times
-// are in hours.
+// code, so that line_driver.tests can compare the two. Readers are numbered in order of arrival,
+// and times are in hours.
 import time
 
 type Fate = waiting | gone | paired(news: List<Text>, goes_first: Bool)
