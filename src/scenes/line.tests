@@ -1,12 +1,12 @@
 // Coming back to a place in line, and leaving it. holds.tests has the places that are held.
 import random
 import tasks
-import server/scenarios { close, power_loss, start, wait, write_file }
+import server/scenarios { close, power_loss, set_disk_fault, start, wait, write_file }
 import ../models/line_driver { LineDriver }
 import ../models/line_model { LineModel }
 import ./helpers {
-  five_questions, join, news_in, pair_ann_and_bo, read_checked_news, read_unchecked,
-  restart_with_option, send, usual_options, with_five_questions, with_server,
+  five_questions, is_lost, join, news_in, pair_ann_and_bo, read_checked_news, read_unchecked,
+  restart_with_option, send, send_and_await, usual_options, with_five_questions, with_server,
 }
 
 with scenarios
@@ -96,6 +96,51 @@ test "only a reader who is in line can leave it, or hold a place" {
     for caller in ["stranger", "answering", "gone", "ann"] {
       for line in ["LEAVE", "LATER"] { expect send(caller, line).starts_with("ERR not_now ") }
     }
+  })
+}
+
+// ## Hanging up while the disk fails
+
+test "a reader with no hold who hangs up while the disk is failing isn't paired later" {
+  with_server(() => {
+    _ = pair_ann_and_bo()
+    code = join("cy", "YES YES YES")
+    set_disk_fault(each(:full, :slow(1m), :error))
+    _ = simulate(
+      only: [],
+      () => tasks.all(() => send("ann", "POINT Cars are loud."), () => close("cy")),
+    )
+
+    wait(30s)
+    set_disk_fault(:ok)
+    wait(2m)
+    _ = join("di", "NO YES YES")
+    wait(10s)
+    expect read_checked_news("di") == "" and is_lost(code)
+  })
+}
+
+test "a hang-up that the store refused is noted before anyone is paired, however soon that is" {
+  with_server(() => {
+    _ = pair_ann_and_bo()
+    _ = (join("cy", "YES YES YES"), join("di", "NO YES YES"))
+    set_disk_fault(:error)
+    expect send("ann", "POINT Cars are loud.").starts_with("BYE ")
+    close("cy")
+    wait(1s * each(1..=12))
+    set_disk_fault(:ok)
+    wait(1m)
+    expect read_checked_news("di") == "" and read_checked_news("bo").starts_with("AWAY ")
+  })
+}
+
+test "whatever fails as a reader with no hold hangs up, they lose their place" {
+  with_server(() => {
+    _ = pair_ann_and_bo()
+    code = join("cy", "YES YES YES")
+    _ = simulate(() => tasks.all(() => send("ann", "POINT Cars are loud."), () => close("cy")))
+    wait(1m)
+    expect send_and_await("cy again", "RESUME {code}", "WAITING").contains("\nERR bad_code ")
   })
 }
 
