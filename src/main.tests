@@ -6,7 +6,8 @@ import server/scenarios {
   checkpoint, close, count_files_containing, count_writes_containing, day, kill, move_clock,
   power_loss, send_sigterm, set_disk_fault, start, stored_rows, wait, write_bytes,
 }
-import ./model { Model, Quota, Role }
+import ./models/debate_driver { DebateDriver, news_since }
+import ./models/debate_model { Model, Quota, Role }
 import ./protocol
 import ./scenes/helpers {
   act_out, ann_answers, di_answers, first_point_understood, hold, is_lost, join, last_line_with,
@@ -68,188 +69,6 @@ test "of three LATERs that one address sends at once, with two left, exactly two
     replies = simulate(only: [], () => tasks.map(readers, reader => send(reader, "LATER")))
     expect replies.count(reply => reply.starts_with("HELD ")) == 2
     expect replies.count(reply => reply.starts_with("ERR too_many_holds ")) == 1
-  })
-}
-
-// ## Debating
-
-test "a rebuttal reaches its target only after the summary is accepted" {
-  with_server(() => {
-    _ = pair_ann_and_bo()
-    expect send("ann", "POINT Cars are loud.").starts_with("POINT 1 You said: Cars are loud.\n")
-    expect read_checked_news("bo")
-      .starts_with("POINT 1 Your partner said: Cars are loud.\nNEXT Type SAYBACK")
-    expect send("bo", "REBUT 1 Too soon.").starts_with("ERR say_it_back_first ")
-    expect read_checked_news("ann") == ""
-
-    _ = send("bo", "SAYBACK You hate drivers.")
-    expect read_checked_news("ann") == """
-      SUMMARY 1a Your partner said it back: You hate drivers.
-      NEXT Type ACCEPT 1a if that's fair, or CLARIFY and what it missed.
-
-      """
-    _ = send("ann", "CLARIFY Only the noise.")
-    expect read_checked_news("bo")
-      .starts_with("CLARIFIED 1 Your partner said that's not quite it: Only the")
-    expect send("bo", "SAYBACK You dislike the noise.").starts_with("SUMMARY 1b You ")
-    _ = send("ann", "ACCEPT 1b")
-    expect read_checked_news("bo") == """
-      UNDERSTOOD 1 Your partner accepted 1b.
-      NEXT Your turn. Type CONCEDE 1, or REBUT 1 and your reply, or POINT and a new point, or PASS.
-
-      """
-    _ = send("bo", "REBUT 1 Buses are louder.")
-    expect read_checked_news("ann")
-      .starts_with("POINT 2 Your partner rebutted 1: Buses are louder.\n")
-  })
-}
-
-test "an ACCEPT without a summary's label is asked for its number and letter" {
-  with_server(() => {
-    _ = pair_ann_and_bo()
-    act_out(first_point_understood[..2])
-    for line in ["ACCEPT 1", "ACCEPT", "ACCEPT 1d"] {
-      reply = send("ann", line)
-      expect reply.starts_with("ERR bad_label ") and reply.contains("number and letter")
-    }
-
-    expect send("ann", "ACCEPT 1b").starts_with("ERR old_summary ")
-    expect send("ann", "ACCEPT 1a").starts_with("UNDERSTOOD 1 ")
-  })
-}
-
-test "a point that's missed three times is announced and drawn as never understood" {
-  with_server(() => {
-    _ = pair_ann_and_bo()
-    act_out(["ann POINT Cars are loud."])
-    for attempt in 1..=3 {
-      act_out(["bo SAYBACK Nonsense."])
-      expect send("ann", "CLARIFY Try again.").contains("\nMISSED 1 ") == (attempt == 3)
-    }
-
-    tree = send("ann", "TREE")
-    expect tree.contains("#1 Yes makes a point: NEVER UNDERSTOOD\n")
-    expect not tree.contains("Nonsense") and not tree.contains("Try again")
-  })
-}
-
-test "a reader is told that a PASS would finish the debate, until a point is made" {
-  with_new_pair(() => {
-    _ = send("ann", "PASS")
-    expect last_line_with(read_checked_news("bo"), "NEXT")
-      == "NEXT Your turn. Type POINT and a new point, or PASS to finish."
-
-    act_out(["bo POINT Shops need drivers.", "ann SAYBACK Trade would suffer."])
-    _ = send("bo", "ACCEPT 1a")
-    expect last_line_with(read_checked_news("ann"), "NEXT").ends_with(", or PASS.")
-  })
-}
-
-test "after 100 points, a reader is offered no way to make another" {
-  set_time_limit(120s)
-  with_new_pair(() => {
-    for number in 1..=100 {
-      (author, listener) = if number % 2 == 1 { ("ann", "bo") } else { ("bo", "ann") }
-      act_out(["{author} POINT It's this.", "{listener} SAYBACK Is it this?"])
-      _ = send(author, "ACCEPT {number}a")
-    }
-
-    expect last_line_with(read_checked_news("ann"), "NEXT")
-      == "NEXT Your turn. Type CONCEDE 100, or PASS."
-    expect send("ann", "REBUT 100 No.").starts_with("ERR debate_full ")
-    expect last_line_with(send("ann", "CONCEDE 100"), "NEXT") == "NEXT Your turn. Type PASS."
-  })
-}
-
-test "either reader can see the tree so far" {
-  with_server(() => {
-    _ = pair_ann_and_bo()
-    act_out(first_point_understood)
-    expect send(each("ann", "bo"), "TREE").contains("\n|\n| #1 Yes makes a point: DISPUTED\n")
-    expect send("stranger", "TREE").contains("ERR not_now ")
-  })
-}
-
-test "a debate is closed to other callers and other pairs" {
-  with_server(() => {
-    _ = pair_ann_and_bo()
-    _ = (join("cy", "YES YES YES"), join("di", "NO YES YES"))
-    expect send("cy", "POINT Too early.").starts_with("ERR not_now ")
-    wait(10s)
-    act_out(["ann POINT A secret."])
-    expect send("stranger", "SAYBACK Hello.").contains("ERR not_now ")
-    expect not read_checked_news("cy").contains("secret")
-    expect send("di", "SAYBACK Hello.").contains("ERR not_now ")
-    expect read_checked_news("ann") == ""
-  })
-}
-
-test "a reader who comes back is told all that happened" {
-  with_server(() => {
-    (ann_code, _) = pair_ann_and_bo()
-    act_out(first_point_understood)
-    close("ann")
-    _ = send("bo", "CONCEDE 1")
-    tags = send("ann", "RESUME {ann_code}").lines().map(line => copy line.cut(' ').0)
-    expect tags.join(" ").contains("PAIRED SIDE COMMON POINT SUMMARY UNDERSTOOD CONCEDED ")
-  })
-}
-
-test "a reader is told when their partner's last call ends, and when they come back" {
-  with_server(() => {
-    (ann_code, _) = pair_ann_and_bo()
-    expect not send("ann's phone", "RESUME {ann_code}").contains("AWAY ")
-    close("ann")
-    expect read_checked_news("bo") == ""
-    _ = send("ann's phone", "QUIT")
-    expect read_checked_news("bo")
-      .starts_with("AWAY Your partner has hung up. Wait for them to come back, ")
-    _ = send("ann", "RESUME {ann_code}")
-    expect read_checked_news("bo").starts_with("BACK ")
-  })
-}
-
-test "a reader who awaits an approval is told that they can come back for it" {
-  with_server(() => {
-    _ = pair_ann_and_bo()
-    act_out(["ann END", "bo APPROVE 1"])
-    close("ann")
-    expect read_checked_news("bo")
-      .starts_with("AWAY Your partner has hung up. You can hang up too, and RESUME later.\n")
-  })
-}
-
-test "while the disk is full, readers can come and go and read, but not speak" {
-  with_server(() => {
-    (ann_code, _) = pair_ann_and_bo()
-    set_disk_fault(:full)
-    expect send("ann", "POINT Cars are loud.").starts_with("BYE ")
-    expect read_checked_news("bo").starts_with("AWAY ")
-    expect send("ann again", "RESUME {ann_code}").contains("NEXT Your turn. ")
-
-    set_disk_fault(:ok)
-    expect send("ann again", "POINT Cars are loud.").starts_with("POINT 1 ")
-  })
-}
-
-test "if a reader makes two points at once from two calls, only one passes" {
-  with_server(() => {
-    (ann_code, _) = pair_ann_and_bo()
-    _ = send("ann's phone", "RESUME {ann_code}")
-    _ = simulate(only: [], () => tasks.map(["ann", "ann's phone"], call => send(call, "POINT Hi.")))
-    expect read_checked_news("bo").count("Your partner said: Hi.") == 1
-  })
-}
-
-test "whatever fails, an acceptance that either reader saw is kept, and it decides the rebuttal" {
-  with_server(() => {
-    (_, bo_code) = pair_ann_and_bo()
-    act_out(first_point_understood[..2])
-    seen = simulate(() => send("ann", "ACCEPT 1a") + read_checked_news("bo"))
-
-    was_saved = resume("bo again", bo_code).contains("UNDERSTOOD 1 ")
-    expect was_saved or not seen.contains("UNDERSTOOD 1 ")
-    expect send("bo again", "REBUT 1 No.").contains("POINT 2 ") == was_saved
   })
 }
 
@@ -381,16 +200,6 @@ test "a reader can decline even after approving, and can then start a new debate
     expect send("bo", "TREE").contains("Cars are loud.")
     _ = pair_ann_and_bo()
     expect not send("bo", "TREE").contains("Cars are loud.")
-  })
-}
-
-test "a reader whose partner declines and hangs up isn't told to wait for them" {
-  with_server(() => {
-    _ = pair_ann_and_bo()
-    act_out(["ann DECLINE"])
-    close("ann")
-    expect read_checked_news("bo")
-      == "AWAY Your partner has hung up.\nNEXT Type START for a new debate, or QUIT.\n"
   })
 }
 
@@ -866,26 +675,6 @@ test "the record says that a point was reworded, whether that came before its re
   })
 }
 
-test "the record says that a point was still open at the end, unless it had had its three tries" {
-  with_server(() => {
-    _ = pair_ann_and_bo()
-    act_out(["ann POINT Cars are slow."])
-    replies = each(0..=6)
-    for at in 0..replies {
-      act_out([["bo SAYBACK Nonsense.", "ann CLARIFY No."][at % 2]])
-    }
-
-    expect not send("ann", "TREE").contains("ended")
-    note = if replies < 6 { "| │  The debate ended with this point still open.\n" } else { "" }
-    expect quoted_lines(send(each("ann", "bo"), "END")).join("\n").ends_with("""
-      | #1 Yes makes a point: NEVER UNDERSTOOD
-      | │  said  > Cars are slow.
-      {note}|
-      | 1 point: 0 conceded, 0 disputed, 1 never understood.
-      """)
-  })
-}
-
 // ## The daily allowance
 
 // Makes a point that takes three summaries and two clarifications, which is six texts.
@@ -998,6 +787,20 @@ test "of three texts that one address sends at once, with two left, exactly two 
 
 // ## Several debates at once
 
+test "a debate is closed to other callers and other pairs" {
+  with_server(() => {
+    _ = pair_ann_and_bo()
+    _ = (join("cy", "YES YES YES"), join("di", "NO YES YES"))
+    expect send("cy", "POINT Too early.").starts_with("ERR not_now ")
+    wait(10s)
+    act_out(["ann POINT A secret."])
+    expect send("stranger", "SAYBACK Hello.").contains("ERR not_now ")
+    expect not read_checked_news("cy").contains("secret")
+    expect send("di", "SAYBACK Hello.").contains("ERR not_now ")
+    expect read_checked_news("ann") == ""
+  })
+}
+
 test "when three pairs speak at once, each reader hears only their own debate, live or replayed" {
   with_server(() => {
     codes = open_three_debates()
@@ -1087,114 +890,6 @@ test "nobody else can tell what a pair has said or decided, or whether it has sp
 
 // ## Against a plain model
 
-// The three debates, as they should be. `published` has their numbers, in order of publication.
-data Expected {
-  codes: Map<Text, Text>,
-  debates: List<Model> = List.filled(3, Model()),
-  published: List<Int> = [],
-  quota: Quota = Quota { texts_per_day: 1_000 },
-}
-
-// Returns what this reader should be told of all that has happened since the debate was as
-// `before`.
-fn news_since(before: Model, debate: Model, role: Role) -> List<Text> {
-  debate.history[before.history.size..].map(((author, line)) => {
-    line.replace("WHO", if author == role { "You" } else { "Your partner" })
-  })
-}
-
-// Checks that a reader was told just what has happened since the debate was as `before`.
-fn Expected.check_news(self, number: Int, role: Role, before: Model, lines: [Text]) {
-  debate = @debates[number - 1]
-  var expected = news_since(before, debate, role)
-  has_new_draft = debate.draft > before.draft and not debate.is_closed()
-  if has_new_draft {
-    expected.push("DRAFT {debate.draft} This is published only if you both approve it.")
-  }
-
-  if not before.is_published() and @published.find(number) is some(at) {
-    expected.push("PUBLISHED {at + 1} Anyone can now see it by typing READ {at + 1}")
-  }
-
-  expect lines.filter(line => not line.starts_with("|")) == expected
-  expect points_in(lines.join("\n")) == if has_new_draft { debate.tree() } else { [] }
-}
-
-fn Expected.give_any_order(edit self, edit rng: random.Rng, number: Int, text: Str) {
-  before = copy @debates[number - 1]
-  (role, order) = before.choose_order(edit rng, text)
-  is_allowed = @quota.covers(order) and @debates[number - 1].obey(role, order)
-  if is_allowed { @quota.charge(order) }
-  if is_allowed and @debates[number - 1].is_published() { @published.push(number) }
-
-  sender = "{role.name}-{number}"
-  var reply = news_in(send(sender, order.line()))
-  refusal = if before.allows(role, order) { "ERR too_many_texts " } else { "ERR " }
-  if not is_allowed { expect reply.remove(0).starts_with(refusal) }
-  @check_news(number, role, before, reply)
-  @check_news(
-    number,
-    role.partner(),
-    before,
-    news_in(read_checked_news("{role.partner().name}-{number}")),
-  )
-}
-
-fn Expected.call_back(self, number: Int, role: Role) {
-  reader = "{role.name}-{number}"
-  close(reader)
-  replay = news_in(send(reader, "RESUME {@codes[reader]}"))
-  expect replay[1].lower_ascii().starts_with("side {role.name}. ")
-  @check_news(number, role, Model(), replay[3..])
-}
-
-fn Expected.call_everyone_back(self) {
-  for number in 1..=3 {
-    for role in Role.all { @call_back(number, role) }
-  }
-}
-
-fn Expected.check_records(self) {
-  for number in 1..=3 {
-    for role in Role.all {
-      reader = "{role.name}-{number}"
-      expect news_in(read_checked_news(reader)) == []
-      expect points_in(send(reader, "TREE")) == @debates[number - 1].tree()
-    }
-
-    reply = send("yes-1", "READ {number}")
-    match @published.get(number - 1) {
-      some(source) => expect quoted_lines(reply) == quoted_lines(send("no-{source}", "TREE"))
-      none => expect reply.starts_with("ERR no_such_record ")
-    }
-  }
-}
-
-test "whatever three pairs do, each reader is told what the model says, across crashes" (
-  seed: u64,
-) {
-  set_time_limit(120s)
-  with_server(() => {
-    var rng = random.new(seed)
-    var expected = Expected { codes: open_three_debates() }
-    for step in 0..150 {
-      number = 1 + rng.below(3)
-      match rng.below(50) {
-        0 => {
-          expected.check_records()
-          power_loss()
-          start([])
-          expected.call_everyone_back()
-        }
-        1..=2 => expected.call_back(number, Role.all[rng.below(2)])
-        else => expected.give_any_order(edit rng, number, "Text {step} of debate {number}.")
-      }
-    }
-
-    expected.check_records()
-  })
-}
-
 test "whatever one address sends, over any calls and days, just its allowance of texts is taken" (
   seed: u64,
 ) {
@@ -1203,7 +898,7 @@ test "whatever one address sends, over any calls and days, just its allowance of
     var rng = random.new(seed)
     quota = Quota { texts_per_day: 1 + rng.below(12) }
     restart_with_option("--texts-per-day", quota.texts_per_day)
-    var expected = Expected { codes: open_three_debates(), quota }
+    var driver = DebateDriver { codes: open_three_debates(), quota }
     for step in 0..80 {
       number = 1 + rng.below(3)
       match rng.below(20) {
@@ -1211,15 +906,15 @@ test "whatever one address sends, over any calls and days, just its allowance of
           // These never add up to nearly a day, so the model can ignore how long commands take.
           time = 5h * (1 + rng.below(5))
           wait(time, jumps: 2)
-          expected.quota.wait(time)
-          expected.call_everyone_back()
+          driver.quota.wait(time)
+          driver.call_everyone_back()
         }
-        2 => expected.call_back(number, Role.all[rng.below(2)])
-        else => expected.give_any_order(edit rng, number, "Text {step}.")
+        2 => driver.call_back(number, Role.all[rng.below(2)])
+        else => driver.give_any_order(edit rng, number, "Text {step}.")
       }
     }
 
-    expected.check_records()
+    driver.check_records()
   })
 }
 

@@ -1,5 +1,5 @@
 // A plain version of one debate, written from README.md and NOTES.md. It uses none of the relay's
-// code, so that main.tests can compare the two.
+// code, so that debate_driver.tests can compare the two.
 import random
 
 pub type Role = yes | no
