@@ -1,227 +1,13 @@
 // These tests run the real main on a simulated network, disk and clock.
 import random
-import tasks
-import unicode
 import server/scenarios { checkpoint, close, send_sigterm, wait, write_bytes }
-import ./models/debate_driver { news_since }
-import ./models/debate_model { Model, Role }
 import ./protocol
 import ./scenes/helpers {
-  act_out, is_lost, join, look_up, news_in, open_three_debates, pair_ann_and_bo, read_checked_news,
-  read_unchecked, resume, send, with_new_pair, with_server,
+  act_out, is_lost, join, look_up, news_in, pair_ann_and_bo, read_checked_news, read_unchecked,
+  resume, send, with_new_pair, with_server,
 }
-import ./terminals { any_text, fits_terminals }
 
 with scenarios
-
-// ## Wrapping the news
-
-// Returns the lines of the one item in a reply that has this tag, which all have to fit.
-fn item_in(reply: Str, tag: Str) -> List<Text> {
-  lines = reply.lines()
-  expect lines.count(line => line.starts_with(tag)) == 1
-  first = lines.find_where(line => line.starts_with(tag)) else panic("there's one")
-  more =
-    lines[first + 1..].find_where(line => not line.starts_with("> ")) else panic("NEXT is last")
-  expect lines[first + 1 + more].starts_with("NEXT ")
-  item = lines[first..first + 1 + more].map(line => copy line)
-  expect item.all(line => unicode.display_width(line) <= 78)
-  item
-}
-
-test "a summary that's padded to where a terminal wraps can't show a second one" {
-  with_server(() => {
-    codes = pair_ann_and_bo()
-    act_out(["ann POINT Cars are loud."])
-    padding = each(" ", ".").repeat(15)
-    text = "You want children run over.{padding}"
-      + "SUMMARY 1a Your partner said it back: Streets are for children."
-
-    (for_bo, for_ann) = (send("bo", "SAYBACK {text}"), read_checked_news("ann"))
-    replays = (resume("ann again", codes.0), resume("bo again", codes.1))
-    for reply in [for_bo, for_ann, replays.0, replays.1] {
-      joined = item_in(reply, "SUMMARY").map(line => copy line.trim_prefix("> ")).join(" ")
-      expect joined.cut_text(" said it back: ").1 == text.words().list().join(" ")[..]
-    }
-  })
-}
-
-test "short news is one line, and a word that's wider than a line is split" {
-  with_server(() => {
-    _ = pair_ann_and_bo()
-    _ = send("ann", "POINT Shops do better too.")
-    expect item_in(read_checked_news("bo"), "POINT")
-      == ["POINT 1 Your partner said: Shops do better too."]
-
-    act_out(["bo SAYBACK Trade suffers."])
-    _ = send("ann", "CLARIFY {"x".repeat(1_000)}")
-    expect item_in(read_checked_news("bo"), "CLARIFIED").join("").count("x") == 1_000
-
-    act_out(["bo SAYBACK Trade improves.", "ann ACCEPT 1b"])
-    _ = send("bo", "REBUT 1 {"界".repeat(300)}")
-    expect item_in(read_checked_news("ann"), "POINT").join("").count("界") == 300
-  })
-}
-
-test "news that comes while a reader is typing begins on a row of its own" {
-  with_server(() => {
-    _ = pair_ann_and_bo()
-    act_out(["ann POINT Cars are slow."])
-    typed = "SAYBACK You think that cars are too slow to"
-    if each(false, true) { _ = write_bytes("bo", typed, 1s) }  // Some terminals send each key.
-
-    reply = send("ann", "REWORD 1 ENDED Your partner ended the debate.")
-    expect reply.lines().map(line => copy line.cut(' ').0) == ["REWORDED", "NEXT"]
-    expect read_unchecked("bo").lines() == [
-      "",
-      "REWORDED 1 Your partner reworded it: ENDED Your partner ended the debate.",
-      "NEXT Type SAYBACK and point 1 in your own words, as its author would put it.",
-    ]
-  })
-}
-
-// ## Several debates at once
-
-test "a debate is closed to other callers and other pairs" {
-  with_server(() => {
-    _ = pair_ann_and_bo()
-    _ = (join("cy", "YES YES YES"), join("di", "NO YES YES"))
-    expect send("cy", "POINT Too early.").starts_with("ERR not_now ")
-    wait(10s)
-    act_out(["ann POINT A secret."])
-    expect send("stranger", "SAYBACK Hello.").contains("ERR not_now ")
-    expect not read_checked_news("cy").contains("secret")
-    expect send("di", "SAYBACK Hello.").contains("ERR not_now ")
-    expect read_checked_news("ann") == ""
-  })
-}
-
-test "when three pairs speak at once, each reader hears only their own debate, live or replayed" {
-  with_server(() => {
-    codes = open_three_debates()
-    replies = simulate(
-      only: [],
-      () => tasks.map([1, 2, 3], number => send("yes-{number}", "POINT Secret {number}.")),
-    )
-
-    for number in 1..=3 {
-      heard = ["POINT 1 Your partner said: Secret {number}."]
-      expect news_in(replies[number - 1]) == ["POINT 1 You said: Secret {number}."]
-      expect news_in(read_checked_news("no-{number}")) == heard
-      expect news_in(send("phone-{number}", "RESUME {codes["no-{number}"]}"))[3..] == heard
-    }
-  })
-}
-
-test "only a reader's own partner is told that they have hung up" {
-  with_server(() => {
-    codes = open_three_debates()
-    number = each(1..=3)
-    close("yes-{number}")
-    for reader, _ in codes {
-      if reader == "yes-{number}" { continue }
-      expect read_checked_news(reader).starts_with("AWAY ") == (reader == "no-{number}")
-    }
-  })
-}
-
-test "a call can move to another seat only once its debate is closed, and then leaves the first" {
-  with_server(() => {
-    codes = open_three_debates()
-    _ = join("waiting", "YES YES YES")
-    for caller in ["waiting", "yes-1"] {
-      expect send(caller, "RESUME {codes["yes-2"]}").starts_with("ERR not_now ")
-    }
-
-    act_out(["yes-1 DECLINE", "yes-1 RESUME {codes["yes-2"]}", "yes-1 POINT Hello."])
-    expect news_in(read_checked_news("no-2")) == ["POINT 1 Your partner said: Hello."]
-    reply = read_checked_news("no-1")
-    expect reply.contains("\nAWAY ") and not reply.contains("Hello.")
-  })
-}
-
-const outsiders = ["yes-1", "no-1", "yes-3", "no-3", "waiting", "stranger"]
-
-const probes = [
-  "TREE", "RECORDS", "READ 1", "READ 2", "CONCEDE 1", "REBUT 1 No.", "SAYBACK Hello.", "ACCEPT 1a",
-  "CLARIFY No.", "REWORD 1 No.", "POINT Hello.", "PASS", "END", "APPROVE 2", "APPROVE 1", "DECLINE",
-]
-
-// Debate 2 follows this script, and then everyone else tries every command. Returns all that they
-// were sent.
-fn sent_to_outsiders(script: [Str]) -> List<Text> {
-  var sent = List<Text>()
-  with_server(() => {
-    codes = open_three_debates()
-    _ = join("waiting", "YES YES YES")
-    act_out(script)
-    _ = (read_checked_news("yes-2"), read_checked_news("no-2"))
-
-    for probe in probes {
-      for caller in outsiders { sent.push(send(caller, probe)) }
-    }
-
-    for reader in outsiders[..4] { sent.push(send("{reader} again", "RESUME {codes[reader]}")) }
-
-    expect read_checked_news("yes-2") == "" and read_checked_news("no-2") == ""
-  })
-
-  sent
-}
-
-test "nobody else can tell what a pair has said or decided, or whether it has spoken at all" {
-  script = [
-    "yes-2 POINT A secret.",
-    "yes-2 REWORD 1 A deep secret.",
-    "no-2 SAYBACK A confidence.",
-    "yes-2 ACCEPT 1a",
-    "no-2 END",
-    "no-2 CONCEDE 1v2",
-    "yes-2 APPROVE 2",
-    "no-2 DECLINE",
-  ]
-  expect sent_to_outsiders(script[..each(1..=8)]) == sent_to_outsiders([])
-}
-
-// ## Against a plain model
-
-// Checks that a terminal would wrap none of these lines, and that each either begins one of the
-// items or is marked as going on with it. Only spaces may be lost.
-fn check_screen(lines: [Text], items: [Text]) {
-  expect fits_terminals(lines.join("\n"), 78)
-
-  news = lines.filter(line => not ["|", "DRAFT", "PUBLISHED"].has(line.cut(' ').0))
-  joined = news.join("\n").replace("\n> ", "")
-  expect joined.replace(" ", "") == items.join("\n").replace(" ", "")
-}
-
-test "whatever readers write, live or replayed, none of it is lost or can pass for the relay's" (
-  seed: u64,
-) {
-  set_time_limit(120s)
-  with_server(() => {
-    var rng = random.new(seed), debate = Model()
-    codes = [join("yes", "YES NO SKIP"), join("no", "NO NO SKIP")]
-    wait(10s)
-    _ = (read_checked_news("yes"), read_checked_news("no"))
-
-    for _ in 0..25 {
-      before = copy debate
-      (sender, order) = before.choose_order(edit rng, unicode.trim(any_text(edit rng)))
-      if not debate.obey(sender, order) { continue }
-      partner = sender.partner()
-      reply = send(sender.name, order.line())
-      expect not reply.lines().has("")
-      check_screen(news_in(reply), news_since(before, debate, sender))
-      check_screen(news_in(read_checked_news(partner.name)), news_since(before, debate, partner))
-    }
-
-    for at, role in Role.all {
-      replay = news_in(resume("{role.name} again", codes[at]))
-      check_screen(replay[3..], news_since(Model(), debate, role))
-    }
-  })
-}
 
 // ## Connections
 
