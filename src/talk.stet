@@ -1,23 +1,21 @@
 // Handles one reader's call. Every line that the relay sends is empty or starts with a tag, and
-// each reply ends with a NEXT line that says what the reader can do.
+// each reply ends with a NEXT line that says what the reader can do, unless the relay hangs up.
 import error
 import net
-import server/listener
-import server/saved_state { Watch }
+import server/listener { Connection }
 import ./calls { Call, Setup }
-import ./protocol { Command }
+import ./input { Line }
+import ./protocol
 import ./refusal { Refusal }
-import ./silence { Silence }
+import ./silence { Silence, time_before_joining }
 import ./state { database }
 
-const max_line_size = 4_096
-
-// Enough to build the replay of the largest debate, which is about 1.7 MB.
+// Enough to build the replay of the largest debate, which is about 1.9 MB.
 const large_reply_memory = 5 << 20
 
-// Only silence ends a call. A line may take any time, since some terminals send each key as typed.
+// There's no limit on how long a line takes, since some terminals send each key as it's typed.
 pub const options: listener.Options = listener.Options {
-  idle_timeout: 10m,
+  idle_timeout: time_before_joining,
   shutdown_timeout: 4s,
   files_per_connection: 0,
 }
@@ -33,51 +31,80 @@ const greeting = """
 const call_again =
   "BYE Please call again, and first type START, or RESUME and your code, or HELP.\n"
 
-// What the reader didn't ask for begins with this. If they're typing, it would otherwise begin in
-// the middle of a row, and their terminal could wrap a partner's words to look like the relay's.
-const new_row = "\n"
+type Session { call: Call, silence: Silence, has_sent_command: Bool = false }
 
-pub fn handle_connection(edit connection: listener.Connection, setup: Setup) {
-  var call = Call(setup, "{connection.source()}"), has_sent_command = false, quiet = Silence()
-  connection.send(greeting + call.catch_up(database.state()))
+// `unasked` has whatever goes before the reader's news, which may be nothing.
+type Event = line(Line) | unasked(Text)
+
+type Reply = carry_on(Text) | hang_up(Text)
+
+pub fn handle_connection(edit connection: Connection, setup: Setup) {
+  var session = Session { call: Call(setup, "{connection.source()}"), silence: Silence() }
+  connection.send(greeting + session.call.catch_up(database.state()))
+  session.converse(edit connection) catch error.Error(failure) {
+    Log.line("can't save a change: {failure}")
+    connection.send("BYE That may not have been saved. Please call again.\n")
+  }
+}
+
+fn Session.converse(edit self, edit connection: Connection) {
   loop {
-    reply = {
-      match next_event(edit connection, call, edit quiet) {
-        :command(command) => {
-          has_sent_command = true
-          if command is :quit { return connection.send("BYE Thanks for calling.\n") }
-          if command is :resume(_) | :tree | :read(_) {
-            connection.reserve_memory(large_reply_memory)
-          }
-
-          call.run(command)
-        }
-        :news => new_row
-        :warning => new_row + silence.warning
+    opening = match @next_event(edit connection) {
+      :line(line) => match @reply_to(edit connection, line) {
+        :carry_on(text) => text
+        :hang_up(text) => return connection.send(text)
       }
-    } catch e {
-      match e {
-        listener.EndReason(reason) => fail reason
-        Refusal(refusal) => {
-          complaint = complain(refusal)
-
-          // A first line that isn't a command may be another protocol's, whose later lines mustn't
-          // run.
-          if not has_sent_command or refusal is :bad_code {
-            return connection.send(complaint + call_again)
-          }
-
-          complaint
-        }
-        error.Error(failure) => {
-          Log.line("can't save a change: {failure}")
-          return connection.send("BYE That may not have been saved. Please call again.\n")
-        }
-      }
+      :unasked(text) => on_new_row(text)
     }
 
-    connection.send(reply + catch_up(edit call, edit quiet))
+    news_and_prompt = {
+      state = database.state()
+      if @call.has_pairing_or_move(state) { @silence.restart() }
+      @call.catch_up(state)
+    }
+
+    connection.send(opening + news_and_prompt)
   }
+}
+
+// ## Waiting
+
+fn Session.next_event(edit self, edit connection: Connection) -> Event {
+  // A watch can also come due for a change that doesn't concern this reader.
+  while not @call.has_news(database.state()) {
+    watch = database.watch(state => @call.has_news(state))
+    typed = input.read(edit connection, watch, @silence.timeout(@call.has_joined()))
+    if typed is :line(_) | :keys { @silence.restart() }
+    match typed {
+      :line(line) => return :line(line)
+      :timed_out => return :unasked(@silence.warn_or_hang_up())
+      :keys | :nothing => {}
+    }
+  }
+
+  :unasked("")
+}
+
+// ## Replying
+
+fn Session.reply_to(edit self, edit connection: Connection, line: Line) -> Reply {
+  @obey(edit connection, line) catch Refusal(refusal) {
+    // A first line that isn't a command may be another protocol's, whose later lines mustn't run.
+    if not @has_sent_command or refusal is :bad_code {
+      return :hang_up(complain(refusal) + call_again)
+    }
+
+    :carry_on(complain(refusal))
+  }
+}
+
+fn Session.obey(edit self, edit connection: Connection, line: Line) -> Reply {
+  :fits(bytes) = line else fail Refusal.too_long
+  command = protocol.parse(bytes)
+  @has_sent_command = true
+  if command is :quit { return :hang_up("BYE Thanks for calling.\n") }
+  if command is :resume(_) | :tree | :read(_) { connection.reserve_memory(large_reply_memory) }
+  :carry_on(@call.run(command))
 }
 
 fn complain(refusal: Refusal) -> Text {
@@ -86,59 +113,20 @@ fn complain(refusal: Refusal) -> Text {
   "{line} {protocol.concede_command(point, latest)}\n"
 }
 
-fn catch_up(edit call: Call, edit quiet: Silence) -> Text {
-  state = database.state()
-  if call.has_pairing_or_move(state) { quiet = Silence() }
-  call.catch_up(state)
-}
+// ## What comes unasked
 
-type Event = command(Command) | news | warning
-
-fn next_event(edit connection: listener.Connection, call: Call, edit quiet: Silence) -> Event {
-  // The listener's timeout can't warn, or be put off by news, so it's only for those yet to join.
-  connection.idle_timeout = if call.has_joined() { forever } else { options.idle_timeout }
-
-  // A watch can also come due for a change that doesn't concern this reader.
-  while not call.has_news(database.state()) {
-    watch = database.watch(state => call.has_news(state))
-    connection.mark_idle()
-    if call.has_joined() and not connection.buffered().has('\n') {
-      if wait_for_keys(edit connection, watch, edit quiet) { continue }
-      if quiet.was_warned { fail listener.EndReason.idle }
-      quiet.note_warning()
-      return :warning
-    }
-
-    line = connection.read_line_or(max_line_size, watch.key, () => watch.is_due()) catch :too_long {
-      connection.skip_line()
-      fail Refusal.too_long
-    }
-
-    bytes = line else continue
-    quiet = Silence()
-    if not bytes.trim().is_empty() { return :command(protocol.parse(bytes)) }
-  }
-
-  :news
-}
-
-// Waits for any input, even part of a line, or for the watch. Returns false if time runs out first.
-fn wait_for_keys(edit connection: listener.Connection, watch: Watch, edit quiet: Silence) -> Bool {
-  // Of a line that's too long, this keeps just enough for it to be refused, even if it ends in CR.
-  connection.skip(max(connection.buffered_size() - (max_line_size + 2), 0))
-
-  size = connection.buffered_size()
-  outcome = connection.wait_for_more_input_or(watch.key, quiet.time_left(), () => watch.is_due())
-  if connection.buffered_size() > size { quiet = Silence() }
-  outcome is not :timed_out
-}
+// All that a reader didn't ask for goes through this. If they're typing, it would otherwise begin
+// in the middle of a row, and their terminal could wrap a partner's words to look like the relay's.
+fn on_new_row(text: Str) -> Text { "\n{text}" }
 
 pub fn send_goodbye(socket: net.Conn, reason: listener.EndReason) {
-  match reason {
-    :full => _ = Net.write(socket, "BYE The relay is full. Please call again later.\n")
-    :draining =>
-      _ = Net.write(socket, "{new_row}BYE The relay is shutting down. Please call again.\n")
-    :idle => _ = Net.write(socket, "{new_row}BYE You have been quiet for a long time.\n")
-    :too_long | :stopped(_) | :closed | :aborted => {}
+  goodbye = match reason {
+    :full => "BYE The relay is full. Please call again later.\n"
+    :draining => "BYE The relay is shutting down. Please call again.\n"
+    :idle => "BYE You have been quiet for a long time.\n"
+    :too_long | :stopped(_) | :closed | :aborted => return
   }
+
+  // A full relay's goodbye takes the place of the greeting, or of a reply.
+  _ = Net.write(socket, if reason is :full { goodbye } else { on_new_row(goodbye) })
 }
