@@ -114,9 +114,9 @@ fn Call.answer(edit self, answer: Answer) -> Text {
   "CODE {code} Keep this secret. Once you type LATER or are paired, you can hang up and RESUME with it.\n"
 }
 
-// Returns nothing for a reader who isn't in line.
+// Returns nothing for a reader who has no place.
 fn Call.describe_place(self, state: State, key: Str) -> Text {
-  answers = state.place(key)?.answers_to(@setup.questions) else return ""
+  answers = state.connected_place(key)?.answers_to(@setup.questions) else return ""
   waiting = "WAITING {survey.count_answered(answers)}/{answers.size}\n"
   until = state.held_until(key, Clock.now()) else return waiting
   waiting + describe_hold(until)
@@ -138,7 +138,7 @@ fn advise_in_line(answers: [Answer], is_held: Bool) -> Str {
 pub fn Call.has_news(self, state: State) -> Bool {
   match @progress {
     :arrived | :answering(_) => false
-    :waiting(key) => not state.is_in_line(key)
+    :waiting(key) => not state.has_connected_place(key)
     :seated(sitting) => sitting.has_news(state)
   }
 }
@@ -165,7 +165,7 @@ pub fn Call.catch_up(edit self, state: State) -> Text {
       question + "NEXT Type YES, NO or SKIP. If you feel strongly, type YES! or NO!\n"
     }
     :waiting(key) => {
-      place = state.place(key) else {
+      place = state.connected_place(key) else {
         @progress = :arrived
         return "LEFT\n" + first_prompt
       }

@@ -1,11 +1,12 @@
 // The readers who are waiting for a partner, and who is connected.
 //
-// A place is in `line` while its reader is connected, and in `holds` while it's held. It may be in
+// The line is every reader who has a place, whether they're connected or away. A place is in
+// `connected_places` while its reader is connected, and in `holds` while it's held. It may be in
 // both, and ends when it's in neither.
 part of state
 
 // A round compares every two readers in the line.
-const max_line_size = 2_000
+const max_places = 2_000
 
 // The rest of the line is left for readers who stay connected.
 const max_holds = 1_000
@@ -27,26 +28,28 @@ spec fn State.is_held(self, key: Text, now: Moment) -> Bool {
 }
 
 spec fn State.has_no_place(self, key: Text) -> Bool {
-  @line.row(key) is none and @holds.row(key) is none
+  @connected_places.row(key) is none and @holds.row(key) is none
 }
 
 spec fn State.keeps_place(self, before: State, key: Text) -> Bool {
-  @line.row(key) == before.line.row(key) and @holds.row(key) == before.holds.row(key)
+  @connected_places.row(key) == before.connected_places.row(key)
+    and @holds.row(key) == before.holds.row(key)
 }
 
 fn State.tally(self, question: Str) -> Tally { @tallies.get(question) else Tally {} }
 
-pub fn State.line_size(self, now: Moment) -> Int {
-  @line.size() + @held_keys(now).count(key => not @line.has(key))
+// Counts the whole line, including the held readers who are away.
+pub fn State.count_places(self, now: Moment) -> Int {
+  @connected_places.size() + @held_keys(now).count(key => not @connected_places.has(key))
 }
 
-pub fn State.place(self, key: Str) -> Place? { @line.get(key) }
+pub fn State.connected_place(self, key: Str) -> Place? { @connected_places.get(key) }
 
-pub fn State.is_in_line(self, key: Str) -> Bool { @line.has(key) }
+pub fn State.has_connected_place(self, key: Str) -> Bool { @connected_places.has(key) }
 
 pub fn State.join_line(edit self, key: Str, place: Place) {
-  if @line_size(place.since) >= max_line_size { fail Refusal.line_full }
-  @line.insert(key, place)
+  if @count_places(place.since) >= max_places { fail Refusal.line_full }
+  @connected_places.insert(key, place)
   for index, question in place.questions {
     var tally = @tally(question)
     tally.add(place.answers[index])
@@ -55,16 +58,16 @@ pub fn State.join_line(edit self, key: Str, place: Place) {
 }
 
 pub fn State.leave_line(edit self, key: Str) {
-  claim succeeds == ((old @line).row(key) is not none)
+  claim succeeds == ((old @connected_places).row(key) is not none)
   claim if succeeds { @has_no_place(key) }
   claim every other: Text { other == key or @keeps_place(old self, other) }
 
-  if not @line.has(key) { fail Refusal.not_now }
+  if not @connected_places.has(key) { fail Refusal.not_now }
   @end_place(key)
 }
 
 fn State.end_place(edit self, key: Str) {
-  @line.remove(key)
+  @connected_places.remove(key)
   @holds.remove(key)
 }
 
@@ -84,7 +87,7 @@ pub fn State.start_debates(edit self, questions: Questions, now: Moment) {
   // common ground they share.** That's by the questions that they were asked, and not today's.
   claim every key: Text {
     if @seats.row(key) is some(seat) and (old @seats).row(key) != seat {
-      ((old @line).row(key) is some(place) and @suits(seat, place))
+      ((old @connected_places).row(key) is some(place) and @suits(seat, place))
         or ((old @holds).row(key) is some(hold) and @suits(seat, hold.place))
     }
   }
@@ -94,7 +97,7 @@ pub fn State.start_debates(edit self, questions: Questions, now: Moment) {
     if @is_newly_seated(old self, a)
         and @is_newly_seated(old self, b)
         and @seats.row(a)?.room == @seats.row(b)?.room {
-      ((old @line).row(a) is not none and (old @line).row(b) is not none)
+      ((old @connected_places).row(a) is not none and (old @connected_places).row(b) is not none)
         or ((old self).is_held(a, now) and (old self).is_held(b, now))
     }
   }
@@ -115,7 +118,7 @@ pub fn State.start_debates(edit self, questions: Questions, now: Moment) {
     }
   }
 
-  @pair_off(@line.all().to_list(), questions, now, needs_close_match: _ => false)
+  @pair_off(@connected_places.all().to_list(), questions, now, needs_close_match: _ => false)
   @pair_off(@held_places(now), questions, now, place => now < place.since + close_match_time)
 }
 
@@ -158,7 +161,7 @@ fn State.pair_off(
       entry.0 == pair.no.key and topic.is_true_of(:no, entry.1.questions, entry.1.answers)
     }
 
-    first = first_speaker(@line.has(pair.yes.key), @line.has(pair.no.key))
+    first = first_speaker(@connected_places.has(pair.yes.key), @connected_places.has(pair.no.key))
     @rooms.insert(id, Room(topic, first))
     @postpone_erasure(id, now)
     @seat_reader(pair.yes.key, Seat { room: id, side: :yes })
@@ -231,10 +234,11 @@ pub fn State.hold_place(edit self, key: Str, sender: Sender, now: Moment) -> Mom
     result == now + 168h
       and @holds.row(key) is some(hold)
       and hold.until == result
-      and @line.row(key) == hold.place
+      and @connected_places.row(key) == hold.place
   }
 
-  claim identical(@line, old @line) and @holds.differs_only_at(old @holds, key)
+  claim identical(@connected_places, old @connected_places)
+    and @holds.differs_only_at(old @holds, key)
 
   // It costs its sender one LATER, and a refusal costs nothing and changes nothing.
   claim if succeeds {
@@ -244,11 +248,11 @@ pub fn State.hold_place(edit self, key: Str, sender: Sender, now: Moment) -> Mom
   }
 
   // Only its sender's allowance can stop a renewal.
-  claim if (old self).is_held(key, now) and (old @line).row(key) is not none {
+  claim if (old self).is_held(key, now) and (old @connected_places).row(key) is not none {
     fails == ((old @hold_allowances).spent(sender.address, now) >= sender.per_day)
   }
 
-  place = @line.get(key) else fail Refusal.not_now
+  place = @connected_places.get(key) else fail Refusal.not_now
   is_renewal = @held_until(key, now) is not none
   if not is_renewal and @held_keys(now).size >= max_holds { fail Refusal.holds_full }
   @hold_allowances.spend(sender, now, :too_many_holds)
@@ -287,35 +291,38 @@ fn State.is_here(self, key: Str) -> Bool { @visits.count_under(key) > 0 }
 
 // Whether this key leads to a debate or a place in line.
 pub fn State.knows(self, key: Str, now: Moment) -> Bool {
-  @seats.has(key) or @line.has(key) or @held_until(key, now) is not none
+  @seats.has(key) or @connected_places.has(key) or @held_until(key, now) is not none
 }
 
 pub fn State.begin_visit(edit self, key: Str, id: Str, now: Moment) {
   // **A held place comes back as it was saved, and one that was left or lost never does.**
   claim if (old self).is_held(key, now) {
-    succeeds and @line.row(key) == (old @holds).row(key)?.place
+    succeeds and @connected_places.row(key) == (old @holds).row(key)?.place
   } else {
-    succeeds == ((old @line).row(key) is not none or @seats.row(key) is not none)
+    succeeds == ((old @connected_places).row(key) is not none or @seats.row(key) is not none)
   }
 
   claim if fails { identical(self, old self) }
-  claim identical(@holds, old @holds) and @line.differs_only_at(old @line, key)
+  claim identical(@holds, old @holds)
+    and @connected_places.differs_only_at(old @connected_places, key)
 
   if not @knows(key, now) { fail Refusal.bad_code }
-  if @holds.get(key) is some(hold) { @line.put(key, hold.place) }
+  if @holds.get(key) is some(hold) { @connected_places.put(key, hold.place) }
   @visits.insert((key, id), ())
 }
 
 pub fn State.end_visit(edit self, key: Str, id: Str) {
   // **A reader's place stays among the connected until their last call ends.**
-  claim @line.row(key) == if @is_here(key) { (old @line).row(key) } else { none }
-  claim @line.differs_only_at(old @line, key) and @visits.differs_only_at(old @visits, (key, id))
+  claim @connected_places.row(key)
+    == if @is_here(key) { (old @connected_places).row(key) } else { none }
+  claim @connected_places.differs_only_at(old @connected_places, key)
+    and @visits.differs_only_at(old @visits, (key, id))
   claim every other: Text {
     other == key or @visits.count_in(:under(other)) == (old @visits).count_in(:under(other))
   }
 
   @visits.remove((key, id))
-  if not @is_here(key) { @line.remove(key) }
+  if not @is_here(key) { @connected_places.remove(key) }
 }
 
 pub fn State.end_visits(edit self, keys_by_id: Map<Text, Text>) {
@@ -328,15 +335,17 @@ pub fn State.end_visits(edit self, keys_by_id: Map<Text, Text>) {
   }
 }
 
-// Whether no place is new or changed, and nobody whose last visit has ended is still in `line`.
+// Whether no place is new or changed, and nobody whose last visit has ended is still in
+// `connected_places`.
 spec fn State.only_ends_visits(self, before: State) -> Bool {
   (every key: Text {
-    @line.row(key) is none or @line.row(key) == before.line.row(key)
+    @connected_places.row(key) is none
+      or @connected_places.row(key) == before.connected_places.row(key)
   })
     and every key: Text, id: Text {
       @visits.row((key, id)) == before.visits.row((key, id))
         or @visits.count_in(:under(key)) > 0
-        or @line.row(key) is none
+        or @connected_places.row(key) is none
     }
 }
 

@@ -85,7 +85,7 @@ fn hang_up(key: Str, id: Str) {
 pub fn pair_in_rounds(questions: Questions, interval: Duration) {
   while tasks.sleep(interval) is :woke {
     hang_ups = HangUps.all()
-    if hang_ups.is_empty() and database.state().line_size(Clock.now()) < 2 { continue }
+    if hang_ups.is_empty() and database.state().count_places(Clock.now()) < 2 { continue }
     database.change(rules.no_caller(), (state, tx) => {
       state.end_visits(hang_ups)
       state.start_debates(questions, tx.now)

@@ -49,7 +49,7 @@ pub type State {
 
   // These four go by a reader's key. The first two aren't saved, since a restart ends every call.
   visits: store.Table<(Text, Text), (), store.Unsaved> = store.Table(),
-  line: store.Table<Text, Place, store.Unsaved> = store.Table(),
+  connected_places: store.Table<Text, Place, store.Unsaved> = store.Table(),
   holds: store.Table<Text, Hold, store.InMemory, HoldIndexes> = store.Table(),
   seats: store.Table<Text, Seat, store.InMemory, SeatIndexes> = store.Table(),
 
@@ -104,8 +104,11 @@ pub State is saved_state.Stored {
     kept_holds = tx.keeps_rule("a hold lasts its time", holds_last(before, after, tx.now))
     proved require kept_holds
 
-    kept_line = tx.keeps_rule("only callers count as connected", line_follows_visits(before, after))
-    proved require kept_line
+    kept_connected = tx.keeps_rule(
+      "only callers count as connected",
+      connected_places_follow_visits(before, after),
+    )
+    proved require kept_connected
 
     is_postponed = after.erasures.all_changes(before.erasures, (id, _, due) => {
       due == tx.now + 24h * retention_days or not after.rooms.has(id)
@@ -152,8 +155,8 @@ fn turns_follow_rooms(before: State, after: State) -> Bool {
 fn seats_follow_rooms(before: State, after: State) -> Bool {
   after.seats.all_changes(before.seats, (key, was, now) => match (was, now) {
     (none, some(seat)) => {
-      (before.line.has(key) or before.holds.has(key))
-        and not (after.line.has(key) or after.holds.has(key))
+      (before.connected_places.has(key) or before.holds.has(key))
+        and not (after.connected_places.has(key) or after.holds.has(key))
         and not before.rooms.has(seat.room)
         and after.rooms.has(seat.room)
     }
@@ -166,10 +169,10 @@ fn seats_follow_rooms(before: State, after: State) -> Bool {
 // seat, or give up their place in a change that isn't a hang-up.
 fn holds_last(before: State, after: State, now: Moment) -> Bool {
   after.holds.all_changes(before.holds, (key, was, is_now) => match (was, is_now) {
-    (_, some(hold)) => hold.until == now + 168h and before.line.get(key) == hold.place
+    (_, some(hold)) => hold.until == now + 168h and before.connected_places.get(key) == hold.place
     (some(hold), none) => {
-      has_left = before.line.has(key)
-        and not after.line.has(key)
+      has_left = before.connected_places.has(key)
+        and not after.connected_places.has(key)
         and after.is_here(key) == before.is_here(key)
 
       hold.until <= now or after.seats.has(key) or has_left
@@ -178,11 +181,15 @@ fn holds_last(before: State, after: State, now: Moment) -> Bool {
   })
 }
 
-// A round takes everyone in `line` to be connected, so a place is only there during a visit.
-fn line_follows_visits(before: State, after: State) -> Bool {
-  after.line.all_changes(before.line, (key, _, place) => place is none or after.is_here(key))
+// A round takes everyone in `connected_places` to be connected, so a place is only there during a
+// visit.
+fn connected_places_follow_visits(before: State, after: State) -> Bool {
+  after.connected_places.all_changes(
+    before.connected_places,
+    (key, _, place) => place is none or after.is_here(key),
+  )
     and after.visits.all_changes(before.visits, ((key, _), _, _) => {
-      after.is_here(key) or not after.line.has(key)
+      after.is_here(key) or not after.connected_places.has(key)
     })
 }
 

@@ -223,10 +223,10 @@ test "a hold can't be cut short, stretched, or lost by hanging up" {
 
 test "a reader can't count as connected without a call" {
   held = state_with_holds(2)
-  place = held.place("0") else panic("the first is connected")
+  place = held.connected_place("0") else panic("the first is connected")
   expect is_allowed(held, state => state.end_visit("0", "0"))
   expect not is_allowed(held, state => state.visits.remove(("0", "0")))
-  expect not is_allowed(held, state => state.line.put("1", place))
+  expect not is_allowed(held, state => state.connected_places.put("1", place))
 }
 
 test "a reader who is seated can't keep their hold" {
