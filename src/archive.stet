@@ -1,5 +1,4 @@
 // What any caller may read: the records that have been published.
-import time
 import ./news
 import ./refusal { Refusal }
 import ./state { Publication, State }
@@ -9,9 +8,9 @@ const page_size = 20
 // Lists the newest records, or the newest that come before this number.
 pub fn list(state: State, before: Int?) -> Text {
   page = state.publications.all().before(before).reversed().limit(page_size).to_list()
-  (oldest, _) = page.last() else return "NONE There are no records to list.\n"
+  (oldest, _) = page.last() else return news.no_records
   lines = page.map(((number, publication)) => heading(number, publication)).join("")
-  if oldest == 1 { lines } else { lines + "MORE For older ones, type RECORDS {oldest}\n" }
+  if oldest == 1 { lines } else { lines + news.offer_older_records(oldest) }
 }
 
 pub fn read(state: State, number: Int) -> Text fails Refusal {
@@ -20,5 +19,5 @@ pub fn read(state: State, number: Int) -> Text fails Refusal {
 }
 
 fn heading(number: Int, publication: Publication) -> Text {
-  "RECORD {number} {time.format(publication.at)[..10]} {publication.question}\n"
+  news.record_heading(number, publication.at, publication.question)
 }

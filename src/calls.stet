@@ -1,18 +1,16 @@
 // Where one caller has got to, what their commands do, and what they have yet to be told.
-import time
 import server/rate
 import server/rules
 import ./allowance { Sender }
 import ./archive
 import ./lobby { Visit }
+import ./news
 import ./protocol { Command }
 import ./refusal { Refusal }
 import ./sitting { Sitting, show_tree }
 import ./speech { Speech }
 import ./state { Seat, State, database, retention_days }
 import ./survey { Answer }
-
-const first_prompt = "NEXT Type START, or RESUME and your code, or RECORDS to read past debates.\n"
 
 type Progress = arrived | answering(List<Answer>) | waiting(key: Text) | seated(Sitting)
 
@@ -54,7 +52,7 @@ pub fn Call.run(edit self, command: Command) -> Text {
     }
     :later => {
       sender = Sender { address: @address_key, per_day: @setup.holds_per_day }
-      describe_hold(lobby.hold(@key_in_line(), sender))
+      news.describe_hold(lobby.hold(@key_in_line(), sender))
     }
     :leave => {
       lobby.leave(@key_in_line())
@@ -111,28 +109,13 @@ fn Call.answer(edit self, answer: Answer) -> Text {
   key = lobby.key_of(code)
   @visit = lobby.join(key, @setup.questions, answers)
   @progress = :waiting(key)
-  "CODE {code} Keep this secret. Once you type LATER or are paired, you can hang up and RESUME with it.\n"
+  news.give_code(code)
 }
 
 // Returns nothing for a reader who has no place.
 fn Call.describe_place(self, state: State, key: Str) -> Text {
   answers = state.connected_place(key)?.answers_to(@setup.questions) else return ""
-  waiting = "WAITING {survey.count_answered(answers)}/{answers.size}\n"
-  until = state.held_until(key, Clock.now()) else return waiting
-  waiting + describe_hold(until)
-}
-
-fn describe_hold(until: Moment) -> Text { "HELD {time.format(until)[..10]}\n" }
-
-// Says what a reader in line can do next.
-fn advise_in_line(answers: [Answer], is_held: Bool) -> Str {
-  if not survey.can_be_paired(answers) {
-    "The questions have changed too much for you to be paired. Type LEAVE, and then START again."
-  } else if is_held {
-    "Wait, or hang up and RESUME later. Type LATER to renew your hold, or LEAVE."
-  } else {
-    "Stay on the line while we find you a partner. Type LATER to hold your place, or LEAVE."
-  }
+  news.describe_place(answers, state.held_until(key, Clock.now()))
 }
 
 pub fn Call.has_news(self, state: State) -> Bool {
@@ -159,23 +142,20 @@ pub fn Call.catch_up(edit self, state: State) -> Text {
   }
 
   match edit @progress {
-    :arrived => first_prompt
-    :answering(answers) => {
-      question = "ASK {answers.size + 1}/{@setup.questions.size} {@setup.questions[answers.size]}\n"
-      question + "NEXT Type YES, NO or SKIP. If you feel strongly, type YES! or NO!\n"
-    }
+    :arrived => news.first_prompt
+    :answering(answers) => news.ask(@setup.questions, answers.size)
     :waiting(key) => {
       place = state.connected_place(key) else {
         @progress = :arrived
-        return "LEFT\n" + first_prompt
+        return news.left + news.first_prompt
       }
 
       is_held = state.held_until(key, Clock.now()) is not none
-      "NEXT {advise_in_line(place.answers_to(@setup.questions), is_held)}\n"
+      news.prompt_in_line(place.answers_to(@setup.questions), is_held)
     }
     :seated(sitting) => sitting.catch_up(state) else {
       @progress = :arrived
-      "ERASED Nobody has spoken in this debate for {retention_days} days.\n" + first_prompt
+      news.report_erasure(retention_days) + news.first_prompt
     }
   }
 }

@@ -2,12 +2,11 @@
 // and a warning before it ends.
 import server/listener
 import ./input { Timeout }
+import ./news
 
 pub const time_before_joining = 10m
 const warning_time = 50m
 const hang_up_time = 1h
-
-pub const warning = "QUIET Press Enter within 10 minutes, or the relay will hang up.\n"
 
 pub type Silence { since: MonotonicTime, was_warned: Bool = false }
 
@@ -29,5 +28,5 @@ pub fn Silence.timeout(self, has_joined: Bool) -> Timeout {
 pub fn Silence.warn_or_hang_up(edit self) -> Text fails listener.EndReason {
   if @was_warned { fail listener.EndReason.idle }
   @was_warned = true
-  warning
+  news.quiet_warning
 }

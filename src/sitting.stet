@@ -34,7 +34,7 @@ pub fn Sitting.catch_up(edit self, state: State) -> Text? {
   @was_introduced = true
   lines.add(@tell_turns(state, room))
   lines.add(@tell_presence(state, room))
-  lines + "NEXT {news.advise(room, @seat.side)}\n"
+  lines + news.prompt_in_room(room, @seat.side)
 }
 
 fn Sitting.tell_turns(edit self, state: State, room: Room) -> Text {
@@ -48,9 +48,7 @@ fn Sitting.tell_turns(edit self, state: State, room: Room) -> Text {
     lines.add(news.present(draft))
   }
 
-  if state.publication_number(@seat) is some(number) {
-    lines.add("PUBLISHED {number} Anyone can now see it by typing READ {number}\n")
-  }
+  if state.publication_number(@seat) is some(number) { lines.add(news.report_publication(number)) }
 
   lines
 }
@@ -59,10 +57,7 @@ fn Sitting.tell_presence(edit self, state: State, room: Room) -> Text {
   is_here = state.is_partner_here(@seat)
   if is_here == @was_partner_here { return "" }
   @was_partner_here = is_here
-  if is_here { return "BACK Your partner is here again.\n" }
-  if room.is_closed() { return "AWAY Your partner has hung up.\n" }
-  hint = if room.debate.is_over { "" } else { " Wait for them to come back, or type END." }
-  "AWAY Your partner has hung up.{hint} You can hang up too, and RESUME later.\n"
+  news.report_presence(room, is_here)
 }
 
 // Returns the reply to TREE.

@@ -5,6 +5,7 @@ import net
 import server/listener { Connection }
 import ./calls { Call, Setup }
 import ./input { Line }
+import ./news
 import ./protocol
 import ./refusal { Refusal }
 import ./silence { Silence, time_before_joining }
@@ -20,17 +21,6 @@ pub const options: listener.Options = listener.Options {
   files_per_connection: 0,
 }
 
-const greeting = """
-  HELLO Say It Back First. Answer a few questions, and meet a reader who disagrees with you.
-  HELLO Neither of you may reply until you have restated the other's point to their satisfaction.
-  HELLO Your partner will see the answers that you have in common. HELP lists the commands.
-  HELLO If you can't wait, LATER saves your answers and holds your place in line. LEAVE erases them.
-
-  """
-
-const call_again =
-  "BYE Please call again, and first type START, or RESUME and your code, or HELP.\n"
-
 type Session { call: Call, silence: Silence, has_sent_command: Bool = false }
 
 // `unasked` has whatever goes before the reader's news, which may be nothing.
@@ -40,10 +30,10 @@ type Reply = carry_on(Text) | hang_up(Text)
 
 pub fn handle_connection(edit connection: Connection, setup: Setup) {
   var session = Session { call: Call(setup, "{connection.source()}"), silence: Silence() }
-  connection.send(greeting + session.call.catch_up(database.state()))
+  connection.send(news.greeting + session.call.catch_up(database.state()))
   session.converse(edit connection) catch error.Error(failure) {
     Log.line("can't save a change: {failure}")
-    connection.send("BYE That may not have been saved. Please call again.\n")
+    connection.send(news.bye_unsaved)
   }
 }
 
@@ -91,7 +81,7 @@ fn Session.reply_to(edit self, edit connection: Connection, line: Line) -> Reply
   @obey(edit connection, line) catch Refusal(refusal) {
     // A first line that isn't a command may be another protocol's, whose later lines mustn't run.
     if not @has_sent_command or refusal is :bad_code {
-      return :hang_up(complain(refusal) + call_again)
+      return :hang_up(complain(refusal) + news.bye_refused)
     }
 
     :carry_on(complain(refusal))
@@ -102,7 +92,7 @@ fn Session.obey(edit self, edit connection: Connection, line: Line) -> Reply {
   :fits(bytes) = line else fail Refusal.too_long
   command = protocol.parse(bytes)
   @has_sent_command = true
-  if command is :quit { return :hang_up("BYE Thanks for calling.\n") }
+  if command is :quit { return :hang_up(news.bye_thanks) }
   if command is :resume(_) | :tree | :read(_) { connection.reserve_memory(large_reply_memory) }
   :carry_on(@call.run(command))
 }
@@ -121,9 +111,9 @@ fn on_new_row(text: Str) -> Text { "\n{text}" }
 
 pub fn send_goodbye(socket: net.Conn, reason: listener.EndReason) {
   goodbye = match reason {
-    :full => "BYE The relay is full. Please call again later.\n"
-    :draining => "BYE The relay is shutting down. Please call again.\n"
-    :idle => "BYE You have been quiet for a long time.\n"
+    :full => news.bye_full
+    :draining => news.bye_shutdown
+    :idle => news.bye_quiet
     :too_long | :stopped(_) | :closed | :aborted => return
   }
 
