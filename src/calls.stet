@@ -1,4 +1,9 @@
 // Where one caller has got to, what their commands do, and what they have yet to be told.
+//
+// `run` carries out a command, and moves the call to wherever that leads. `catch_up` follows every
+// reply and also runs when there's news. It tells of what a round, a partner or another of the
+// reader's calls has done, and then prompts. Only a reader's own action in a debate is left for it
+// to report, since that's one of the room's turns, which are told in the order they were saved.
 import server/rate
 import server/rules
 import ./allowance { Sender }
@@ -7,6 +12,7 @@ import ./lobby { Visit }
 import ./news
 import ./protocol { Command }
 import ./refusal { Refusal }
+import ./room { Action }
 import ./sitting { Sitting, show_tree }
 import ./speech { Speech }
 import ./state { Seat, State, database, retention_days }
@@ -33,64 +39,31 @@ pub fn Call.new(setup: read Setup, address_key: Str) -> Call { Call { setup, add
 
 pub fn Call.has_joined(self) -> Bool { @progress is :waiting(_) | :seated(_) }
 
-// Returns the reply, apart from what `catch_up` adds to it.
+// ## Commands
+
+// Returns the command's own reply, which is empty if the turn or the prompt that follows says it
+// all.
 pub fn Call.run(edit self, command: Command) -> Text {
   match command {
-    :start => {
-      if @is_busy() { fail Refusal.not_now }
-      @progress = :answering([])
-      @visit = none
-      ""
-    }
+    :start => @start()
     :answer(answer) => @answer(answer)
-    :resume(code) => {
-      if @is_busy() { fail Refusal.not_now }
-      key = lobby.key_of(code)
-      @visit = lobby.come_back(key)
-      @progress = :waiting(key)  // If they have a seat, `catch_up` takes them to it.
-      @describe_place(database.state(), key)
-    }
-    :later => {
-      sender = Sender { address: @address_key, per_day: @setup.holds_per_day }
-      news.describe_hold(lobby.hold(@key_in_line(), sender))
-    }
-    :leave => {
-      lobby.leave(@key_in_line())
-      ""
-    }
-    :act(action) => {
-      :seated(sitting) = @progress else fail Refusal.not_now
-      sender = Sender { address: @address_key, per_day: @setup.texts_per_day }
-      database.change(rules.no_caller(), (state, tx) => {
-        state.act(sitting.seat, action, sender, tx.now)
-      })
-
-      ""
-    }
+    :resume(code) => @resume(code)
+    :later => @hold()
+    :leave => @leave()
+    :act(action) => @act(action)
     :tree => show_tree(database.state(), @seat())
     :records(before) => archive.list(database.state(), before)
     :read(number) => archive.read(database.state(), number)
     :help => protocol.help
-    :quit => ""
+    :quit => news.bye_thanks
   }
 }
 
-fn Call.is_busy(self) -> Bool {
-  match @progress {
-    :arrived | :answering(_) => false
-    :waiting(_) => true
-    :seated(sitting) => database.state().room(sitting.seat) is some(room) and not room.is_closed()
-  }
-}
-
-fn Call.key_in_line(self) -> Text fails Refusal {
-  :waiting(key) = @progress else fail Refusal.not_now
-  key
-}
-
-fn Call.seat(self) -> Seat fails Refusal {
-  :seated(sitting) = @progress else fail Refusal.not_now
-  sitting.seat
+fn Call.start(edit self) -> Text {
+  if @is_busy() { fail Refusal.not_now }
+  @progress = :answering([])
+  @visit = none
+  ""
 }
 
 fn Call.answer(edit self, answer: Answer) -> Text {
@@ -112,11 +85,64 @@ fn Call.answer(edit self, answer: Answer) -> Text {
   news.give_code(code)
 }
 
-// Returns nothing for a reader who has no place.
-fn Call.describe_place(self, state: State, key: Str) -> Text {
-  answers = state.connected_place(key)?.answers_to(@setup.questions) else return ""
-  news.describe_place(answers, state.held_until(key, Clock.now()))
+fn Call.resume(edit self, code: Str) -> Text {
+  if @is_busy() { fail Refusal.not_now }
+  key = lobby.key_of(code)
+  @visit = lobby.come_back(key)
+
+  state = database.state()
+  if state.seat(key) is some(seat) {
+    @progress = :seated(Sitting(seat))
+    return ""
+  }
+
+  // Another of the reader's calls may have left the line meanwhile.
+  place = state.connected_place(key) else return @note_left()
+  @progress = :waiting(key)
+  news.describe_place(place.answers_to(@setup.questions), state.held_until(key, Clock.now()))
 }
+
+fn Call.hold(self) -> Text {
+  sender = Sender { address: @address_key, per_day: @setup.holds_per_day }
+  news.describe_hold(lobby.hold(@key_in_line(), sender))
+}
+
+fn Call.leave(edit self) -> Text {
+  lobby.leave(@key_in_line())
+  @note_left()
+}
+
+fn Call.note_left(edit self) -> Text {
+  @progress = :arrived
+  news.left
+}
+
+fn Call.act(self, action: Action) -> Text {
+  seat = @seat()
+  sender = Sender { address: @address_key, per_day: @setup.texts_per_day }
+  database.change(rules.no_caller(), (state, tx) => state.act(seat, action, sender, tx.now))
+  ""
+}
+
+fn Call.is_busy(self) -> Bool {
+  match @progress {
+    :arrived | :answering(_) => false
+    :waiting(_) => true
+    :seated(sitting) => database.state().room(sitting.seat) is some(room) and not room.is_closed()
+  }
+}
+
+fn Call.key_in_line(self) -> Text fails Refusal {
+  :waiting(key) = @progress else fail Refusal.not_now
+  key
+}
+
+fn Call.seat(self) -> Seat fails Refusal {
+  :seated(sitting) = @progress else fail Refusal.not_now
+  sitting.seat
+}
+
+// ## News
 
 pub fn Call.has_news(self, state: State) -> Bool {
   match @progress {
@@ -131,12 +157,13 @@ pub fn Call.has_pairing_or_move(self, state: State) -> Bool {
   match @progress {
     :arrived | :answering(_) => false
     :waiting(key) => state.seat(key) is not none
-    :seated(sitting) => sitting.has_partner_moved(state)
+    :seated(sitting) => sitting.has_pairing_or_move(state)
   }
 }
 
 // Returns all that the reader hasn't been told yet, and then what they can do next.
 pub fn Call.catch_up(edit self, state: State) -> Text {
+  // A round may have paired them.
   if @progress is :waiting(key) and state.seat(key) is some(seat) {
     @progress = :seated(Sitting(seat))
   }
@@ -145,11 +172,8 @@ pub fn Call.catch_up(edit self, state: State) -> Text {
     :arrived => news.first_prompt
     :answering(answers) => news.ask(@setup.questions, answers.size)
     :waiting(key) => {
-      place = state.connected_place(key) else {
-        @progress = :arrived
-        return news.left + news.first_prompt
-      }
-
+      // With no seat and no place, they must have typed LEAVE on another call.
+      place = state.connected_place(key) else return @note_left() + news.first_prompt
       is_held = state.held_until(key, Clock.now()) is not none
       news.prompt_in_line(place.answers_to(@setup.questions), is_held)
     }

@@ -29,7 +29,7 @@ pub fn news_is_private(edit state: State, viewer: Sitting, tampering: Tampering)
   (seat, told) = (viewer.seat, viewer.turns_told)
   if tampering.id == seat.room { return true }
   var first = copy viewer, second = copy viewer
-  before = (first.has_news(state), first.has_partner_moved(state), first.catch_up(state))
+  before = (first.has_news(state), first.has_pairing_or_move(state), first.catch_up(state))
   old_turns = state.turns_after(seat, told)
   state.tamper(tampering)
   new_turns = state.turns_after(seat, told)
@@ -39,7 +39,7 @@ pub fn news_is_private(edit state: State, viewer: Sitting, tampering: Tampering)
   prove old_turns.get(size) == state.turns.row((seat.room, told + size + 1))
   prove old_turns == new_turns
 
-  after = (second.has_news(state), second.has_partner_moved(state), second.catch_up(state))
+  after = (second.has_news(state), second.has_pairing_or_move(state), second.catch_up(state))
   old_turns == new_turns and before == after and first == second
 }
 

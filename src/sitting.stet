@@ -21,9 +21,9 @@ pub fn Sitting.has_news(self, state: State) -> Bool {
     or state.is_partner_here(@seat) != @was_partner_here
 }
 
-// Whether the partner has taken a turn that this call has yet to be told of.
-pub fn Sitting.has_partner_moved(self, state: State) -> Bool {
-  state.turns_after(@seat, @turns_told).any(turn => turn.side != @seat.side)
+// Whether this call has yet to be told of the pairing, or of a turn that the partner has taken.
+pub fn Sitting.has_pairing_or_move(self, state: State) -> Bool {
+  not @was_introduced or state.turns_after(@seat, @turns_told).any(turn => turn.side != @seat.side)
 }
 
 // Returns all that the reader hasn't been told yet, and then what they can do next. Returns none if

@@ -92,9 +92,9 @@ fn Session.obey(edit self, edit connection: Connection, line: Line) -> Reply {
   :fits(bytes) = line else fail Refusal.too_long
   command = protocol.parse(bytes)
   @has_sent_command = true
-  if command is :quit { return :hang_up(news.bye_thanks) }
   if command is :resume(_) | :tree | :read(_) { connection.reserve_memory(large_reply_memory) }
-  :carry_on(@call.run(command))
+  text = @call.run(command)
+  if command is :quit { :hang_up(text) } else { :carry_on(text) }
 }
 
 fn complain(refusal: Refusal) -> Text {

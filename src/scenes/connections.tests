@@ -99,6 +99,14 @@ test "a line that's too long is refused once it ends, and holds up no news or re
   })
 }
 
+test "QUIT gets a goodbye and no prompt, and no later line is run" {
+  with_server(() => {
+    _ = read_unchecked("ann")
+    reply = write_bytes("ann", "QUIT\nHELP\n", 1s)
+    expect reply.is_closed() and reply.bytes().utf8_lossy() == "BYE Thanks for calling.\n"
+  })
+}
+
 test "a shutdown says goodbye, and doesn't wait for an idle reader" {
   with_server(() => {
     _ = send("ann", "START")
