@@ -8,10 +8,14 @@ import ./refusal { Refusal }
 
 const day = 24h
 
+// What's limited. A hold is counted each time that LATER makes or renews one.
+pub type Kind = texts | holds
+
 // Where a command came from, and how many of its kind that address may have taken in any 24 hours.
 pub data Sender { address: Text, per_day: Int }
 
-// Who sent a command and when, and a number that tells apart those of the same millisecond.
+// A charge stands for one command that was taken, and has none of its words. It has who sent it and
+// when, and a number that tells apart those of the same millisecond.
 pub type ChargeKey = (Text, Moment, Int)
 
 data ChargeIndexes { due: store.Due }
@@ -59,5 +63,4 @@ pub fn Allowances.spend(edit self, sender: Sender, now: Moment, refusal: Refusal
 
 pub fn Allowances.expiries(self) -> store.Times<ChargeKey> { @charges.times(it => it.due) }
 
-// Frees the memory of a command that no longer counts.
-pub fn Allowances.forget(edit self, key: ChargeKey) { @charges.remove(key) }
+pub fn Allowances.drop_charge(edit self, key: ChargeKey) { @charges.remove(key) }

@@ -240,7 +240,7 @@ pub fn State.hold_place(edit self, key: Str, sender: Sender, now: Moment) -> Mom
   claim identical(@connected_places, old @connected_places)
     and @holds.differs_only_at(old @holds, key)
 
-  // It costs its sender one LATER, and a refusal costs nothing and changes nothing.
+  // It costs its sender one of their holds, and a refusal costs nothing and changes nothing.
   claim if succeeds {
     @hold_allowances.has_one_more_than(old @hold_allowances, sender.address, now)
   } else {
@@ -273,15 +273,6 @@ pub fn erase_old_holds() {
     database,
     state => state.holds.times(it => it.due),
     (state, tx, key) => state.expire_hold(key, tx.now),
-  )
-}
-
-// Runs until the relay stops.
-pub fn forget_old_laters() {
-  jobs.when_due(
-    database,
-    state => state.hold_allowances.expiries(),
-    (state, _, key) => state.hold_allowances.forget(key),
   )
 }
 

@@ -15,7 +15,7 @@ import ./calls { Setup }
 import ./lobby
 import ./record
 import ./room { Room }
-import ./state { database, erase_old_debates, erase_old_holds, forget_old_laters, forget_old_texts }
+import ./state { database, drop_expired_charges, erase_old_debates, erase_old_holds }
 import ./survey { Questions }
 import ./talk
 
@@ -64,8 +64,8 @@ fn serve(options: Options, questions: Questions) {
         () => lobby.pair_in_rounds(questions, round_interval),
         erase_old_debates,
         erase_old_holds,
-        forget_old_texts,
-        forget_old_laters,
+        () => drop_expired_charges(:texts),
+        () => drop_expired_charges(:holds),
       )
     },
   )

@@ -64,8 +64,7 @@ pub type State {
   pub readonly publications: store.Table<Int, Publication, store.InMemory, PublicationIndexes> =
     store.Table(),
 
-  // One counts texts, and the other LATERs.
-  allowances: Allowances = Allowances.new(),
+  text_allowances: Allowances = Allowances.new(),
   hold_allowances: Allowances = Allowances.new(),
 }
 
@@ -204,7 +203,7 @@ pub fn State.has_room(self, seat: Seat) -> Bool { @rooms.has(seat.room) }
 pub fn State.act(edit self, seat: Seat, action: Action, sender: Sender, now: Moment) {
   spec is_text =
     action is :move(:point(_) | :rebut(_, _) | :say_back(_) | :clarify(_) | :reword(_, _))
-  spec spent = (old @allowances).spent(sender.address, now)
+  spec spent = (old @text_allowances).spent(sender.address, now)
 
   // **A reader acts only in their own room, as their own side.** What the room allows is saved,
   // along with its turn, unless it's a text and its sender has used up their allowance.
@@ -220,9 +219,9 @@ pub fn State.act(edit self, seat: Seat, action: Action, sender: Sender, now: Mom
 
   // **Only a text that's taken costs anything, and only to the address that sent it.**
   claim if succeeds and is_text {
-    @allowances.has_one_more_than(old @allowances, sender.address, now)
+    @text_allowances.has_one_more_than(old @text_allowances, sender.address, now)
   } else {
-    identical(@allowances, old @allowances)
+    identical(@text_allowances, old @text_allowances)
   }
 
   // Whatever the allowance, a reader can end a debate that's under way.
@@ -244,7 +243,7 @@ pub fn State.act(edit self, seat: Seat, action: Action, sender: Sender, now: Mom
 
   var room = @room(seat) else fail Refusal.erased
   turn = room.act(seat.side, action)
-  if action.is_text() { @allowances.spend(sender, now, :too_many_texts) }
+  if action.is_text() { @text_allowances.spend(sender, now, :too_many_texts) }
   @turns.insert((seat.room, room.turns_taken), turn)
   if room.agreed_record() is some(text) {
     publication = Publication { room: seat.room, at: now, question: room.topic.question, text }
@@ -314,11 +313,20 @@ pub fn erase_old_debates() {
   )
 }
 
-// Runs until the relay stops.
-pub fn forget_old_texts() {
+// ## Allowances
+
+fn State.allowances(self, kind: allowance.Kind) -> edit Allowances {
+  match kind {
+    :texts => @text_allowances
+    :holds => @hold_allowances
+  }
+}
+
+// Frees the memory of each charge that no longer counts. Runs until the relay stops.
+pub fn drop_expired_charges(kind: allowance.Kind) {
   jobs.when_due(
     database,
-    state => state.allowances.expiries(),
-    (state, _, key) => state.allowances.forget(key),
+    state => state.allowances(kind).expiries(),
+    (state, _, key) => state.allowances(kind).drop_charge(key),
   )
 }

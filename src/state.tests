@@ -83,6 +83,15 @@ test "a LATER counts against its own address for 24 hours, and apart from texts"
   _ = state.hold_place("cy", Sender { ..home, per_day: 1 }, next_day)
 }
 
+test "a charge is dropped from its own kind of allowance, and no other" {
+  var state = state_with_holds(1)
+  state.text_allowances.spend(home, Moment.epoch(), :too_many_texts)
+  kind = each(allowance.Kind.all)
+  state.allowances(kind).drop_charge(("home", Moment.epoch(), 0))
+  expect state.text_allowances.spent("home", Moment.epoch()) == if kind is :texts { 0 } else { 1 }
+  expect state.hold_allowances.spent("home", Moment.epoch()) == if kind is :holds { 0 } else { 1 }
+}
+
 test "readers who were asked different questions are paired only by the words that both saw" {
   var state = State {}
   state.arrive("ann", ["Ban cars?", "End homework?", "Close zoos?"], [:yes, :no, :no])

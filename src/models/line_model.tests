@@ -20,7 +20,7 @@ pub type LineModel {
   pub readonly questions: List<Text>,
   now: Int = 0,
   members: List<Member> = [],
-  laters: List<Int> = [],
+  hold_times: List<Int> = [],
 }
 
 pub fn LineModel.new(start: Moment, holds_per_day: Int, questions: [Text]) -> LineModel {
@@ -56,8 +56,8 @@ pub fn LineModel.join(edit self, words: [Text]) {
 
 // Returns the reply, or none if it's refused.
 pub fn LineModel.later(edit self, reader: Int) -> List<Text>? {
-  if @laters.count(at => @now - at < 24) >= @holds_per_day { return none }
-  @laters.push(@now)
+  if @hold_times.count(at => @now - at < 24) >= @holds_per_day { return none }
+  @hold_times.push(@now)
   @members[reader].hold_ends = @now + 7 * 24
   @held_line(reader)
 }
@@ -73,7 +73,7 @@ pub fn LineModel.hang_up(edit self, reader: Int) {
 
 pub fn LineModel.restart(edit self, questions: [Text]) {
   @questions = questions
-  @laters = []
+  @hold_times = []
   for edit member in @members { member.calls = 0 }
 
   @wait(0)
