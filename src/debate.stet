@@ -65,13 +65,15 @@ pub type Move =
   | say_back(summary: Speech)
   | accept(number: Int, attempt: Int)  // It names a summary, so it can't land on a later one.
   | clarify(text: Speech)
-  | concede_wording(number: Int, wording: Int)
+  | concede(number: Int, wording: Int)  // It names a wording, so it can't land on a later one.
   | pass
   | end
   | reword(number: Int, text: Speech)
   | legacy_concede(number: Int)  // Earlier releases saved this. It's reported, but never played.
 
-pub Move is store.Row { legacy_concede as "concede" }
+// Concessions were first saved as "concede", with no wording. A saved case can't gain a value, so
+// that name stays with those, and the ones that have a wording are saved under another.
+pub Move is store.Row { concede as "concede_wording", legacy_concede as "concede" }
 
 pub type Debate {
   pub readonly points: List<Point> = [],
@@ -107,7 +109,7 @@ spec fn is_fair_step(number: Int, before: Point, after: Point, side: Side, move:
     }
     (:said_back(_), :unheard | :never_understood) => is_author and move is :clarify(_)
     (:understood(accepted), :conceded(kept)) => {
-      not is_author and kept == accepted and move == :concede_wording(number, before.rewordings + 1)
+      not is_author and kept == accepted and move == :concede(number, before.rewordings + 1)
     }
     else => false
   }
@@ -184,7 +186,7 @@ pub fn Debate.play(edit self, side: Side, move: Move) fails Refusal {
   }
 
   // So does a concession of a point's latest wording, even after the end.
-  claim if move is :concede_wording(number, wording) {
+  claim if move is :concede(number, wording) {
     succeeds == (has_earned(before, side, number) and wording == before[number - 1].rewordings + 1)
       and if succeeds { @points[number - 1].stage is :conceded(_) }
   }
@@ -224,7 +226,7 @@ pub fn Debate.play(edit self, side: Side, move: Move) fails Refusal {
 
   // A reader can still concede afterward, since whatever they haven't conceded is shown as
   // disputed, and can reword what they wouldn't want published.
-  if @is_over and move is not :concede_wording(_, _) | :reword(_, _) { fail Refusal.debate_over }
+  if @is_over and move is not :concede(_, _) | :reword(_, _) { fail Refusal.debate_over }
 
   match move {
     :point(text) => @add_point(side, text, rebuts: none)
@@ -232,7 +234,7 @@ pub fn Debate.play(edit self, side: Side, move: Move) fails Refusal {
     :say_back(summary) => @say_back(side, summary)
     :accept(number, attempt) => @accept(side, number, attempt)
     :clarify(_) => @turn_down(side)
-    :concede_wording(number, wording) => @concede(side, number, wording)
+    :concede(number, wording) => @concede(side, number, wording)
     :pass => @pass(side)
     :end => @is_over = true
     :reword(number, text) => @reword(side, number, text)

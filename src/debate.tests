@@ -34,7 +34,7 @@ test "nobody can play both parts" {
   debate.play(:no, :say_back("You are wrong."))
   expect debate.play(:no, :accept(1, 1)) fails :not_your_turn
   debate.play(:yes, :accept(1, 1))
-  expect debate.play(:yes, :concede_wording(1, 1)) fails :own_point
+  expect debate.play(:yes, :concede(1, 1)) fails :own_point
 }
 
 test "a summary can't be swapped while its verdict is on the way" {
@@ -56,23 +56,20 @@ test "after three bad summaries a point was never understood, and its author kee
   expect debate.points[0].stage is :never_understood
   expect debate.play(:no, :point("Buses are louder.")) fails :not_your_turn
   debate.play(:yes, :pass)
-  expect debate.play(
-    :no,
-    each(Move.rebut(1, "So?"), Move.concede_wording(1, 1)),
-  ) fails :never_understood
+  expect debate.play(:no, each(Move.rebut(1, "So?"), Move.concede(1, 1))) fails :never_understood
 }
 
 test "a point can be conceded after it's rebutted, but not the other way round" {
   var debate = understood()
   debate.play(:no, :rebut(1, "Buses are louder."))
-  debate.play(:no, :concede_wording(1, 1))
+  debate.play(:no, :concede(1, 1))
   expect debate.points[0].stage == :conceded("You dislike the noise.")
   expect debate.play(:no, :rebut(1, "Even so.")) fails :already_conceded
 }
 
 test "a number has to be a point's" {
   var debate = understood()
-  expect debate.play(:no, :concede_wording(each(Int.min_value(), 0, 2), 1)) fails :no_such_point
+  expect debate.play(:no, :concede(each(Int.min_value(), 0, 2), 1)) fails :no_such_point
   expect debate.play(:yes, :reword(each(Int.min_value(), 0, 2), "Hi.")) fails :no_such_point
 }
 
@@ -93,13 +90,13 @@ test "either reader can end it, and then a point can be conceded but not rebutte
   var debate = understood()
   debate.play(each(Side.all), :end)
   expect debate.play(:no, :rebut(1, "Buses are louder.")) fails :debate_over
-  debate.play(:no, :concede_wording(1, 1))
+  debate.play(:no, :concede(1, 1))
 }
 
 test "a point that was still open at the end was never understood" {
   var debate = opened()
   debate.play(:yes, :end)
-  expect debate.play(:no, :concede_wording(1, 1)) fails :never_understood
+  expect debate.play(:no, :concede(1, 1)) fails :never_understood
 }
 
 test "a debate has room for 100 points" {
@@ -151,7 +148,7 @@ test "each point has three rewordings of its own, even if they change nothing" {
 
 test "words that were conceded can't be swapped for others" {
   var debate = understood()
-  debate.play(:no, :concede_wording(1, 1))
+  debate.play(:no, :concede(1, 1))
   if each(false, true) { debate.play(:yes, :end) }
   expect debate.play(:yes, :reword(1, "Drivers are selfish.")) fails :words_conceded
   debate.play(:yes, :reword(1, "Cars are loud."))
@@ -165,9 +162,9 @@ test "only the latest wording can be conceded, even if it has the same words, or
 
   if each(false, true) { debate.play(:yes, :end) }
   if named == latest {
-    debate.play(:no, :concede_wording(1, named))
+    debate.play(:no, :concede(1, named))
   } else {
-    expect debate.play(:no, :concede_wording(1, named)) fails :old_wording(1, _)
+    expect debate.play(:no, :concede(1, named)) fails :old_wording(1, _)
   }
 
   expect (debate.points[0].stage is :conceded(_)) == (named == latest)

@@ -106,8 +106,7 @@ fn report_move(turn: Turn, who: Str, move: Move) -> Text {
       if turn.attempt < max_attempts { return item }
       item + "MISSED {turn.point} After {max_attempts} tries, it goes down as never understood.\n"
     }
-    :concede_wording(number, _) | :legacy_concede(number) =>
-      "CONCEDED {number} {who} conceded it.\n"
+    :concede(number, _) | :legacy_concede(number) => "CONCEDED {number} {who} conceded it.\n"
     :pass => "PASSED {who} passed.\n"
     :end => "ENDED {who} ended the debate.\n"
     :reword(number, text) => wrap("REWORDED {number} {who} reworded it: {text}")

@@ -118,7 +118,7 @@ pub fn concede_command(point: Int, wording: Int) -> Text {
 fn parse_concession(argument: Str) -> Move fails Refusal {
   label = argument.lower_ascii()
   (number, wording) = label.cut('v')
-  :concede_wording(parse_number(number), parse_number(wording else "1"))
+  :concede(parse_number(number), parse_number(wording else "1"))
 }
 
 expect parse(" start ") == :start
@@ -128,8 +128,8 @@ expect parse(each("", "START now", "yes!!", "no way")) fails :unknown
 expect parse("Rebut 12  Not so.") == play(:rebut(12, "Not so."))
 expect parse("reword 12  Not so.") == play(:reword(12, "Not so."))
 expect parse("ACCEPT 3B") == play(:accept(3, 2))
-expect parse(each("CONCEDE 3", "concede 3v1")) == play(:concede_wording(3, 1))
-expect parse("CONCEDE 12V4") == play(:concede_wording(12, 4))
+expect parse(each("CONCEDE 3", "concede 3v1")) == play(:concede(3, 1))
+expect parse("CONCEDE 12V4") == play(:concede(12, 4))
 expect parse(each("end of story", "leave it", "later on")) fails :unknown
 expect parse(each("POINT", "REBUT 1", "REWORD 1", "SAYBACK a\rPOINT b")) fails :bad_text
 expect parse(each("REBUT no", "REWORD", "CONCEDE -1")) fails :bad_number

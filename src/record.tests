@@ -26,7 +26,7 @@ test "the tree puts each rebuttal under its point, and leaves out summaries that
   var debate = Debate.new()
   debate.exchange(:point("Cars are loud."), "You dislike the noise.")
   debate.exchange(:rebut(1, "Buses are louder."), "The noise would get worse.")
-  debate.play(:yes, :concede_wording(2, 1))
+  debate.play(:yes, :concede(2, 1))
   debate.exchange(:point("Children could play."), "It would be safer.")
   debate.play(:no, :rebut(1, "Engines are going."))
   debate.play(:yes, :say_back("You are dreaming."))
@@ -257,7 +257,7 @@ test "a tree reads back with each point's words, summary, outcome, place and mar
     at = rng.below(made.size)
     if rng.below(3) == 0 and made[at].outcome() == "DISPUTED" {
       listener: Side = if made[at].author == "Yes" { :no } else { :yes }
-      debate.play(listener, :concede_wording(at + 1, made[at].rewordings + 1))
+      debate.play(listener, :concede(at + 1, made[at].rewordings + 1))
       made[at].is_conceded = true
     }
 

@@ -11,7 +11,7 @@ pub fn Action.is_text(self) -> Bool {
   :move(move) = self else return false
   match move {
     :point(_) | :rebut(_, _) | :say_back(_) | :clarify(_) | :reword(_, _) => true
-    :accept(_, _) | :concede_wording(_, _) | :legacy_concede(_) | :pass | :end => false
+    :accept(_, _) | :concede(_, _) | :legacy_concede(_) | :pass | :end => false
   }
 }
 

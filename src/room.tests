@@ -39,7 +39,7 @@ test "a rewording replaces such a draft, and either reader's approval" {
 test "a concession replaces such a draft, and its approval" {
   var room = room_with_old_draft()
   _ = room.act(:yes, :approve(1))
-  _ = room.act(:no, :move(:concede_wording(1, 1)))
+  _ = room.act(:no, :move(:concede(1, 1)))
   expect room.current_record().contains("#1 Yes makes a point: CONCEDED\n")
   expect room.draft?.number == 2 and not room.is_approved_by(:yes)
 }

@@ -184,7 +184,7 @@ fn State.force_action(edit self, seat: Seat, action: Action) {
 }
 
 test "a room can't change without a turn, or by another turn than the one that readers are told" {
-  concede = Action.move(:concede_wording(1, 1))
+  concede = Action.move(:concede(1, 1))
   expect is_allowed(state_in_debate(), state => state.act(bo, concede, home, Moment.epoch()))
   expect not is_allowed(state_in_debate(), state => state.force_action(bo, concede))
   expect not is_allowed(state_in_debate(), state => {
@@ -200,7 +200,7 @@ test "a room can't open with words already in it" {
 }
 
 test "a turn can't be made up, edited or lost" {
-  forged = Turn { side: :no, action: :move(:concede_wording(1, 1)), point: 1, attempt: 1 }
+  forged = Turn { side: :no, action: :move(:concede(1, 1)), point: 1, attempt: 1 }
   expect not is_allowed(state_in_debate(), state => state.turns.put((1, each(3, 4)), forged))
   expect not is_allowed(state_in_debate(), state => state.turns.remove((1, 3)))
 }
@@ -263,9 +263,9 @@ const actions_to_try: List<Action> = [
   :move(:rebut(1, "Buses are louder.")),
   :move(:say_back("It would get worse.")),
   :move(:accept(2, 1)),
-  :move(:concede_wording(1, 1)),
-  :move(:concede_wording(1, 2)),
-  :move(:concede_wording(2, 1)),
+  :move(:concede(1, 1)),
+  :move(:concede(1, 2)),
+  :move(:concede(2, 1)),
   :move(:reword(1, "Cars are noisy.")),
   :move(:end),
   :approve(1),

@@ -81,10 +81,10 @@ fn Session.reply_to(edit self, edit connection: Connection, line: Line) -> Reply
   @obey(edit connection, line) catch Refusal(refusal) {
     // A first line that isn't a command may be another protocol's, whose later lines mustn't run.
     if not @has_sent_command or refusal is :bad_code {
-      return :hang_up(complain(refusal) + news.bye_refused)
+      return :hang_up(refusal.report() + news.bye_refused)
     }
 
-    :carry_on(complain(refusal))
+    :carry_on(refusal.report())
   }
 }
 
@@ -95,12 +95,6 @@ fn Session.obey(edit self, edit connection: Connection, line: Line) -> Reply {
   if command is :resume(_) | :tree | :read(_) { connection.reserve_memory(large_reply_memory) }
   text = @call.run(command)
   if command is :quit { :hang_up(text) } else { :carry_on(text) }
-}
-
-fn complain(refusal: Refusal) -> Text {
-  line = "ERR {refusal.name} {refusal.explanation}"
-  :old_wording(point, latest) = refusal else return "{line}\n"
-  "{line} {protocol.concede_command(point, latest)}\n"
 }
 
 // ## What comes unasked
