@@ -1,7 +1,7 @@
 // Limits how many commands of one kind each address has taken in a day, so that one caller can't
 // fill the relay.
 //
-// The count is part of the stored state, so a command is counted by the very change that saves it.
+// The count is part of the State, so a command is counted by the very change that saves it.
 // server/rate can't refund a refused command, and makes addresses share counts when it has many.
 import server/store
 import ./refusal { Refusal }

@@ -13,7 +13,7 @@ const max_holds = 1_000
 
 const hold_time = 24h * 7
 
-// For this long after joining, a held reader is only paired with another if they're close.
+// For this long after joining, a reader needs a close match, unless both are connected.
 const close_match_time = 24h
 
 data Hold { place: Place, until: Moment }

@@ -76,7 +76,7 @@ test "nobody is paired twice, and no two who could be paired are left waiting" (
   expect left.all(a => left.all(b => pair(a, b) is none))
 }
 
-// ## A plain version of the rule in NOTES.md
+// ## A plain version of the rules in README.md and NOTES.md
 
 table strength(answer: Answer) -> Int {
   :strong_yes or :strong_no => 2

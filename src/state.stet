@@ -16,7 +16,7 @@ import ./topic { Side, Topic }
 // A debate is erased this long after its last turn. What was published from it stays.
 pub const retention_days = 90
 
-// A reader's place in a debate. Other modules can't make one, so they need a reader's key to get
+// A reader's side in a debate. Other modules can't make one, so they need a reader's key to get
 // it.
 pub type Seat { pub readonly room: Int, pub readonly side: Side }
 
